@@ -1,0 +1,16 @@
+# Notes
+
+## Open questions about the spec
+- **Which processor?** The spec gives no address width and no smallest block. Its description fits the ARMv7-M protection unit, so addresses have 32 bits and the smallest eighth is 32 bytes. As on that unit, an eighth that's switched off doesn't forbid what another slot allows.
+- **Are reading, writing and executing told apart?** The spec only speaks of touching a byte, so they aren't. A declared byte is open to all three.
+- **Do pinned blocks stay in the slots while other tasks run?** No, since those tasks could then touch them. They're loaded by the switch to their task, and stay for as long as it runs.
+- **What if an ordinary task's stack leaves no room for its other blocks?** One access can straddle two blocks, and would fault forever if they had to share a slot. So a task that needs more than eight blocks is refused if its stack takes more than six.
+
+## Rules that must always hold
+1. A task can never touch a byte outside its declared ranges.
+2. A task can touch every byte that it declared, and is stopped only for a stray access.
+3. Ranges that can't be covered exactly are refused. They're never rounded.
+4. A running task's stack is always in the slots.
+5. An urgent task is admitted only if all its blocks fit in the slots together, and it never faults on its own bytes.
+6. A task switch writes only the slots that differ.
+7. A task that was stopped never runs again.
