@@ -1,0 +1,77 @@
+// Byte ranges, and the test of whether blocks can cover them exactly.
+
+// Addresses have 32 bits.
+pub const memory_size = 1 << 32
+
+// The size of the smallest eighth. No slot can draw a line between two bytes of one granule.
+pub const granule = 32
+
+// The bytes from start up to end, which is left out.
+pub data Range { start: Int, end: Int }
+
+Range is Shown {
+  fn text(self) -> Text { "{address_text(@start)}..{address_text(@end)}" }
+}
+
+pub fn Range.new(start: Int, end: Int) -> Range { Range { start, end } }
+
+pub fn Range.has(self, address: Int) -> Bool { @start <= address < @end }
+
+pub fn Range.is_in_memory(self) -> Bool { 0 <= @start <= @end <= memory_size }
+
+// One or more whole granules in a row.
+pub data Span { start: Int, end: Int }
+  where 0 <= start < end <= memory_size and start % granule == 0 and end % granule == 0
+
+pub fn Span.has(self, address: Int) -> Bool { @start <= address < @end }
+
+// Why no blocks allow exactly the bytes of some ranges.
+pub type Uncoverable =
+  | invalid_range(Range)  // It runs backward, or leaves the address space.
+  | ragged_edge(Int)      // The declared bytes start or end at this address, inside a granule.
+
+pub Uncoverable is Shown {
+  fn text(self) -> Text {
+    match self {
+      :invalid_range(range) => "{range} isn't a range of 32-bit addresses"
+      :ragged_edge(edge) => "the edge at {address_text(edge)} isn't a multiple of {granule} bytes"
+    }
+  }
+}
+
+pub fn address_text(address: Int) -> Text {
+  if address < 0 { "{address}" } else { "0x{address.hex(8)}" }
+}
+
+// Returns the same bytes as spans, in order and with gaps between them. Edges are only tested after
+// merging, since two ranges that meet inside a granule can still be covered together.
+pub fn to_spans(ranges: [Range]) -> List<Span> fails Uncoverable {
+  if ranges.first_where(range => not range.is_in_memory()) is some(range) {
+    fail :invalid_range(range)
+  }
+
+  var spans = List<Span>()
+  for range in merged(ranges) {
+    if range.start % granule != 0 { fail :ragged_edge(range.start) }
+    if range.end % granule != 0 { fail :ragged_edge(range.end) }
+    spans.push(Span { start: range.start, end: range.end })
+  }
+
+  spans
+}
+
+// Sorts the ranges, joins those that overlap or touch, and drops the empty ones.
+fn merged(ranges: [Range]) -> List<Range> {
+  var joined = List<Range>()
+  for range in ranges.sorted_by(range => range.start) {
+    if range.end <= range.start { continue }
+    last = joined.size - 1
+    if last >= 0 and range.start <= joined[last].end {
+      joined[last].end = max(joined[last].end, range.end)
+    } else {
+      joined.push(range)
+    }
+  }
+
+  joined
+}

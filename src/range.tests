@@ -1,0 +1,56 @@
+test "ranges are sorted, and joined where they overlap or touch" {
+  ranges = [Range(512, 1024), Range(0, 64), Range(640, 672), Range(64, 96), Range(0, 64)]
+  expect to_spans(ranges) == [Span { start: 0, end: 96 }, Span { start: 512, end: 1024 }]
+}
+
+test "an edge inside a granule is refused" {
+  expect to_spans([Range(1, 64)]) fails :ragged_edge(1)
+  expect to_spans([Range(0, 63)]) fails :ragged_edge(63)
+  expect to_spans([Range(0, 40), Range(41, 64)]) fails :ragged_edge(40)
+}
+
+test "a ragged edge that another range hides is accepted" {
+  expect to_spans([Range(40, 64), Range(0, 40), Range(3, 5)]) == [Span { start: 0, end: 64 }]
+}
+
+test "an empty range declares nothing" {
+  expect to_spans([]).is_empty()
+  expect to_spans([Range(7, 7)]).is_empty()
+}
+
+test "a range that runs backward or leaves the address space is refused" {
+  range = each(
+    Range(64, 32),
+    Range(-32, 32),
+    Range(0, memory_size + 32),
+    Range(Int.min_value(), Int.max_value()),
+  )
+
+  expect to_spans([Range(0, 128), range]) fails Uncoverable.invalid_range(range)
+}
+
+test "a refusal says where the trouble is" {
+  expect "{Uncoverable.ragged_edge(0x2001)}"
+    == "the edge at 0x00002001 isn't a multiple of 32 bytes"
+  expect "{Uncoverable.invalid_range(Range(-1, 32))}"
+    == "-1..0x00000020 isn't a range of 32-bit addresses"
+}
+
+// Half granules, so that generated ranges often meet, both on and off a granule's edge.
+type HalfGranule = Int where 0 <= it <= 12
+
+test "ranges are refused exactly when they split a granule" (
+  edges: List<(HalfGranule, HalfGranule)>,
+) {
+  ranges = edges.map(((a, b)) => Range(16 * min(a, b), 16 * max(a, b)))
+  declared = List.filled_by(12, half => ranges.any(range => range.start <= 16 * half < range.end))
+  if declared.chunks(2).any(halves => halves[0] != halves[1]) {
+    expect to_spans(ranges) fails :ragged_edge(_)
+    return
+  }
+
+  spans = to_spans(ranges)
+  for half, is_declared in declared {
+    expect spans.count(span => span.has(16 * half)) == Int(is_declared)
+  }
+}
