@@ -2,7 +2,11 @@
 
 pub module
 
+import ./src/block
 import ./src/range
 
+pub type Order = block.Order
+
+pub type Block = block.Block
 pub type Range = range.Range
 pub type Uncoverable = range.Uncoverable
