@@ -1,0 +1,103 @@
+import random
+import ./range { Range, memory_size, to_spans }
+
+fn cover_of(ranges: [Range]) -> Cover { Cover(to_spans(ranges)) }
+
+fn described(ranges: [Range]) -> List<Text> { cover_of(ranges).blocks.map(block => "{block}") }
+
+test "eighths let one block cover an odd size, or several ranges" {
+  expect described([Range(0x1200, 0x1c00)]) == ["4096 bytes at 0x00001000, eighths 00111110"]
+  expect described([Range(0, 32), Range(160, 256)]) == ["256 bytes at 0x00000000, eighths 11100001"]
+}
+
+test "the ends of the address space can be covered" {
+  expect described([Range(0, memory_size)]) == ["4294967296 bytes at 0x00000000, eighths 11111111"]
+  expect described([Range(memory_size - 32, memory_size)])
+    == ["256 bytes at 0xffffff00, eighths 10000000"]
+}
+
+test "no bytes need no blocks" {
+  cover = cover_of([])
+  expect cover.blocks.is_empty() and cover.block_at(0) is none
+}
+
+test "the most awkward range takes eight blocks at each end, and one in the middle" {
+  expect cover_of([Range(32, memory_size - 32)]).blocks.size == 17
+}
+
+// The plain version, which knows nothing of pieces. It tries both using and not using each block
+// from this one down, where a used block switches on all the eighths that it may. `covered` says
+// which eighths of this block are already allowed by larger ones.
+fn fewest_blocks(spans: [Span], base: Int, size: Int, covered: [Bool]) -> Int {
+  eighth = size / 8
+  starts = List.filled_by(8, n => base + n * eighth)
+  needed = starts.map(start => spans.any(span => span.start < start + eighth and start < span.end))
+  if Int(8).all_below(n => covered[n] or not needed[n]) { return 0 }
+
+  whole = starts.map(start => spans.any(span => span.start <= start and start + eighth <= span.end))
+  if whole == needed { return 1 }
+  without = fewest_in_halves(spans, base, size, covered)
+  if whole == covered {
+    without
+  } else {
+    min(without, 1 + fewest_in_halves(spans, base, size, whole))
+  }
+}
+
+fn fewest_in_halves(spans: [Span], base: Int, size: Int, covered: [Bool]) -> Int {
+  fewest_blocks(spans, base, size / 2, List.filled_by(8, n => covered[n / 2]))
+    + fewest_blocks(spans, base + size / 2, size / 2, List.filled_by(8, n => covered[4 + n / 2]))
+}
+
+// What the hardware would make of a block's three numbers.
+fn allowed_ranges(block: Block) -> List<Range> {
+  size = Int(2).pow(block.order())
+  expect Int(block.base()) % size == 0
+
+  var ranges = List<Range>()
+  for n in 0..8 {
+    start = Int(block.base()) + n * size / 8
+    if (block.eighths() >> n) & 1 == 1 { ranges.push(Range(start, start + size / 8)) }
+  }
+
+  ranges
+}
+
+// A few ranges that lie close together, at any scale and anywhere in memory.
+fn clustered_ranges(edit rng: random.Rng) -> List<Range> {
+  unit = 32 << rng.below(21)
+  origin = unit * rng.below(memory_size / unit - 127)
+  List.filled_by(1 + rng.below(6), _ => {
+    start = rng.below(128)
+    end = min(start + 1 + rng.below(1 << rng.below(8)), 128)
+    Range(origin + start * unit, origin + end * unit)
+  })
+}
+
+test "a cover allows exactly the declared bytes, each through one block" (seed: u64) {
+  var rng = random.new(seed)
+  spans = to_spans(clustered_ranges(edit rng) + clustered_ranges(edit rng))
+  cover = Cover(spans)
+  allowed = cover.blocks.flat_map(block => allowed_ranges(block))
+  expect to_spans(allowed) == spans
+  expect allowed.sum(range => range.end - range.start) == spans.sum(span => span.end - span.start)
+
+  for block in cover.blocks {
+    for range in allowed_ranges(block) {
+      expect cover.block_at(u32(range.start)) == block
+        and cover.block_at(u32(range.end - 1)) == block
+    }
+  }
+
+  for span in spans {
+    for address in [span.start - 1, span.end].filter_map(edge => u32.of(edge)) {
+      expect cover.block_at(address) is none
+    }
+  }
+}
+
+test "no exact cover has fewer blocks" (seed: u64) {
+  var rng = random.new(seed)
+  spans = to_spans(clustered_ranges(edit rng))
+  expect Cover(spans).blocks.size == fewest_blocks(spans, 0, memory_size, [false; 8])
+}
