@@ -1,0 +1,16 @@
+// Ranges for the tests to build tasks from.
+
+import ./range { Range }
+
+pub const small_stack = Range(0x2000_0000, 0x2000_0400)
+pub const six_block_stack = Range(0x2000_0020, 0x2000_7fe0)
+pub const seven_block_stack = Range(0x2000_0020, 0x2000_ffe0)
+
+// Each island is too far from the others to share a block with them.
+pub fn island(number: Int) -> u32 { u32(0x4000_0000 + number * 0x1000) }
+
+pub fn islands(numbers: [Int]) -> List<Range> {
+  numbers.map(number => Range(island(number), island(number) + 32))
+}
+
+pub fn first_islands(count: Size) -> List<Range> { islands(List.filled_by(count, n => n)) }

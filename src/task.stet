@@ -1,0 +1,51 @@
+// What a task declares, whether it's admitted, and which of its blocks are pinned.
+
+import ../mpu { slot_count }
+import ./block { Block }
+import ./cover { Cover }
+import ./range { Range, Span, Uncoverable, granule, to_spans }
+
+// A task may touch its stack and its other ranges. They can be in any order, and can overlap each
+// other and those of other tasks.
+pub data Task { stack: Range, ranges: List<Range> = [], is_urgent: Bool = false }
+
+// One access can straddle two blocks, and would fault forever if they had to share a slot.
+const max_stack_blocks = slot_count - 2
+
+// Why a task's blocks can't be given slots. Each case has the number that would have to be pinned.
+pub type TooManyBlocks = urgent_task(Int) | stack(Int)
+
+pub TooManyBlocks is Shown {
+  fn text(self) -> Text {
+    match self {
+      :urgent_task(blocks) => "an urgent task needs {blocks} slots, and there are only {slot_count}"
+      :stack(blocks) =>
+        "the stack needs {blocks} slots, and faults leave it only {max_stack_blocks}"
+    }
+  }
+}
+
+// The blocks of an admitted task. Those that are pinned are in the slots whenever it runs, and any
+// other part of its cover is brought in by a fault.
+pub type Plan { pub readonly pinned: List<Block>, pub readonly cover: Cover }
+  where pinned.size <= slot_count
+
+pub fn Plan.new(task: Task) -> Plan fails Uncoverable | TooManyBlocks {
+  cover = Cover(to_spans(task.ranges + [task.stack]))
+  if cover.blocks.size <= slot_count { return Plan { pinned: cover.blocks, cover } }
+  if task.is_urgent { fail TooManyBlocks.urgent_task(cover.blocks.size) }
+
+  // The whole cover may spread the stack over more blocks than it needs by itself.
+  pinned = stack_blocks(task.stack)
+  if pinned.size > max_stack_blocks { fail TooManyBlocks.stack(pinned.size) }
+  Plan { pinned, cover }
+}
+
+// The blocks for each granule that the stack lies in. If it ends inside one, the task has declared
+// the rest of that granule too, or it would have been refused.
+fn stack_blocks(stack: Range) -> List<Block> {
+  require stack.is_in_memory()
+
+  if stack.start == stack.end { return [] }
+  Cover([Span { start: stack.start.round_down(granule), end: stack.end.round_up(granule) }]).blocks
+}

@@ -1,0 +1,38 @@
+import ./samples { first_islands, seven_block_stack, six_block_stack, small_stack }
+
+test "a task whose blocks all fit has them all pinned" {
+  plan = Plan(Task { stack: small_stack, ranges: first_islands(7), is_urgent: each(false, true) })
+  expect plan.pinned.size == 8 and plan.pinned == plan.cover.blocks
+}
+
+test "with a ninth block, an urgent task is refused, and another has only its stack pinned" {
+  task = Task { stack: small_stack, ranges: first_islands(8) }
+  expect Plan(Task { ..task, is_urgent: true }) fails TooManyBlocks.urgent_task(9)
+  expect "{Plan(task).pinned}" == "[8192 bytes at 0x20000000, eighths 00000001]"
+}
+
+test "an urgent task fits if its stack can share a block with its data" {
+  ranges = first_islands(7) + [Range(0x2000_0800, 0x2000_0c00)]
+  expect Plan(Task { stack: small_stack, ranges, is_urgent: true }).pinned.size == 8
+}
+
+test "a stack has to leave two slots, but only if the task can fault" {
+  expect Plan(Task { stack: six_block_stack, ranges: first_islands(3) }).pinned.size == 6
+  expect Plan(Task { stack: seven_block_stack, ranges: first_islands(1) }).pinned.size == 8
+  expect Plan(Task {
+    stack: seven_block_stack,
+    ranges: first_islands(2),
+  }) fails TooManyBlocks.stack(7)
+}
+
+test "a ragged stack is refused, unless other ranges complete its granules" {
+  stack = Range(8, 248)
+  expect Plan(Task { stack }) fails Uncoverable.ragged_edge(8)
+
+  plan = Plan(Task { stack, ranges: first_islands(8) + [Range(0, 8), Range(248, 256)] })
+  expect "{plan.pinned}" == "[2048 bytes at 0x00000000, eighths 00000001]"
+}
+
+test "an empty stack pins nothing" {
+  expect Plan(Task { stack: Range(7, 7), ranges: first_islands(9) }).pinned.is_empty()
+}
