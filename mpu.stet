@@ -1,7 +1,36 @@
-// The memory protection unit, as the switcher sees it.
+// The memory protection unit, as the switcher sees it, and a simulated one.
 
 pub module
+
+import ./src/block
+
+pub type Block = block.Block
+pub type Order = block.Order
 
 pub const slot_count = 8
 
 pub type Slot = Int where 0 <= it < slot_count
+
+// The unit has to let a task touch a byte exactly when the block in some slot allows it. Only one
+// switcher may write to it, and no task may run during a call of that switcher.
+pub port Mpu {
+  // Replaces what a slot holds. A block with no eighths switched on disables the slot.
+  write(slot: Slot, block: Block)
+}
+
+pub type SimulatedMpu { pub readonly slots: [Block; slot_count], pub readonly writes: Int }
+
+pub fn SimulatedMpu.new() -> SimulatedMpu {
+  SimulatedMpu { slots: [Block.off(); slot_count], writes: 0 }
+}
+
+pub fn SimulatedMpu.allows(self, address: Int) -> Bool {
+  @slots.any(block => block.allows(address))
+}
+
+pub SimulatedMpu is Mpu {
+  fn write(edit self, slot: Slot, block: Block) {
+    @slots[slot] = block
+    @writes += 1
+  }
+}

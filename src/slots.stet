@@ -1,0 +1,45 @@
+// Remembers what the unit holds, so that as few slots as possible are written.
+
+import ../mpu { Mpu, Slot, slot_count }
+import ./block { Block }
+
+// The blocks that a task has in the unit. Their positions aren't slot numbers, since a block that
+// two tasks share stays in its slot wherever each of them lists it.
+pub type Resident = [Block; slot_count]
+pub type Position = Int where 0 <= it < slot_count
+
+// The block at each position of `held` is in the slot that slot_of has at that position. A copy
+// would go stale as soon as the original wrote a slot.
+pub unique type Slots { pub readonly held: Resident, slot_of: [Slot; slot_count] }
+
+// Switches every slot off, since a boot loader may have left anything in them.
+pub fn Slots.cleared() -> Slots {
+  for slot in 0..slot_count { Mpu.write(slot, Block.off()) }
+  Slots { held: [Block.off(); slot_count], slot_of: [0, 1, 2, 3, 4, 5, 6, 7] }
+}
+
+pub fn Slots.load(edit self, wanted: Resident) {
+  @line_up(wanted)
+  for position, block in wanted { @put(position, block) }
+}
+
+pub fn Slots.put(edit self, position: Position, block: Block) {
+  if @held[position] == block { return }
+  Mpu.write(@slot_of[position], block)
+  @held[position] = block
+}
+
+// Moves each wanted block that's already held to its wanted position, which takes no write.
+fn Slots.line_up(edit self, wanted: Resident) {
+  for to in 0..slot_count {
+    if @held[to] == wanted[to] { continue }
+    for from in 0..slot_count {
+      // Unused slots all hold the same block, so a match may be in a position that wants it too.
+      if @held[from] == wanted[to] and @held[from] != wanted[from] {
+        @held.swap(from, to)
+        @slot_of.swap(from, to)
+        break
+      }
+    }
+  }
+}

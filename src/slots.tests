@@ -1,0 +1,46 @@
+import arrays
+import ../mpu { SimulatedMpu }
+import ./block { Piece }
+
+with Mpu = SimulatedMpu()
+
+// There are few, so that loads often share some. Those below 0 stand for an unused slot.
+type BlockNumber = Int where -3 <= it < 10
+
+fn numbered(number: BlockNumber) -> Block {
+  if number < 0 { Block.off() } else { Block.around(Piece { start: u32(number * 32), order: 5 }) }
+}
+
+test "clearing removes what was left in the unit" {
+  for slot in 0..8 { Mpu.write(slot, numbered(slot)) }
+  _ = Slots.cleared()
+  expect Mpu.slots == [Block.off(); 8]
+}
+
+test "the same blocks in another order take no writes" {
+  var slots = Slots.cleared()
+  slots.load(arrays.filled_by(n => numbered(n)))
+  writes = Mpu.writes
+  slots.load(arrays.filled_by(n => numbered(7 - n)))
+  expect Mpu.writes == writes
+}
+
+test "a load writes once for each wanted block that the unit lacks" (
+  loads: List<[BlockNumber; 8]>,
+) {
+  var slots = Slots.cleared()
+  for numbers in loads {
+    wanted = arrays.map(numbers, number => numbered(number))
+    var lacking = copy wanted[..]
+    for block in Mpu.slots {
+      if lacking.find(block) is some(at) { _ = lacking.remove(at) }
+    }
+
+    writes = Mpu.writes
+    slots.load(wanted)
+    expect Mpu.writes - writes == lacking.size
+    for block in wanted {
+      expect Mpu.slots.count(held => held == block) == wanted.count(other => other == block)
+    }
+  }
+}
