@@ -1,12 +1,13 @@
 // A task switcher that stretches eight memory protection slots over any number of regions.
 //
-// A kernel provides the Mpu port, admits its tasks, and calls switch_to before it resumes one.
+// A kernel provides the Mpu port, admits its tasks, calls switch_to before it resumes one, and
+// calls handle_fault when the unit refuses an access.
 
 pub module
 
 import ./mpu { Block, slot_count }
 import ./src/range as ranges
-import ./src/slots { Resident, Slots }
+import ./src/slots { Position, Resident, Slots }
 import ./src/task as tasks { Plan }
 
 pub type Range = ranges.Range
@@ -17,17 +18,26 @@ pub type Uncoverable = ranges.Uncoverable
 // Tasks are numbered from 0, in the order that they were admitted.
 pub type TaskId = distinct Int
 
-pub type CannotRun = unknown_task(TaskId)
+pub type CannotRun = unknown_task(TaskId) | stopped(TaskId)
 
 pub CannotRun is Shown {
   fn text(self) -> Text {
     match self {
       :unknown_task(id) => "no task {Int(id)} has been admitted"
+      :stopped(id) => "task {Int(id)} was stopped for a stray access"
     }
   }
 }
 
-type Admitted { plan: Plan, resident: Resident }
+pub type FaultOutcome =
+  | retry            // The address is allowed now, so the task can repeat its access.
+  | stopped(TaskId)  // The access was a stray one. No task is running until the next switch.
+  | no_task          // No task was running, so the fault is the kernel's own.
+
+// A task's resident blocks begin with the pinned ones. Faults fill the other positions in turn,
+// from the last one down, so they evict the oldest block. The unit doesn't say which are being
+// used.
+type Admitted { plan: Plan, resident: Resident, next_victim: Position, is_stopped: Bool = false }
 
 pub unique type Switcher { tasks: List<Admitted>, slots: Slots, pub readonly running: TaskId? }
 
@@ -41,13 +51,35 @@ pub fn Switcher.admit(edit self, task: Task) -> TaskId fails Uncoverable | TooMa
   plan = Plan(task)
   var resident = [Block.off(); slot_count]
   for position, block in plan.pinned { resident[position] = block }
-  @tasks.push(Admitted { plan, resident })
+  @tasks.push(Admitted { plan, resident, next_victim: slot_count - 1 })
   TaskId(@tasks.size - 1)
 }
 
 // Gives the slots to a task, and writes only those that differ.
 pub fn Switcher.switch_to(edit self, id: TaskId) fails CannotRun uses mpu.Mpu {
   task = @tasks.get(Int(id)) else fail :unknown_task(id)
+  if task.is_stopped { fail :stopped(id) }
   @slots.load(task.resident)
   @running = id
+}
+
+// Takes the address of the byte that the unit refused. If the running task declared it, its block
+// is brought in, and otherwise the task is stopped for good.
+pub fn Switcher.handle_fault(edit self, address: u32) -> FaultOutcome uses mpu.Mpu {
+  id = @running else return :no_task
+  edit task = @tasks[Int(id)]
+  block = task.plan.cover.block_at(address) else {
+    task.is_stopped = true
+    @running = none
+    return :stopped(id)
+  }
+
+  // A fault that's reported twice mustn't evict anything, least of all if every slot is pinned.
+  if task.resident.any(held => held.allows(address)) { return :retry }
+
+  victim = task.next_victim
+  task.next_victim = if victim > task.plan.pinned.size { victim - 1 } else { slot_count - 1 }
+  task.resident[victim] = block
+  @slots.put(victim, block)
+  :retry
 }

@@ -1,5 +1,5 @@
 import ./mpu { Mpu, SimulatedMpu }
-import ./src/samples { first_islands, island, islands, small_stack }
+import ./src/samples { first_islands, island, islands, six_block_stack, small_stack }
 
 with Mpu = SimulatedMpu()
 
@@ -34,4 +34,69 @@ test "a refused task gets no id, and can't be switched to" {
 
   expect switcher.switch_to(TaskId(each(0, -1))) fails :unknown_task(_)
   expect switcher.running is none
+}
+
+fn running_alone(task: Task) -> Switcher {
+  var switcher = Switcher()
+  switcher.switch_to(switcher.admit(task))
+  switcher
+}
+
+fn reachable_islands() -> List<Int> {
+  List.filled_by(20, n => n).filter(n => Mpu.allows(island(n)))
+}
+
+test "faults fill the unused slots, and then evict the oldest block" {
+  var switcher = running_alone(Task { stack: small_stack, ranges: first_islands(20) })
+  expect reachable_islands().is_empty()
+  for n in 0..7 { expect switcher.handle_fault(island(n)) == :retry }
+  expect reachable_islands() == [0, 1, 2, 3, 4, 5, 6]
+  for n in 7..9 { expect switcher.handle_fault(island(n)) == :retry }
+  expect reachable_islands() == [2, 3, 4, 5, 6, 7, 8]
+}
+
+test "no number of faults evicts a stack block" {
+  var switcher = running_alone(Task { stack: six_block_stack, ranges: first_islands(20) })
+  for n in 0..20 {
+    expect switcher.handle_fault(island(n)) == :retry
+    for address in six_block_stack.start..six_block_stack.end by 32 { expect Mpu.allows(address) }
+  }
+
+  expect reachable_islands() == [18, 19]
+}
+
+test "a task gets back the blocks that it had faulted in" {
+  var switcher = running_alone(Task { stack: small_stack, ranges: first_islands(20) })
+  expect switcher.handle_fault(island(13)) == :retry
+  switcher.switch_to(switcher.admit(Task { stack: other_stack }))
+  expect reachable_islands().is_empty()
+  switcher.switch_to(TaskId(0))
+  expect reachable_islands() == [13]
+}
+
+test "a fault on a byte that's already allowed writes nothing" {
+  var switcher = running_alone(Task { stack: small_stack, ranges: first_islands(each(7, 20)) })
+  expect switcher.handle_fault(island(3)) == :retry
+  writes = Mpu.writes
+  expect switcher.handle_fault(each(island(3), u32(small_stack.start))) == :retry
+  expect Mpu.writes == writes
+}
+
+test "a stray access stops its task for good, and no other" {
+  var switcher = Switcher()
+  thief = switcher.admit(Task { stack: small_stack, is_urgent: each(false, true) })
+  owner = switcher.admit(Task { stack: other_stack })
+  switcher.switch_to(thief)
+  expect switcher.handle_fault(u32(other_stack.start)) == :stopped(thief)
+  expect switcher.running is none
+  expect switcher.handle_fault(u32(small_stack.start)) == :no_task
+
+  switcher.switch_to(owner)
+  expect switcher.switch_to(thief) fails CannotRun.stopped(thief)
+  expect switcher.running == owner and not Mpu.allows(small_stack.start)
+}
+
+test "a fault before the first switch is the kernel's" {
+  var switcher = Switcher()
+  expect switcher.handle_fault(0) == :no_task
 }
