@@ -46,6 +46,12 @@ pub fn Switcher.new() -> Switcher uses mpu.Mpu {
   Switcher { tasks: [], slots: Slots.cleared(), running: none }
 }
 
+pub fn Switcher.task_count(self) -> Size { @tasks.size }
+
+pub fn Switcher.is_stopped(self, id: TaskId) -> Bool {
+  @tasks.get(Int(id)) is some(task) and task.is_stopped
+}
+
 // Works out a task's blocks. It doesn't touch the unit, so a task can be added while another runs.
 pub fn Switcher.admit(edit self, task: Task) -> TaskId fails Uncoverable | TooManyBlocks {
   plan = Plan(task)
