@@ -1,5 +1,8 @@
+import random
 import ./eightslots { Range }
+import ./mpu { Block }
 import ./src/samples { first_islands, island, islands, six_block_stack, small_stack }
+import ./src/task { Plan }
 
 fn touch(island_number: Int) -> Step { :access(island(island_number), 4) }
 
@@ -67,4 +70,135 @@ test "a trace that names an unknown task isn't run at all" {
     unknown
   )
   expect simulation.run([touch(0)]) == Report { faults_by_task: [0], skipped_steps: 1 }
+}
+
+// Generated tasks share a small memory, so that their ranges often meet and overlap.
+const world_granules = 1024
+
+fn any_range(edit rng: random.Rng) -> Range {
+  start = 1 + rng.below(world_granules - 66)
+  Range(32 * start, 32 * (start + 1 + rng.below(1 << rng.below(7))))
+}
+
+// Admits four tasks, which have from 1 to about 20 blocks.
+fn admit_any_tasks(edit simulation: Simulation, edit rng: random.Rng) -> List<Task> {
+  common = List.filled_by(4, _ => any_range(edit rng))
+  var tasks = List<Task>()
+  while tasks.size < 4 {
+    own = List.filled_by(rng.below(14), _ => any_range(edit rng))
+    ranges = own + rng.sample(common, rng.below(4))
+    task = Task { stack: any_range(edit rng), ranges, is_urgent: rng.chance(0.4) }
+    _ = simulation.admit(task) catch TooManyBlocks.urgent_task(_) { continue }
+    tasks.push(task)
+  }
+
+  tasks
+}
+
+// Nearly every access starts in a range of its task, and a few of them cross that range's edge.
+fn any_trace(tasks: [Task], edit rng: random.Rng) -> List<Step> {
+  var steps = List<Step>()
+  for _ in 0..12 {
+    number = rng.below(tasks.size)
+    steps.push(:switch_to(TaskId(number)))
+    ranges = tasks[number].ranges + [tasks[number].stack]
+    for _ in 0..rng.below(25) {
+      range = ranges[rng.below(ranges.size)]
+      size = 1 + rng.below(32)
+      address = match rng.below(150) {
+        0 => range.start - 1
+        1 => range.end - size + 1
+        else => range.start + rng.below(range.end - range.start - size + 1)
+      }
+
+      steps.push(:access(u32(address), u8(size)))
+    }
+  }
+
+  steps
+}
+
+fn is_declared(task: Task, address: Int) -> Bool {
+  task.stack.start <= address < task.stack.end
+    or task.ranges.any(range => range.start <= address < range.end)
+}
+
+test "after every step, the unit allows the stack and nothing undeclared" (seed: u64) {
+  var rng = random.new(seed), simulation = Simulation()
+  tasks = admit_any_tasks(edit simulation, edit rng)
+  for step in any_trace(tasks, edit rng) {
+    report = simulation.run([step])
+    id = simulation.running else continue
+    task = tasks[Int(id)]
+    if task.is_urgent { expect report.faults() == 0 }
+    if step is :access(_, _) and report.slot_writes() == 0 { continue }
+    for address in 0..32 * world_granules by 32 {
+      if simulation.unit.allows(address) {
+        expect is_declared(task, address)
+      } else {
+        expect not task.stack.start <= address < task.stack.end
+      }
+    }
+  }
+}
+
+// The plain version of a task. It borrows its blocks from the real code, which other tests check,
+// and keeps those that were brought in as a queue.
+data PlainTask { task: Task, plan: Plan, queue: List<Block> = [] }
+
+fn PlainTask.loaded(self) -> List<Block> { @plan.pinned + @queue }
+
+// Returns the first stray byte, if there is one, and how many blocks were brought in.
+fn PlainTask.access(edit self, address: u32, size: AccessSize) -> (Int?, Int) {
+  bytes = List.filled_by(size, offset => Int(address) + offset)
+  var brought_in = 0
+  loop {
+    loaded = @loaded()
+    missing = bytes.first_where(byte => not loaded.any(block => block.allows(byte)))
+      else return (none, brought_in)
+
+    if not is_declared(@task, missing) { return (missing, brought_in) }
+    if loaded.size == 8 { _ = @queue.remove(0) }
+    @queue.extend(@plan.cover.blocks.filter(block => block.allows(missing)))
+    brought_in += 1
+  }
+}
+
+fn plain_run(tasks: [Task], steps: [Step]) -> Report {
+  var plain = tasks.map(task => PlainTask { task, plan: Plan(task) })
+  var report = Report { faults_by_task: tasks.map(_ => 0) }, slots = List<Block>(), turn = TaskId(0)
+  for number, step in steps {
+    if step is :switch_to(id) { turn = id }
+    if report.stops.any(stop => stop.task == turn) {
+      report.skipped_steps += 1
+      continue
+    }
+
+    match step {
+      :switch_to(_) => {
+        wanted = plain[Int(turn)].loaded()
+        kept = wanted.count(block => slots.has(block))
+        report.switch_writes += max(wanted.size, slots.size) - kept
+      }
+      :access(address, size) => {
+        (stray, brought_in) = plain[Int(turn)].access(address, size)
+        report.fault_writes += brought_in
+        report.faults_by_task[Int(turn)] += brought_in + Int(stray is not none)
+        if stray is some(byte) {
+          report.stops.push(Stop { task: turn, address: u32(byte), step: number })
+        }
+      }
+    }
+
+    slots = plain[Int(turn)].loaded()
+  }
+
+  report
+}
+
+test "a run's report matches the plain version's" (seed: u64) {
+  var rng = random.new(seed), simulation = Simulation()
+  tasks = admit_any_tasks(edit simulation, edit rng)
+  steps = any_trace(tasks, edit rng)
+  expect simulation.run(steps) == plain_run(tasks, steps)
 }
