@@ -18,9 +18,14 @@ pub fn Piece.has(self, address: Int) -> Bool { @start <= address < @end() }
 // A task switch mostly compares blocks, so each is packed into one word. From the lowest bit, that
 // has 8 bits for the eighths, the base's top 24 bits, and then the order.
 pub type Block { word: u64 } where 8 <= word >> 32 <= 32
+  claim (@word & 0xffff_ff00) % (1 << (@word >> 32)) == 0
 
 // What an unused slot holds. It allows nothing.
-pub fn Block.off() -> Block { Block { word: 8 << 32 } }
+pub fn Block.off() -> Block {
+  claim every address: Int { not result.allows(address) }
+
+  Block { word: 8 << 32 }
+}
 
 // The block's first address, which is a multiple of its size.
 pub fn Block.base(self) -> u32 { u32(@word & 0xffff_ff00) }
@@ -33,8 +38,7 @@ pub fn Block.eighths(self) -> u8 { u8(@word & 0xff) }
 
 pub fn Block.allows(self, address: Int) -> Bool {
   if address < @base() or address >= memory_size { return false }
-  eighth = (address - Int(@base())) >> (@order() - 3)
-  eighth < 8 and (@eighths() >> eighth) & 1 == 1
+  is_on(@eighths(), (address - Int(@base())) >> (@order() - 3))
 }
 
 pub Block is Equal
@@ -48,6 +52,8 @@ pub Block is Shown {
 
 // The largest block that can allow just this piece.
 internal fn Block.around(piece: Piece) -> Block {
+  claim every address: Int { result.allows(address) == piece.has(address) }
+
   order = min(piece.order + 3, 32)
   base = (u64(piece.start) >> order) << order
   Block { word: (u64(order) << 32) | base }.including(piece)
@@ -55,7 +61,7 @@ internal fn Block.around(piece: Piece) -> Block {
 
 // Whether the address is in one of the block's eighths, be it on or off.
 internal fn Block.reaches(self, address: u32) -> Bool {
-  @base() <= address and u64(address ^ @base()) >> @order() == 0
+  @base() <= address < Int(@base()) + (1 << @order())
 }
 
 // Whether the piece is made of whole eighths of this block.
@@ -67,8 +73,72 @@ internal fn Block.can_include(self, piece: Piece) -> Bool {
 internal fn Block.including(self, piece: Piece) -> Block {
   require @can_include(piece)
 
+  claim every address: Int {
+    result.allows(address) == (@allows(address) or piece.has(address))
+  }
+
+  added = @eighths_of(piece)
+  block = Block { word: @word | added }
+  prove block.base() == @base()
+    and block.order() == @order()
+    and block.eighths() == @eighths() | added
+  prove every n in 0..8 {
+    is_on(block.eighths(), n) == (is_on(@eighths(), n) or is_on(added, n))
+  }
+
+  block
+}
+
+fn Block.eighths_of(self, piece: Piece) -> u8 {
+  require @can_include(piece)
+
+  claim every address: Int {
+    piece.has(address)
+      == (@base() <= address < memory_size and is_on(result, (address - @base()) >> (@order() - 3)))
+  }
+
   eighth_order = @order() - 3
   first = Int(piece.start - @base()) >> eighth_order
   count = 1 << (piece.order - eighth_order)
-  Block { word: @word | (((u64(1) << count) - 1) << first) }
+  proof piece_is_aligned(piece)
+  proof piece_is_whole_eighths(@base(), @order(), piece.start, piece.order)
+  prove every address: Int {
+    piece.has(address)
+      == (@base() <= address < memory_size
+        and first <= (address - @base()) >> eighth_order < first + count)
+  } by {
+    cases eighth_order
+  }
+
+  run_of_eighths(first, count)
 }
+
+proof fn piece_is_aligned(piece: Piece) {
+  claim piece.start % (1 << piece.order) == 0 and piece.end() <= memory_size by {
+    cases piece.order
+  }
+}
+
+proof fn piece_is_whole_eighths(base: Int, order: Order, start: Int, piece_order: Order) {
+  require order >= 8, order - 3 <= piece_order <= order, 0 <= base <= start < base + (1 << order)
+  require base % (1 << order) == 0, start % (1 << piece_order) == 0
+
+  spec first = (start - base) >> (order - 3)
+  spec count = 1 << (piece_order - (order - 3))
+  claim first + count <= 8
+      and start == base + (first << (order - 3))
+      and start + (1 << piece_order) == base + ((first + count) << (order - 3)) by {
+    cases order
+    cases order - piece_order
+  }
+}
+
+fn run_of_eighths(first: Size, count: Size) -> u8 {
+  require first + count <= 8
+
+  claim every n in 0..8 { is_on(result, n) == (first <= n < first + count) }
+
+  u8(((1 << count) - 1) << first)
+}
+
+fn is_on(eighths: u8, n: Size) -> Bool { n < 8 and (eighths >> n) & 1 == 1 }

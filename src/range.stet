@@ -25,6 +25,14 @@ pub data Span { start: Int, end: Int }
 
 pub fn Span.has(self, address: Int) -> Bool { @start <= address < @end }
 
+pub spec fn in_ranges(ranges: [Range], address: Int) -> Bool {
+  any range in ranges { range.start <= address < range.end }
+}
+
+pub spec fn in_spans(spans: [Span], address: Int) -> Bool {
+  any span in spans { span.start <= address < span.end }
+}
+
 // Why no blocks allow exactly the bytes of some ranges.
 pub type Uncoverable =
   | invalid_range(Range)  // It runs backward, or leaves the address space.
@@ -46,12 +54,25 @@ pub fn address_text(address: Int) -> Text {
 // Returns the same bytes as spans, in order and with gaps between them. Edges are only tested after
 // merging, since two ranges that meet inside a granule can still be covered together.
 pub fn to_spans(ranges: [Range]) -> List<Span> fails Uncoverable {
+  claim if succeeds {
+    every address: Int { in_spans(result, address) == in_ranges(ranges, address) }
+  }
+
+  claim (fails :invalid_range(_)) == ranges.any(range => not range.is_in_memory())
+  claim if fails :ragged_edge(edge) {
+    edge % 32 != 0 and in_ranges(ranges, edge - 1) != in_ranges(ranges, edge)
+  }
+
   if ranges.first_where(range => not range.is_in_memory()) is some(range) {
     fail :invalid_range(range)
   }
 
   var spans = List<Span>()
-  for range in merged(ranges) {
+  joined = merged(ranges)
+  for at, range in joined {
+    invariant spans.size == at
+    invariant every i, span in spans { span.start == joined[i].start and span.end == joined[i].end }
+
     if range.start % granule != 0 { fail :ragged_edge(range.start) }
     if range.end % granule != 0 { fail :ragged_edge(range.end) }
     spans.push(Span { start: range.start, end: range.end })
@@ -60,10 +81,29 @@ pub fn to_spans(ranges: [Range]) -> List<Span> fails Uncoverable {
   spans
 }
 
+spec fn are_apart(ranges: [Range]) -> Bool {
+  every i, range in ranges {
+    range.start < range.end and every j in 0..i { ranges[j].end < range.start }
+  }
+}
+
 // Sorts the ranges, joins those that overlap or touch, and drops the empty ones.
 fn merged(ranges: [Range]) -> List<Range> {
+  claim every address: Int { in_ranges(result, address) == in_ranges(ranges, address) }
+  claim are_apart(result)
+
+  sorted = ranges.sorted_by(range => range.start)
   var joined = List<Range>()
-  for range in ranges.sorted_by(range => range.start) {
+  for at, range in sorted {
+    invariant are_apart(joined)
+    invariant every done in joined {
+      every i in at..sorted.size { done.start <= sorted[i].start }
+    }
+
+    invariant every address: Int {
+      in_ranges(joined, address) == in_ranges(sorted[..at], address)
+    }
+
     if range.end <= range.start { continue }
     last = joined.size - 1
     if last >= 0 and range.start <= joined[last].end {
