@@ -41,6 +41,10 @@ pub fn Block.allows(self, address: Int) -> Bool {
   is_on(@eighths(), (address - Int(@base())) >> (@order() - 3))
 }
 
+pub spec fn in_blocks(blocks: [Block], address: Int) -> Bool {
+  any block in blocks { block.allows(address) }
+}
+
 pub Block is Equal
 
 pub Block is Shown {

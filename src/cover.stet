@@ -5,19 +5,34 @@
 // still uncovered needs one of those four, and the largest is never a worse choice, since it can
 // include every uncovered piece that the other three can.
 
-import ./block { Block, Order, Piece }
-import ./range { Span }
+import ./block { Block, Order, Piece, in_blocks }
+import ./range { Span, are_in_order, in_spans }
 
 // The pieces are in order of address, and owners says which block each of them went into.
 pub type Cover { pub readonly blocks: List<Block>, pieces: List<Piece>, owners: List<Size?> }
+  claim are_sorted(@pieces) and are_owned_by(@blocks, @pieces, @owners)
+  claim every owner in @owners { owner is not none }
+  claim every block in @blocks { is_made_of(block, @pieces) }
 
 pub fn Cover.new(spans: [Span]) -> Cover {
+  proved require are_in_order(spans)
+
+  claim every address: Int {
+    in_blocks(result.blocks, address) == in_spans(spans, address)
+  }
+
   pieces = cut_into_pieces(spans)
   var smallest_first = List.filled_by(pieces.size, i => Size(i))
+  prove every i in 0..pieces.size { smallest_first[i] == i and smallest_first.has(i) }
   smallest_first.sort_by_int(i => pieces[i].order)
+  prove every i in 0..pieces.size { smallest_first.has(i) }
 
   var blocks = List<Block>(), owners: List<Size?> = List.filled(pieces.size, none)
-  for seed in smallest_first {
+  for at, seed in smallest_first {
+    invariant are_owned_by(blocks, pieces, owners)
+    invariant every i in 0..at { owners[smallest_first[i]] is not none }
+    invariant every block in blocks { is_made_of(block, pieces) }
+
     if owners[seed] is none { blocks.push(gather(pieces, seed, blocks.size, edit owners)) }
   }
 
@@ -26,16 +41,35 @@ pub fn Cover.new(spans: [Span]) -> Cover {
 
 // Returns the block that allows this address, if one does.
 pub fn Cover.block_at(self, address: u32) -> Block? {
+  claim (result is not none) == in_blocks(@blocks, address)
+  claim if result is some(block) { @blocks.has(block) and block.allows(address) }
+
   after = @pieces.partition_point(piece => piece.start <= address)
   if after == 0 or not @pieces[after - 1].has(address) { return none }
   @blocks[@owners[after - 1] else panic("every piece goes into a block")]
 }
 
 fn cut_into_pieces(spans: [Span]) -> List<Piece> {
+  proved require are_in_order(spans)
+
+  claim are_sorted(result)
+  claim every address: Int { in_pieces(result, address) == in_spans(spans, address) }
+
   var pieces = List<Piece>()
-  for span in spans {
+  for at, span in spans {
+    invariant are_sorted(pieces)
+    invariant every piece in pieces { at > 0 and piece.end() <= spans[at - 1].end }
+    invariant every address: Int { in_pieces(pieces, address) == in_spans(spans[..at], address) }
+
     var start = span.start
     while start < span.end {
+      invariant span.start <= start <= span.end and are_sorted(pieces)
+      invariant every done in pieces { done.end() <= start }
+      invariant every address: Int {
+        in_pieces(pieces, address)
+          == (in_spans(spans[..at], address) or span.start <= address < start)
+      }
+
       piece = first_piece(Span { start, end: span.end })
       pieces.push(piece)
       start = piece.end()
@@ -47,6 +81,8 @@ fn cut_into_pieces(spans: [Span]) -> List<Piece> {
 
 // The largest piece that the span begins with.
 fn first_piece(span: Span) -> Piece {
+  claim result.start == span.start and span.start < result.end() <= span.end
+
   start = u32(span.start)
   order: Order = min(start.trailing_zeros(), (span.end - span.start).bit_width() - 1)
   Piece { start, order }
@@ -55,10 +91,22 @@ fn first_piece(span: Span) -> Piece {
 // Makes the block around pieces[seed], and gives it every piece without an owner that it can
 // include. Those are all next to the seed.
 fn gather(pieces: [Piece], seed: Size, owner: Size, edit owners: [Size?]) -> Block {
+  require owners.size == pieces.size, seed < pieces.size
+
+  claim is_made_of(result, pieces) and owners[seed] == owner
+  claim every i, piece in pieces {
+    owners[i] == (old owners)[i] or owners[i] == owner and holds(result, piece)
+  }
+
   var block = Block.around(pieces[seed]), first = seed
   owners[seed] = owner
   while first > 0 and block.reaches(pieces[first - 1].start) { first -= 1 }
   for i in first..pieces.size {
+    invariant is_made_of(block, pieces) and owners[seed] == owner
+    invariant every j, piece in pieces {
+      owners[j] == (old owners)[j] or owners[j] == owner and holds(block, piece)
+    }
+
     if not block.reaches(pieces[i].start) { break }
     if owners[i] is none and block.can_include(pieces[i]) {
       block = block.including(pieces[i])
@@ -67,4 +115,32 @@ fn gather(pieces: [Piece], seed: Size, owner: Size, edit owners: [Size?]) -> Blo
   }
 
   block
+}
+
+spec fn in_pieces(pieces: [Piece], address: Int) -> Bool {
+  any piece in pieces { piece.has(address) }
+}
+
+spec fn are_sorted(pieces: [Piece]) -> Bool {
+  every i, piece in pieces {
+    every j in 0..i { pieces[j].end() <= piece.start }
+  }
+}
+
+spec fn holds(block: Block, piece: Piece) -> Bool {
+  every address: Int {
+    if piece.has(address) { block.allows(address) }
+  }
+}
+
+spec fn is_made_of(block: Block, pieces: [Piece]) -> Bool {
+  every address: Int {
+    if block.allows(address) { in_pieces(pieces, address) }
+  }
+}
+
+spec fn are_owned_by(blocks: [Block], pieces: [Piece], owners: [Size?]) -> Bool {
+  owners.size == pieces.size and every i, piece in pieces {
+    if owners[i] is some(owner) { owner < blocks.size and holds(blocks[owner], piece) }
+  }
 }

@@ -33,6 +33,12 @@ pub spec fn in_spans(spans: [Span], address: Int) -> Bool {
   any span in spans { span.start <= address < span.end }
 }
 
+pub spec fn are_in_order(spans: [Span]) -> Bool {
+  every i, span in spans {
+    every j in 0..i { spans[j].end < span.start }
+  }
+}
+
 // Why no blocks allow exactly the bytes of some ranges.
 pub type Uncoverable =
   | invalid_range(Range)  // It runs backward, or leaves the address space.
@@ -58,6 +64,7 @@ pub fn to_spans(ranges: [Range]) -> List<Span> fails Uncoverable {
     every address: Int { in_spans(result, address) == in_ranges(ranges, address) }
   }
 
+  claim if succeeds { are_in_order(result) }
   claim (fails :invalid_range(_)) == ranges.any(range => not range.is_in_memory())
   claim if fails :ragged_edge(edge) {
     edge % 32 != 0 and in_ranges(ranges, edge - 1) != in_ranges(ranges, edge)
