@@ -5,7 +5,8 @@
 
 pub module
 
-import ./mpu { Block, slot_count }
+import ./mpu { Block, Mpu, slot_count }
+import ./src/block { in_blocks }
 import ./src/range as ranges
 import ./src/slots { Position, Resident, Slots }
 import ./src/task as tasks { Plan }
@@ -38,11 +39,28 @@ pub type FaultOutcome =
 // from the last one down, so they evict the oldest block. The unit doesn't say which are being
 // used.
 type Admitted { plan: Plan, resident: Resident, next_victim: Position, is_stopped: Bool = false }
+  claim every position, block in @plan.pinned { @resident[position] == block }
+  claim every address: Int {
+    if in_blocks(@resident, address) { @plan.task.declares(address) }
+  }
+  claim @next_victim >= @plan.pinned.size or @plan.pinned.size == slot_count
 
 pub unique type Switcher { tasks: List<Admitted>, slots: Slots, pub readonly running: TaskId? }
+  claim if @running is some(id) {
+    @tasks.get(Int(id)) is some(task) and not task.is_stopped and @slots.held == task.resident
+  }
+
+  // No task's ranges ever change, and one that was stopped stays so.
+  claim every method {
+    every number, before in old @tasks {
+      @tasks.get(number) is some(now)
+        and identical(now.plan.task, before.plan.task)
+        and (now.is_stopped or not before.is_stopped)
+    }
+  }
 
 // Takes over the unit, and switches all of its slots off.
-pub fn Switcher.new() -> Switcher uses mpu.Mpu {
+pub fn Switcher.new() -> Switcher uses Mpu {
   Switcher { tasks: [], slots: Slots.cleared(), running: none }
 }
 
@@ -54,6 +72,18 @@ pub fn Switcher.is_stopped(self, id: TaskId) -> Bool {
 
 // Works out a task's blocks. It doesn't touch the unit, so a task can be added while another runs.
 pub fn Switcher.admit(edit self, task: Task) -> TaskId fails Uncoverable | TooManyBlocks {
+  claim if succeeds {
+    Int(result) == old @task_count()
+      and identical(@declared(result), some(task))
+      and not @is_stopped(result)
+  } else {
+    identical(self, old self)
+  }
+
+  claim if fails Uncoverable.ragged_edge(edge) {
+    edge % 32 != 0 and task.declares(edge - 1) != task.declares(edge)
+  }
+
   plan = Plan(task)
   var resident = [Block.off(); slot_count]
   for position, block in plan.pinned { resident[position] = block }
@@ -62,7 +92,11 @@ pub fn Switcher.admit(edit self, task: Task) -> TaskId fails Uncoverable | TooMa
 }
 
 // Gives the slots to a task, and writes only those that differ.
-pub fn Switcher.switch_to(edit self, id: TaskId) fails CannotRun uses mpu.Mpu {
+pub fn Switcher.switch_to(edit self, id: TaskId) fails CannotRun uses Mpu {
+  claim succeeds == (0 <= Int(id) < @task_count() and not @is_stopped(id))
+  claim if succeeds { @running == id } else { identical(self, old self) }
+  claim identical(@tasks, old @tasks)
+
   task = @tasks.get(Int(id)) else fail :unknown_task(id)
   if task.is_stopped { fail :stopped(id) }
   @slots.load(task.resident)
@@ -71,7 +105,21 @@ pub fn Switcher.switch_to(edit self, id: TaskId) fails CannotRun uses mpu.Mpu {
 
 // Takes the address of the byte that the unit refused. If the running task declared it, its block
 // is brought in, and otherwise the task is stopped for good.
-pub fn Switcher.handle_fault(edit self, address: u32) -> FaultOutcome uses mpu.Mpu {
+pub fn Switcher.handle_fault(edit self, address: u32) -> FaultOutcome uses Mpu {
+  claim if old @running is some(id) and (old self).declared(id) is some(declared) {
+    if declared.declares(address) {
+      result == :retry and @running == id and @allows(address)
+    } else {
+      result == :stopped(id) and @running is none
+    }
+  } else {
+    result == :no_task
+  }
+
+  claim every id: TaskId {
+    @is_stopped(id) == ((old self).is_stopped(id) or result == :stopped(id))
+  }
+
   id = @running else return :no_task
   edit task = @tasks[Int(id)]
   block = task.plan.cover.block_at(address) else {
@@ -88,4 +136,24 @@ pub fn Switcher.handle_fault(edit self, address: u32) -> FaultOutcome uses mpu.M
   task.resident[victim] = block
   @slots.put(victim, block)
   :retry
+}
+
+// The task that was admitted under this id.
+pub spec fn Switcher.declared(self, id: TaskId) -> Task? {
+  if @tasks.get(Int(id)) is some(task) { task.plan.task } else { none }
+}
+
+// Whether one of the blocks that the switcher has put in the slots allows this address.
+pub spec fn Switcher.allows(self, address: Int) -> Bool { in_blocks(@slots.held, address) }
+
+// The running task can touch nothing that it didn't declare, and can always touch its stack. If
+// it's urgent, it can touch all that it declared, with no fault.
+pub proof fn running_task_is_protected(switcher: Switcher, address: Int) {
+  claim if switcher.running is some(id) {
+    switcher.declared(id) is some(task)
+      and not switcher.is_stopped(id)
+      and (if switcher.allows(address) { task.declares(address) })
+      and (if task.stack.start <= address < task.stack.end { switcher.allows(address) })
+      and (if task.is_urgent and task.declares(address) { switcher.allows(address) })
+  }
 }

@@ -41,6 +41,17 @@ pub fn Block.allows(self, address: Int) -> Bool {
   is_on(@eighths(), (address - Int(@base())) >> (@order() - 3))
 }
 
+// Every other claim is in terms of `allows`, so this ties it to how hardware reads a block.
+pub proof fn allows_just_its_eighths(block: Block, address: Int) {
+  spec size = 1 << block.order()
+  claim block.base() % size == 0 and block.base() + size <= 1 << 32 by { cases block.order() }
+  claim block.allows(address)
+      == (block.base() <= address < block.base() + size
+        and (block.eighths() >> ((address - block.base()) / (size / 8))) & 1 == 1) by {
+    cases block.order()
+  }
+}
+
 pub spec fn in_blocks(blocks: [Block], address: Int) -> Bool {
   any block in blocks { block.allows(address) }
 }

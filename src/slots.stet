@@ -11,19 +11,26 @@ pub type Position = Int where 0 <= it < slot_count
 // The block at each position of `held` is in the slot that slot_of has at that position. A copy
 // would go stale as soon as the original wrote a slot.
 pub unique type Slots { pub readonly held: Resident, slot_of: [Slot; slot_count] }
+  claim every slot in 0..slot_count { @slot_of.count_of(slot) == 1 }
 
 // Switches every slot off, since a boot loader may have left anything in them.
 pub fn Slots.cleared() -> Slots {
+  claim every block in result.held { block == Block.off() }
+
   for slot in 0..slot_count { Mpu.write(slot, Block.off()) }
   Slots { held: [Block.off(); slot_count], slot_of: [0, 1, 2, 3, 4, 5, 6, 7] }
 }
 
 pub fn Slots.load(edit self, wanted: Resident) {
+  claim @held == wanted
+
   @line_up(wanted)
   for position, block in wanted { @put(position, block) }
 }
 
 pub fn Slots.put(edit self, position: Position, block: Block) {
+  claim @held == (old @held).with_item_at(position, block)
+
   if @held[position] == block { return }
   Mpu.write(@slot_of[position], block)
   @held[position] = block

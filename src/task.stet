@@ -1,13 +1,17 @@
 // What a task declares, whether it's admitted, and which of its blocks are pinned.
 
 import ../mpu { slot_count }
-import ./block { Block }
+import ./block { Block, in_blocks }
 import ./cover { Cover }
-import ./range { Range, Span, Uncoverable, granule, to_spans }
+import ./range { Range, Span, Uncoverable, granule, in_ranges, in_spans, to_spans }
 
 // A task may touch its stack and its other ranges. They can be in any order, and can overlap each
 // other and those of other tasks.
 pub data Task { stack: Range, ranges: List<Range> = [], is_urgent: Bool = false }
+
+pub spec fn Task.declares(self, address: Int) -> Bool {
+  @stack.start <= address < @stack.end or in_ranges(@ranges, address)
+}
 
 // One access can straddle two blocks, and would fault forever if they had to share a slot.
 const max_stack_blocks = slot_count - 2
@@ -27,24 +31,49 @@ pub TooManyBlocks is Shown {
 
 // The blocks of an admitted task. Those that are pinned are in the slots whenever it runs, and any
 // other part of its cover is brought in by a fault.
-pub type Plan { pub readonly pinned: List<Block>, pub readonly cover: Cover }
-  where pinned.size <= slot_count
+pub type Plan {
+  pub readonly pinned: List<Block>,
+  pub readonly cover: Cover,
+  pub readonly task: ProofOnly<Task>,
+} where pinned.size <= slot_count
+  claim every address: Int { in_blocks(@cover.blocks, address) == @task.declares(address) }
+  claim every address: Int {
+    if in_blocks(@pinned, address) { @task.declares(address) }
+  }
+  claim every address in @task.stack.start..@task.stack.end { in_blocks(@pinned, address) }
+  claim @pinned == @cover.blocks or not @task.is_urgent and @pinned.size <= 6
 
 pub fn Plan.new(task: Task) -> Plan fails Uncoverable | TooManyBlocks {
-  cover = Cover(to_spans(task.ranges + [task.stack]))
-  if cover.blocks.size <= slot_count { return Plan { pinned: cover.blocks, cover } }
+  claim if succeeds { identical(result.task, task) }
+
+  spans = to_spans(task.ranges + [task.stack])
+  prove every address: Int { in_spans(spans, address) == task.declares(address) }
+  cover = Cover(spans)
+  if cover.blocks.size <= slot_count {
+    return Plan { pinned: cover.blocks, cover, task: proof_only(task) }
+  }
+
   if task.is_urgent { fail TooManyBlocks.urgent_task(cover.blocks.size) }
 
   // The whole cover may spread the stack over more blocks than it needs by itself.
   pinned = stack_blocks(task.stack)
   if pinned.size > max_stack_blocks { fail TooManyBlocks.stack(pinned.size) }
-  Plan { pinned, cover }
+  prove if task.stack.start < task.stack.end {
+    in_spans(spans, task.stack.start) and in_spans(spans, task.stack.end - 1)
+  }
+
+  Plan { pinned, cover, task: proof_only(task) }
 }
 
 // The blocks for each granule that the stack lies in. If it ends inside one, the task has declared
 // the rest of that granule too, or it would have been refused.
 fn stack_blocks(stack: Range) -> List<Block> {
   require stack.is_in_memory()
+
+  claim every address: Int {
+    in_blocks(result, address)
+      == (stack.start < stack.end and stack.start / 32 * 32 <= address < (stack.end + 31) / 32 * 32)
+  }
 
   if stack.start == stack.end { return [] }
   Cover([Span { start: stack.start.round_down(granule), end: stack.end.round_up(granule) }]).blocks
