@@ -146,6 +146,15 @@ pub spec fn Switcher.declared(self, id: TaskId) -> Task? {
 // Whether one of the blocks that the switcher has put in the slots allows this address.
 pub spec fn Switcher.allows(self, address: Int) -> Bool { in_blocks(@slots.held, address) }
 
+// Whether a unit's slots hold just what the switcher remembers putting there.
+pub spec fn Switcher.matches(self, unit: [Block; slot_count]) -> Bool {
+  claim if result {
+    every address: Int { in_blocks(unit, address) == @allows(address) }
+  }
+
+  @slots.matches(unit)
+}
+
 // The running task can touch nothing that it didn't declare, and can always touch its stack. If
 // it's urgent, it can touch all that it declared, with no fault.
 pub proof fn running_task_is_protected(switcher: Switcher, address: Int) {

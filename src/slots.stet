@@ -1,7 +1,7 @@
 // Remembers what the unit holds, so that as few slots as possible are written.
 
 import ../mpu { Mpu, Slot, slot_count }
-import ./block { Block }
+import ./block { Block, in_blocks }
 
 // The blocks that a task has in the unit. Their positions aren't slot numbers, since a block that
 // two tasks share stays in its slot wherever each of them lists it.
@@ -11,7 +11,20 @@ pub type Position = Int where 0 <= it < slot_count
 // The block at each position of `held` is in the slot that slot_of has at that position. A copy
 // would go stale as soon as the original wrote a slot.
 pub unique type Slots { pub readonly held: Resident, slot_of: [Slot; slot_count] }
-  claim every slot in 0..slot_count { @slot_of.count_of(slot) == 1 }
+  claim every slot in 0..slot_count { @slot_of.has(slot) }
+  claim every i, slot in @slot_of {
+    every j in 0..i { @slot_of[j] != slot }
+  }
+
+pub spec fn Slots.matches(self, unit: [Block; slot_count]) -> Bool {
+  every position, slot in @slot_of { unit[slot] == @held[position] }
+}
+
+pub proof fn matching_unit_allows_the_same(slots: Slots, unit: [Block; slot_count], address: Int) {
+  require slots.matches(unit)
+
+  claim in_blocks(unit, address) == in_blocks(slots.held, address)
+}
 
 // Switches every slot off, since a boot loader may have left anything in them.
 pub fn Slots.cleared() -> Slots {
@@ -38,6 +51,10 @@ pub fn Slots.put(edit self, position: Position, block: Block) {
 
 // Moves each wanted block that's already held to its wanted position, which takes no write.
 fn Slots.line_up(edit self, wanted: Resident) {
+  claim every unit: [Block; slot_count] {
+    if (old self).matches(unit) { @matches(unit) }
+  }
+
   for to in 0..slot_count {
     if @held[to] == wanted[to] { continue }
     for from in 0..slot_count {
