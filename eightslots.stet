@@ -84,6 +84,9 @@ pub fn Switcher.admit(edit self, task: Task) -> TaskId fails Uncoverable | TooMa
     edge % 32 != 0 and task.declares(edge - 1) != task.declares(edge)
   }
 
+  claim never panics
+  claim terminates
+
   plan = Plan(task)
   var resident = [Block.off(); slot_count]
   for position, block in plan.pinned { resident[position] = block }
@@ -96,6 +99,8 @@ pub fn Switcher.switch_to(edit self, id: TaskId) fails CannotRun uses Mpu {
   claim succeeds == (0 <= Int(id) < @task_count() and not @is_stopped(id))
   claim if succeeds { @running == id } else { identical(self, old self) }
   claim identical(@tasks, old @tasks)
+  claim never panics except [mpu.SimulatedMpu.write]  // Its count of writes has a guard.
+  claim terminates
 
   task = @tasks.get(Int(id)) else fail :unknown_task(id)
   if task.is_stopped { fail :stopped(id) }
@@ -119,6 +124,9 @@ pub fn Switcher.handle_fault(edit self, address: u32) -> FaultOutcome uses Mpu {
   claim every id: TaskId {
     @is_stopped(id) == ((old self).is_stopped(id) or result == :stopped(id))
   }
+
+  claim never panics except [mpu.SimulatedMpu.write]  // Its count of writes has a guard.
+  claim terminates
 
   id = @running else return :no_task
   edit task = @tasks[Int(id)]

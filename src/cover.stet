@@ -6,7 +6,7 @@
 // include every uncovered piece that the other three can.
 
 import ./block { Block, Order, Piece, in_blocks }
-import ./range { Span, are_in_order, in_spans }
+import ./range { Span, are_in_order, granule, in_spans }
 
 // The pieces are in order of address, and owners says which block each of them went into.
 pub type Cover { pub readonly blocks: List<Block>, pieces: List<Piece>, owners: List<Size?> }
@@ -63,6 +63,8 @@ fn cut_into_pieces(spans: [Span]) -> List<Piece> {
 
     var start = span.start
     while start < span.end {
+      decreases span.end - start
+      invariant start % granule == 0
       invariant span.start <= start <= span.end and are_sorted(pieces)
       invariant every done in pieces { done.end() <= start }
       invariant every address: Int {
@@ -82,6 +84,7 @@ fn cut_into_pieces(spans: [Span]) -> List<Piece> {
 // The largest piece that the span begins with.
 fn first_piece(span: Span) -> Piece {
   claim result.start == span.start and span.start < result.end() <= span.end
+  claim result.end() % granule == 0
 
   start = u32(span.start)
   order: Order = min(start.trailing_zeros(), (span.end - span.start).bit_width() - 1)

@@ -98,6 +98,7 @@ spec fn are_apart(ranges: [Range]) -> Bool {
 fn merged(ranges: [Range]) -> List<Range> {
   claim every address: Int { in_ranges(result, address) == in_ranges(ranges, address) }
   claim are_apart(result)
+  claim if ranges.all(range => range.is_in_memory()) { result.all(range => range.is_in_memory()) }
 
   sorted = ranges.sorted_by(range => range.start)
   var joined = List<Range>()
