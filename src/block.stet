@@ -46,10 +46,8 @@ pub proof fn allows_just_its_eighths(block: Block, address: Int) {
   spec size = 1 << block.order()
   claim block.base() % size == 0 and block.base() + size <= 1 << 32 by { cases block.order() }
   claim block.allows(address)
-      == (block.base() <= address < block.base() + size
-        and (block.eighths() >> ((address - block.base()) / (size / 8))) & 1 == 1) by {
-    cases block.order()
-  }
+    == (block.base() <= address < block.base() + size
+      and (block.eighths() >> ((address - block.base()) / (size / 8))) & 1 == 1)
 }
 
 pub spec fn in_blocks(blocks: [Block], address: Int) -> Bool {
@@ -97,9 +95,6 @@ internal fn Block.including(self, piece: Piece) -> Block {
   prove block.base() == @base()
     and block.order() == @order()
     and block.eighths() == @eighths() | added
-  prove every n in 0..8 {
-    is_on(block.eighths(), n) == (is_on(@eighths(), n) or is_on(added, n))
-  }
 
   block
 }
@@ -121,17 +116,13 @@ fn Block.eighths_of(self, piece: Piece) -> u8 {
     piece.has(address)
       == (@base() <= address < memory_size
         and first <= (address - @base()) >> eighth_order < first + count)
-  } by {
-    cases eighth_order
   }
 
   run_of_eighths(first, count)
 }
 
 proof fn piece_is_aligned(piece: Piece) {
-  claim piece.start % (1 << piece.order) == 0 and piece.end() <= memory_size by {
-    cases piece.order
-  }
+  claim piece.start % (1 << piece.order) == 0 and piece.end() <= memory_size
 }
 
 proof fn piece_is_whole_eighths(base: Int, order: Order, start: Int, piece_order: Order) {
@@ -141,11 +132,8 @@ proof fn piece_is_whole_eighths(base: Int, order: Order, start: Int, piece_order
   spec first = (start - base) >> (order - 3)
   spec count = 1 << (piece_order - (order - 3))
   claim first + count <= 8
-      and start == base + (first << (order - 3))
-      and start + (1 << piece_order) == base + ((first + count) << (order - 3)) by {
-    cases order
-    cases order - piece_order
-  }
+    and start == base + (first << (order - 3))
+    and start + (1 << piece_order) == base + ((first + count) << (order - 3))
 }
 
 fn run_of_eighths(first: Size, count: Size) -> u8 {

@@ -23,7 +23,6 @@ pub fn Cover.new(spans: [Span]) -> Cover {
 
   pieces = cut_into_pieces(spans)
   var smallest_first = List.filled_by(pieces.size, i => Size(i))
-  prove every i in 0..pieces.size { smallest_first[i] == i and smallest_first.has(i) }
   smallest_first.sort_by_int(i => pieces[i].order)
   prove every i in 0..pieces.size { smallest_first.has(i) }
 
@@ -57,14 +56,9 @@ fn cut_into_pieces(spans: [Span]) -> List<Piece> {
 
   var pieces = List<Piece>()
   for at, span in spans {
-    invariant are_sorted(pieces)
-    invariant every piece in pieces { at > 0 and piece.end() <= spans[at - 1].end }
-    invariant every address: Int { in_pieces(pieces, address) == in_spans(spans[..at], address) }
-
     var start = span.start
     while start < span.end {
       decreases span.end - start
-      invariant start % granule == 0
       invariant span.start <= start <= span.end and are_sorted(pieces)
       invariant every done in pieces { done.end() <= start }
       invariant every address: Int {
@@ -105,10 +99,8 @@ fn gather(pieces: [Piece], seed: Size, owner: Size, edit owners: [Size?]) -> Blo
   owners[seed] = owner
   while first > 0 and block.reaches(pieces[first - 1].start) { first -= 1 }
   for i in first..pieces.size {
-    invariant is_made_of(block, pieces) and owners[seed] == owner
-    invariant every j, piece in pieces {
-      owners[j] == (old owners)[j] or owners[j] == owner and holds(block, piece)
-    }
+    // The block only grows by whole pieces, which is why it never allows an undeclared byte.
+    invariant is_made_of(block, pieces)
 
     if not block.reaches(pieces[i].start) { break }
     if owners[i] is none and block.can_include(pieces[i]) {

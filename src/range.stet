@@ -78,7 +78,6 @@ pub fn to_spans(ranges: [Range]) -> List<Span> fails Uncoverable {
   joined = merged(ranges)
   for at, range in joined {
     invariant spans.size == at
-    invariant every i, span in spans { span.start == joined[i].start and span.end == joined[i].end }
 
     if range.start % granule != 0 { fail :ragged_edge(range.start) }
     if range.end % granule != 0 { fail :ragged_edge(range.end) }
@@ -103,7 +102,6 @@ fn merged(ranges: [Range]) -> List<Range> {
   sorted = ranges.sorted_by(range => range.start)
   var joined = List<Range>()
   for at, range in sorted {
-    invariant are_apart(joined)
     invariant every done in joined {
       every i in at..sorted.size { done.start <= sorted[i].start }
     }

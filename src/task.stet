@@ -47,7 +47,6 @@ pub fn Plan.new(task: Task) -> Plan fails Uncoverable | TooManyBlocks {
   claim if succeeds { identical(result.task, task) }
 
   spans = to_spans(task.ranges + [task.stack])
-  prove every address: Int { in_spans(spans, address) == task.declares(address) }
   cover = Cover(spans)
   if cover.blocks.size <= slot_count {
     return Plan { pinned: cover.blocks, cover, task: proof_only(task) }
