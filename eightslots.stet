@@ -84,6 +84,7 @@ pub fn Switcher.admit(edit self, task: Task) -> TaskId fails Uncoverable | TooMa
     edge % 32 != 0 and task.declares(edge - 1) != task.declares(edge)
   }
 
+  claim @running == old @running and identical(@tasks[..old @tasks.size], old @tasks)
   claim never panics
   claim terminates
 

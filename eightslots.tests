@@ -36,6 +36,13 @@ test "a refused task gets no id, and can't be switched to" {
   expect switcher.running is none
 }
 
+test "a task can be admitted while another runs" {
+  var switcher = running_alone(Task { stack: small_stack })
+  writes = Mpu.writes
+  expect switcher.admit(Task { stack: other_stack }) == TaskId(1)
+  expect switcher.running == TaskId(0) and Mpu.writes == writes
+}
+
 fn running_alone(task: Task) -> Switcher {
   var switcher = Switcher()
   switcher.switch_to(switcher.admit(task))
