@@ -14,3 +14,14 @@
 5. An urgent task is admitted only if all its blocks fit in the slots together, and it never faults on its own bytes.
 6. A task switch writes only the slots that differ.
 7. A task that was stopped never runs again.
+
+## Other rules that a user would notice
+- A task's stack counts as one of its ranges. Ranges may overlap, within a task or between tasks. An empty range declares nothing, and an empty stack pins nothing.
+- A block that two tasks both have stays in its slot at a switch between them. It has to be the same block, with the same eighths on.
+- A task with more than eight blocks starts with only its stack in the slots. It keeps what it has faulted in from one turn to the next.
+- A fault on a byte that the slots already allow writes nothing, and the task retries.
+- Stopping a task writes no slot. Its blocks go at the next switch.
+- A `TaskId` only means something to the switcher or simulation that gave it.
+- A simulated access is one load or store of 1 to 32 bytes, and wraps around at the top of memory.
+- A run's fault counts include stray accesses. Its writes leave out the eight that clear the unit at the start.
+- A run skips, and counts, each switch to a stopped task and each access while no task is running.

@@ -1,3 +1,97 @@
 # eightslots
 
-A task switcher that stretches a small processor's eight memory protection slots over many regions. SPEC.md describes it.
+A task switcher for a small processor with no paging and eight memory protection slots. Each slot guards an aligned power-of-two block, whose eighths can be switched off.
+
+You give it each task's byte ranges. It covers them exactly with the fewest blocks, and at a switch it writes only the slots that differ. If a task's blocks all fit, they're all pinned, and it never faults on its own bytes. An urgent task is admitted only then. Any other task has its stack pinned, and its other blocks are brought in on faults.
+
+Add it to a program with `stet add DIR terminal/eightslots`, where DIR is this folder.
+
+## Simulate a run
+
+```stet
+import terminal/eightslots { Range, Task }
+import terminal/eightslots/simulation { Simulation }
+
+fn main() {
+  var board = Simulation()
+  keypad = Range(0x4001_0000, 0x4001_0400)  // A range leaves out its end.
+  pin_pad = board.admit(Task { stack: Range(0x1000, 0x1400), ranges: [keypad], is_urgent: true })
+  coupons = board.admit(Task { stack: Range(0x2000, 0x2600) })
+
+  report = board.run([
+    :switch_to(pin_pad),
+    :access(0x4001_0000, 4),  // An address, and a size in bytes.
+    :switch_to(coupons),
+    :access(0x4001_0000, 4),
+  ])
+
+  // This prints "writes: 4, faults: 1", and then "task 1 stopped at step 3".
+  Console.print("writes: {report.slot_writes()}, faults: {report.faults()}")
+  for stop in report.stops { Console.print("task {Int(stop.task)} stopped at step {stop.step}") }
+}
+```
+
+demo/main.stet is a larger example, which `stet run demo/main.stet` runs.
+
+## Drive a protection unit
+
+A kernel provides the `Mpu` port, which has one operation. This provider prints what an ARMv7-M unit's registers would be given.
+
+```stet
+import terminal/eightslots { Range, Switcher, Task }
+import terminal/eightslots/mpu { Block, Mpu, Slot }
+
+type Registers {}
+
+Registers is Mpu {
+  fn write(self, slot: Slot, block: Block) {
+    fields = "ADDR={block.base().hex(8)} SIZE={block.order() - 1} SRD={(~block.eighths()).hex(2)}"
+    Console.print("slot {slot}: {if block.eighths() == 0 { "disabled" } else { fields }}")
+  }
+}
+
+fn main() {
+  with Mpu = Registers {} {
+    var switcher = Switcher()  // This disables all eight slots.
+    task = switcher.admit(Task { stack: Range(0x2000_0000, 0x2000_0600) })
+    switcher.switch_to(task)
+
+    match switcher.handle_fault(0x2000_0600) {
+      :retry => Console.print("resume the task, and let it repeat the access")
+      :stopped(id) => Console.print("task {Int(id)} strayed, so switch to another")
+      :no_task => Console.print("the kernel itself faulted")
+    }
+  }
+}
+```
+
+| Call | It fails with | When |
+|-|-|-|
+| `admit` | `Uncoverable.ragged_edge` | The task's bytes, taken together, start or end off a multiple of 32. |
+| | `Uncoverable.invalid_range` | A range runs backward, or leaves the 32-bit address space. |
+| | `TooManyBlocks.urgent_task` | An urgent task needs more than eight blocks. |
+| | `TooManyBlocks.stack` | A task needs more than eight blocks, and its stack more than six. |
+| `switch_to` | `CannotRun` | The task is unknown, or was stopped. |
+
+A call that fails changes nothing. Choosing the next task, and saving its registers, are the kernel's jobs. Stet has no 32-bit target yet, so the package has only run against a simulated unit.
+
+## Speed
+
+On a desktop-class processor, a simulated switch between tasks of eight blocks takes about 50 ns, and so does a fault in a task of 64 blocks. Admission takes about 0.4 µs a range. A task of a million ranges is admitted in half a second, and a fault among a million blocks takes 1.3 µs. To time them, build the benchmark with `stet build bench/main.stet -o tmp/bench`.
+
+## What's proved
+
+These hold for any tasks, and after any sequence of calls. They assume that the unit stores what it's written, that nothing else writes to it, and that the kernel runs only the task that `running` names, and only between calls.
+
+- The slots allow the running task no byte outside its declared ranges.
+- They always allow all of its stack. If it's urgent, they allow every byte that it declared.
+- After a fault on a declared byte, the slots allow that byte. A fault on any other byte stops the task, and nothing else does. A stopped task can't be switched to again.
+- An admitted task's blocks cover exactly its bytes. An edge that's refused as ragged really is an edge of those bytes, and off a multiple of 32.
+- `admit`, `switch_to` and `handle_fault` always end and never panic, and the last two never allocate, if the same is true of the port's provider.
+
+## What's only tested
+
+- That a cover has the fewest possible blocks, which is compared with an exhaustive search, and that a task is refused for too many blocks only when it has them.
+- That a switch writes only the slots that differ, and that a fault evicts the oldest unpinned block.
+- That an access which straddles two blocks gets through.
+- The simulation and its counts, which are compared with a plain version on generated runs.
