@@ -1,4 +1,3 @@
-import arrays
 import ../mpu { SimulatedMpu }
 import ./block { Piece }
 
@@ -11,6 +10,12 @@ fn numbered(number: BlockNumber) -> Block {
   if number < 0 { Block.off() } else { Block.around(Piece { start: u32(number * 32), order: 5 }) }
 }
 
+fn resident(numbers: [BlockNumber; 8]) -> Resident {
+  var blocks = [Block.off(); 8]
+  for position, number in numbers { blocks[position] = numbered(number) }
+  blocks
+}
+
 test "clearing removes what was left in the unit" {
   for slot in 0..8 { Mpu.write(slot, numbered(slot)) }
   _ = Slots.cleared()
@@ -19,9 +24,9 @@ test "clearing removes what was left in the unit" {
 
 test "the same blocks in another order take no writes" {
   var slots = Slots.cleared()
-  slots.load(arrays.filled_by(n => numbered(n)))
+  slots.load(resident([0, 1, 2, 3, 4, 5, 6, 7]))
   writes = Mpu.writes
-  slots.load(arrays.filled_by(n => numbered(7 - n)))
+  slots.load(resident([7, 6, 5, 4, 3, 2, 1, 0]))
   expect Mpu.writes == writes
 }
 
@@ -30,7 +35,7 @@ test "a load writes once for each wanted block that the unit lacks" (
 ) {
   var slots = Slots.cleared()
   for numbers in loads {
-    wanted = arrays.map(numbers, number => numbered(number))
+    wanted = resident(numbers)
     var lacking = copy wanted[..]
     for block in Mpu.slots {
       if lacking.find(block) is some(at) { _ = lacking.remove(at) }
