@@ -1,8 +1,7 @@
 import random
 import ./eightslots { Range }
-import ./mpu { Block }
+import ./src/plain { PlainBlock, PlainTask }
 import ./src/samples { first_islands, island, islands, six_block_stack, small_stack }
-import ./src/task { Plan }
 
 fn touch(island_number: Int) -> Step { :access(island(island_number), 4) }
 
@@ -142,31 +141,11 @@ test "after every step, the unit allows the stack and nothing undeclared" (seed:
   }
 }
 
-// The plain version of a task. It borrows its blocks from the real code, which other tests check,
-// and keeps those that were brought in as a queue.
-data PlainTask { task: Task, plan: Plan, queue: List<Block> = [] }
-
-fn PlainTask.loaded(self) -> List<Block> { @plan.pinned + @queue }
-
-// Returns the first stray byte, if there is one, and how many blocks were brought in.
-fn PlainTask.access(edit self, address: u32, size: AccessSize) -> (Int?, Int) {
-  bytes = List.filled_by(size, offset => Int(address) + offset)
-  var brought_in = 0
-  loop {
-    loaded = @loaded()
-    missing = bytes.first_where(byte => not loaded.any(block => block.allows(byte)))
-      else return (none, brought_in)
-
-    if not is_declared(@task, missing) { return (missing, brought_in) }
-    if loaded.size == 8 { _ = @queue.remove(0) }
-    @queue.extend(@plan.cover.blocks.filter(block => block.allows(missing)))
-    brought_in += 1
-  }
-}
-
 fn plain_run(tasks: [Task], steps: [Step]) -> Report {
-  var plain = tasks.map(task => PlainTask { task, plan: Plan(task) })
-  var report = Report { faults_by_task: tasks.map(_ => 0) }, slots = List<Block>(), turn = TaskId(0)
+  var plain_tasks = tasks.map(task => PlainTask(task))
+  var report = Report { faults_by_task: tasks.map(_ => 0) }
+  var slots = List<PlainBlock>()
+  var turn = TaskId(0)
   for number, step in steps {
     if step is :switch_to(id) { turn = id }
     if report.stops.any(stop => stop.task == turn) {
@@ -176,12 +155,12 @@ fn plain_run(tasks: [Task], steps: [Step]) -> Report {
 
     match step {
       :switch_to(_) => {
-        wanted = plain[Int(turn)].loaded()
+        wanted = plain_tasks[Int(turn)].loaded()
         kept = wanted.count(block => slots.has(block))
         report.switch_writes += max(wanted.size, slots.size) - kept
       }
       :access(address, size) => {
-        (stray, brought_in) = plain[Int(turn)].access(address, size)
+        (stray, brought_in) = plain_tasks[Int(turn)].access(address, size)
         report.fault_writes += brought_in
         report.faults_by_task[Int(turn)] += brought_in + Int(stray is not none)
         if stray is some(byte) {
@@ -190,7 +169,7 @@ fn plain_run(tasks: [Task], steps: [Step]) -> Report {
       }
     }
 
-    slots = plain[Int(turn)].loaded()
+    slots = plain_tasks[Int(turn)].loaded()
   }
 
   report
