@@ -1,6 +1,6 @@
 import random
 import ./eightslots { Range }
-import ./src/plain { PlainBlock, PlainTask }
+import ./src/plain { PlainBlock, PlainTask, Refusal, allowed_ranges, is_all_in }
 import ./src/samples { first_islands, island, islands, six_block_stack, small_stack }
 
 fn touch(island_number: Int) -> Step { :access(island(island_number), 4) }
@@ -52,6 +52,14 @@ test "an access wraps around at the top of memory" {
   expect report.stops == [Stop { task, address: 0, step: 2 }]
 }
 
+test "an access that wraps around gets through, if both ends of memory are declared" {
+  var simulation = Simulation()
+  ranges = first_islands(7) + [Range(0, 32), Range(0xffff_ffe0, 1 << 32)]
+  task = simulation.admit(Task { stack: Range(0, 0), ranges })
+  report = simulation.run([:switch_to(task), :access(0xffff_ffff, 32)])
+  expect report == Report { fault_writes: 2, faults_by_task: [2] }
+}
+
 test "an access that straddles two blocks gets through, even if its first fault evicts one" {
   edge = island(10)
   var simulation = Simulation()
@@ -71,113 +79,181 @@ test "a trace that names an unknown task isn't run at all" {
   expect simulation.run([touch(0)]) == Report { faults_by_task: [0], skipped_steps: 1 }
 }
 
-// Generated tasks share a small memory, so that their ranges often meet and overlap.
-const world_granules = 1024
+// Generated tasks share a few areas of memory, so that their ranges often meet and overlap. An area
+// has 1,024 cells, so it may be anything from 32 KiB to the whole address space.
+data Area { start: Int, cell_size: Int }
 
-fn any_range(edit rng: random.Rng) -> Range {
-  start = 1 + rng.below(world_granules - 66)
-  Range(32 * start, 32 * (start + 1 + rng.below(1 << rng.below(7))))
+fn any_areas(edit rng: random.Rng) -> List<Area> {
+  List.filled_by(1 + rng.below(3), _ => {
+    cell_size = if rng.chance(0.5) { 32 } else { 32 << rng.below(18) }
+    highest = (1 << 32) - 1024 * cell_size
+    starts = [0, highest, 32 * rng.below(highest / 32 + 1)]
+    Area { start: starts[rng.below(3)], cell_size }
+  })
 }
 
-// Admits four tasks, which have from 1 to about 20 blocks.
-fn admit_any_tasks(edit simulation: Simulation, edit rng: random.Rng) -> List<Task> {
-  common = List.filled_by(4, _ => any_range(edit rng))
-  var tasks = List<Task>()
-  while tasks.size < 4 {
-    own = List.filled_by(rng.below(14), _ => any_range(edit rng))
-    ranges = own + rng.sample(common, rng.below(4))
-    task = Task { stack: any_range(edit rng), ranges, is_urgent: rng.chance(0.4) }
-    _ = simulation.admit(task) catch TooManyBlocks.urgent_task(_) { continue }
-    tasks.push(task)
+// About a third of these touch an end of their area.
+fn any_range(areas: [Area], max_cells: Int, edit rng: random.Rng) -> Range {
+  area = areas[rng.below(areas.size)]
+  cells = 1 + rng.below(max_cells)
+  first = (rng.below(1024 - cells + 512) - 256).clamp(0, 1024 - cells)
+  Range(area.start + first * area.cell_size, area.start + (first + cells) * area.cell_size)
+}
+
+fn any_ranges(areas: [Area], count: Size, edit rng: random.Rng) -> List<Range> {
+  List.filled_by(count, _ => any_range(areas, 1 << rng.below(7), edit rng))
+}
+
+// A task of anything from no blocks to a few dozen. It may be one that has to be refused.
+fn any_task(areas: [Area], common: [Range], edit rng: random.Rng) -> Task {
+  var ranges = any_ranges(areas, rng.below(1 + rng.below(20)), edit rng)
+  ranges.append(rng.sample(common, rng.below(4)))
+
+  whole = any_range(areas, 1 << rng.below(11), edit rng)
+  ragged = Range(whole.start + rng.below(16), whole.end - rng.below(16))
+  stack = match rng.below(10) {
+    0 => Range(ragged.start, ragged.start)
+    1 => Range(whole.end, whole.start)
+    2 => ragged
+    3 | 4 => {
+      ranges.extend([Range(whole.start, ragged.start), Range(ragged.end, whole.end)])
+      ragged
+    }
+    else => whole
   }
 
-  tasks
+  Task { stack, ranges, is_urgent: rng.chance(0.4) }
 }
 
-// Nearly every access starts in a range of its task, and a few of them cross that range's edge.
-fn any_trace(tasks: [Task], edit rng: random.Rng) -> List<Step> {
+// Offers tasks until one is admitted. The plain version has to refuse the others for the same
+// reason.
+fn admit_any_task(
+  edit simulation: Simulation,
+  areas: [Area],
+  common: [Range],
+  edit rng: random.Rng,
+) -> Task {
+  loop {
+    task = any_task(areas, common, edit rng)
+    _ = simulation.admit(task) catch reason {
+      refusal: Refusal = match reason {
+        Uncoverable.invalid_range(_) => :invalid_range
+        Uncoverable.ragged_edge(_) => :ragged_edge
+        TooManyBlocks.urgent_task(blocks) => :urgent_task(blocks)
+        TooManyBlocks.stack(blocks) => :stack(blocks)
+      }
+
+      expect PlainTask(task) fails refusal
+      continue
+    }
+
+    expect PlainTask(task) succeeds
+    return task
+  }
+}
+
+// Nearly every access is in a range of its task. A few cross that range's edge, or the top of
+// memory, and a few go anywhere at all.
+fn any_trace(tasks: [Task], turns: Size, edit rng: random.Rng) -> List<Step> {
   var steps = List<Step>()
-  for _ in 0..12 {
+  for _ in 0..turns {
     number = rng.below(tasks.size)
     steps.push(:switch_to(TaskId(number)))
     ranges = tasks[number].ranges + [tasks[number].stack]
     for _ in 0..rng.below(25) {
       range = ranges[rng.below(ranges.size)]
-      size = 1 + rng.below(32)
-      address = match rng.below(150) {
+      size = 1 + rng.below((range.end - range.start).clamp(1, 32))
+      address = match rng.below(200) {
         0 => range.start - 1
         1 => range.end - size + 1
+        2 => rng.below(1 << 32)
+        _ if range.start == range.end => continue
         else => range.start + rng.below(range.end - range.start - size + 1)
       }
 
-      steps.push(:access(u32(address), u8(size)))
+      steps.push(:access(u32.wrap(address), u8(size)))
     }
   }
 
   steps
 }
 
-fn is_declared(task: Task, address: Int) -> Bool {
-  task.stack.start <= address < task.stack.end
-    or task.ranges.any(range => range.start <= address < range.end)
-}
-
 test "after every step, the unit allows the stack and nothing undeclared" (seed: u64) {
   var rng = random.new(seed), simulation = Simulation()
-  tasks = admit_any_tasks(edit simulation, edit rng)
-  for step in any_trace(tasks, edit rng) {
+  areas = any_areas(edit rng)
+  common = any_ranges(areas, 4, edit rng)
+  tasks = List.filled_by(4, _ => admit_any_task(edit simulation, areas, common, edit rng))
+  for step in any_trace(tasks, 12, edit rng) {
     report = simulation.run([step])
     id = simulation.running else continue
     task = tasks[Int(id)]
     if task.is_urgent { expect report.faults() == 0 }
     if step is :access(_, _) and report.slot_writes() == 0 { continue }
-    for address in 0..32 * world_granules by 32 {
-      if simulation.unit.allows(address) {
-        expect is_declared(task, address)
-      } else {
-        expect not task.stack.start <= address < task.stack.end
-      }
-    }
+
+    allowed = simulation.unit.slots.flat_map(block => allowed_ranges(block))
+    declared = task.ranges + [task.stack]
+    expect allowed.all(range => is_all_in(declared, range))
+    expect is_all_in(allowed, task.stack)
   }
 }
 
-fn plain_run(tasks: [Task], steps: [Step]) -> Report {
-  var plain_tasks = tasks.map(task => PlainTask(task))
-  var report = Report { faults_by_task: tasks.map(_ => 0) }
-  var slots = List<PlainBlock>()
-  var turn = TaskId(0)
+type PlainSimulation {
+  tasks: List<PlainTask> = [],
+  stopped: List<TaskId> = [],
+  slots: List<PlainBlock> = [],
+  turn: TaskId? = none,
+}
+
+fn PlainSimulation.run(edit self, steps: [Step]) -> Report {
+  var report = Report { faults_by_task: @tasks.map(_ => 0) }
   for number, step in steps {
-    if step is :switch_to(id) { turn = id }
-    if report.stops.any(stop => stop.task == turn) {
+    if step is :switch_to(next) { @turn = next }
+    if @turn is some(id) and not @stopped.has(id) {
+      @take_step(id, step, number, edit report)
+    } else {
       report.skipped_steps += 1
-      continue
     }
-
-    match step {
-      :switch_to(_) => {
-        wanted = plain_tasks[Int(turn)].loaded()
-        kept = wanted.count(block => slots.has(block))
-        report.switch_writes += max(wanted.size, slots.size) - kept
-      }
-      :access(address, size) => {
-        (stray, brought_in) = plain_tasks[Int(turn)].access(address, size)
-        report.fault_writes += brought_in
-        report.faults_by_task[Int(turn)] += brought_in + Int(stray is not none)
-        if stray is some(byte) {
-          report.stops.push(Stop { task: turn, address: u32(byte), step: number })
-        }
-      }
-    }
-
-    slots = plain_tasks[Int(turn)].loaded()
   }
 
   report
 }
 
-test "a run's report matches the plain version's" (seed: u64) {
-  var rng = random.new(seed), simulation = Simulation()
-  tasks = admit_any_tasks(edit simulation, edit rng)
-  steps = any_trace(tasks, edit rng)
-  expect simulation.run(steps) == plain_run(tasks, steps)
+fn PlainSimulation.take_step(edit self, id: TaskId, step: Step, number: Size, edit report: Report) {
+  edit task = @tasks[Int(id)]
+  match step {
+    :switch_to(_) => {
+      wanted = task.loaded()
+      kept = wanted.count(block => @slots.has(block))
+      report.switch_writes += max(wanted.size, @slots.size) - kept
+    }
+    :access(address, size) => {
+      (stray, brought_in) = task.access(address, size)
+      report.fault_writes += brought_in
+      report.faults_by_task[Int(id)] += brought_in + Int(stray is not none)
+      if stray is some(byte) {
+        report.stops.push(Stop { task: id, address: u32(byte), step: number })
+        @stopped.push(id)
+      }
+    }
+  }
+
+  @slots = task.loaded()
+}
+
+// Tasks are admitted between runs, and a run may end in the middle of a turn.
+test "each run's report matches the plain version's" (seed: u64) {
+  var rng = random.new(seed), simulation = Simulation(), model = PlainSimulation {}
+  areas = any_areas(edit rng)
+  common = any_ranges(areas, 4, edit rng)
+  var tasks = List<Task>()
+  for turns in [1, 2, 3, 12] {
+    task = admit_any_task(edit simulation, areas, common, edit rng)
+    model.tasks.push(PlainTask(task))
+    tasks.push(task)
+
+    steps = any_trace(tasks, turns, edit rng)
+    cut = rng.below(steps.size + 1)
+    expect simulation.run(steps[..cut]) == model.run(steps[..cut])
+    expect simulation.run(steps[cut..]) == model.run(steps[cut..])
+  }
 }

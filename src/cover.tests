@@ -1,4 +1,5 @@
 import random
+import ./plain { allowed_ranges }
 import ./range { Range, memory_size, to_spans }
 
 fn cover_of(ranges: [Range]) -> Cover { Cover(to_spans(ranges)) }
@@ -47,20 +48,6 @@ fn fewest_blocks(spans: [Span], base: Int, size: Int, covered: [Bool]) -> Int {
 fn fewest_in_halves(spans: [Span], base: Int, size: Int, covered: [Bool]) -> Int {
   fewest_blocks(spans, base, size / 2, List.filled_by(8, n => covered[n / 2]))
     + fewest_blocks(spans, base + size / 2, size / 2, List.filled_by(8, n => covered[4 + n / 2]))
-}
-
-// What the hardware would make of a block's three numbers.
-fn allowed_ranges(block: Block) -> List<Range> {
-  size = Int(2).pow(block.order())
-  expect Int(block.base()) % size == 0
-
-  var ranges = List<Range>()
-  for n in 0..8 {
-    start = Int(block.base()) + n * size / 8
-    if (block.eighths() >> n) & 1 == 1 { ranges.push(Range(start, start + size / 8)) }
-  }
-
-  ranges
 }
 
 // A few ranges that lie close together, at any scale and anywhere in memory.

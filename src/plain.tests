@@ -1,10 +1,11 @@
 // A slow, plain version of a task, for the simulation to be compared with. It calls none of the
 // real code, so it works out its own blocks, and decides for itself which of them are pinned.
 
+import ./block { Block }
 import ./range { Range }
 import ./task { Task }
 
-pub fn is_in(ranges: [Range], address: Int) -> Bool {
+fn is_in(ranges: [Range], address: Int) -> Bool {
   ranges.any(range => range.start <= address < range.end)
 }
 
@@ -78,4 +79,18 @@ pub fn PlainTask.access(edit self, address: u32, size: u8) -> (Int?, Int) {
     @queue.push(needed)
     brought_in += 1
   }
+}
+
+// What the hardware would make of a block's three numbers.
+pub fn allowed_ranges(block: Block) -> List<Range> {
+  size = Int(2).pow(block.order())
+  expect Int(block.base()) % size == 0
+
+  var ranges = List<Range>()
+  for n in 0..8 {
+    start = Int(block.base()) + n * size / 8
+    if (block.eighths() >> n) & 1 == 1 { ranges.push(Range(start, start + size / 8)) }
+  }
+
+  ranges
 }
