@@ -5,10 +5,10 @@
 
 pub module
 
-import ./mpu { Block, Mpu, slot_count }
+import ./mpu { Block, Mpu, Slot, slot_count }
 import ./src/block { in_blocks }
 import ./src/range as ranges
-import ./src/slots { Position, Resident, Slots }
+import ./src/slots { Position, Resident, Slots, moves_no_block }
 import ./src/task as tasks { Plan }
 
 pub type Range = ranges.Range
@@ -100,6 +100,18 @@ pub fn Switcher.switch_to(edit self, id: TaskId) fails CannotRun uses Mpu {
   claim succeeds == (0 <= Int(id) < @task_count() and not @is_stopped(id))
   claim if succeeds { @running == id } else { identical(self, old self) }
   claim identical(@tasks, old @tasks)
+
+  // A slot is only written if it ends up different, and then just once.
+  claim every Mpu.write(slot, block) returned _ {
+    block != (old self).block_in(slot) and block == @block_in(slot)
+  }
+
+  claim before Mpu.write(slot, _) { not Mpu.write(slot, _) called }
+
+  // No block is taken out of one slot and written to another, so fewer writes couldn't have put
+  // these blocks in the unit.
+  claim moves_no_block(old @slots, @slots)
+
   claim never panics except [mpu.SimulatedMpu.write]  // Its count of writes has a guard.
   claim terminates
 
@@ -155,8 +167,12 @@ pub spec fn Switcher.declared(self, id: TaskId) -> Task? {
 // Whether one of the blocks that the switcher has put in the slots allows this address.
 pub spec fn Switcher.allows(self, address: Int) -> Bool { in_blocks(@slots.held, address) }
 
+// What the switcher remembers putting in this slot.
+pub spec fn Switcher.block_in(self, slot: Slot) -> Block { @slots.block_in(slot) }
+
 // Whether a unit's slots hold just what the switcher remembers putting there.
 pub spec fn Switcher.matches(self, unit: [Block; slot_count]) -> Bool {
+  claim result == every slot, block in unit { block == @block_in(slot) }
   claim if result {
     every address: Int { in_blocks(unit, address) == @allows(address) }
   }

@@ -16,8 +16,29 @@ pub unique type Slots { pub readonly held: Resident, slot_of: [Slot; slot_count]
     every j in 0..i { @slot_of[j] != slot }
   }
 
+pub spec fn Slots.block_in(self, slot: Slot) -> Block {
+  opaque
+
+  claim every position, block in @held {
+    if @slot_of[position] == slot { result == block }
+  }
+
+  @held[@slot_of.find(slot) else 0]
+}
+
 pub spec fn Slots.matches(self, unit: [Block; slot_count]) -> Bool {
   every position, slot in @slot_of { unit[slot] == @held[position] }
+}
+
+// Whether no slot has gained a block that another slot has lost.
+pub spec fn moves_no_block(earlier: Slots, later: Slots) -> Bool {
+  every from: Slot {
+    every to: Slot {
+      if later.block_in(to) == earlier.block_in(from) {
+        later.block_in(from) == earlier.block_in(from) or later.block_in(to) == earlier.block_in(to)
+      }
+    }
+  }
 }
 
 pub proof fn matching_unit_allows_the_same(slots: Slots, unit: [Block; slot_count], address: Int) {
@@ -36,9 +57,29 @@ pub fn Slots.cleared() -> Slots {
 
 pub fn Slots.load(edit self, wanted: Resident) {
   claim @held == wanted
+  claim every Mpu.write(slot, block) returned _ {
+    block != (old self).block_in(slot) and block == @block_in(slot)
+  }
+
+  claim before Mpu.write(slot, _) { not Mpu.write(slot, _) called }
+  claim moves_no_block(old self, self)
 
   @line_up(wanted)
-  for position, block in wanted { @put(position, block) }
+  spec lined_up = @held
+  for position, block in wanted {
+    invariant every at, slot in @slot_of {
+      lined_up[at] == (old self).block_in(slot)
+        and @held[at] == if at < position { wanted[at] } else { lined_up[at] }
+    }
+
+    invariant every Mpu.write(slot, written) returned _ {
+      any at in 0..position {
+        slot == @slot_of[at] and written == wanted[at] and written != lined_up[at]
+      }
+    }
+
+    @put(position, block)
+  }
 }
 
 pub fn Slots.put(edit self, position: Position, block: Block) {
@@ -55,7 +96,12 @@ fn Slots.line_up(edit self, wanted: Resident) {
     if (old self).matches(unit) { @matches(unit) }
   }
 
+  claim every slot: Slot { @block_in(slot) == (old self).block_in(slot) }
+  claim is_lined_up(@held, wanted, slot_count)
+
   for to in 0..slot_count {
+    invariant is_lined_up(@held, wanted, to)
+
     if @held[to] == wanted[to] { continue }
     for from in 0..slot_count {
       // Unused slots all hold the same block, so a match may be in a position that wants it too.
@@ -64,6 +110,15 @@ fn Slots.line_up(edit self, wanted: Resident) {
         @slot_of.swap(from, to)
         break
       }
+    }
+  }
+}
+
+// Whether none of the first positions lacks a block that another position has to spare.
+spec fn is_lined_up(held: Resident, wanted: Resident, count: Int) -> Bool {
+  every to, lacking in wanted {
+    every from, spare in held {
+      if to < count and held[to] != lacking and wanted[from] != spare { spare != lacking }
     }
   }
 }
