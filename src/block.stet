@@ -12,6 +12,16 @@ pub fn Piece.end(self) -> Int { Int(@start) + (1 << @order) }
 
 pub fn Piece.has(self, address: Int) -> Bool { @start <= address < @end() }
 
+// Two pieces never overlap in part.
+pub proof fn pieces_nest(inner: Piece, outer: Piece) {
+  claim if inner.order <= outer.order and inner.start < outer.end() and outer.start < inner.end() {
+    outer.start <= inner.start and inner.end() <= outer.end()
+  }
+
+  piece_is_aligned(inner)
+  piece_is_aligned(outer)
+}
+
 // An aligned block of 256 bytes to 4 GiB, whose eighths are each switched on or off. There's no
 // need for smaller blocks, since one of 256 bytes can allow any of its granules.
 //
@@ -50,6 +60,38 @@ pub proof fn allows_just_its_eighths(block: Block, address: Int) {
       and (block.eighths() >> ((address - block.base()) / (size / 8))) & 1 == 1)
 }
 
+// All of the block's eighths, be they on or off.
+internal spec fn Block.extent(self) -> Piece {
+  claim result.start == @base() and result.order == @order()
+  claim every address: Int {
+    if @allows(address) { result.has(address) }
+  }
+
+  Piece { start: @base(), order: @order() }
+}
+
+// The eighth through which the block allows this address.
+internal spec fn Block.eighth_at(self, address: u32) -> Piece {
+  require @allows(address)
+
+  claim result.has(address) and result.order == @order() - 3
+  claim every other: Int {
+    if result.has(other) { @allows(other) }
+  }
+
+  order = @order() - 3
+  eighth = Piece { start: (address >> order) << order, order }
+  prove every other: Int {
+    if eighth.has(other) {
+      @base() <= other and (other - @base()) >> order == (address - @base()) >> order
+    }
+  } by {
+    same_eighth(@base(), @order(), address, other)
+  }
+
+  eighth
+}
+
 pub spec fn in_blocks(blocks: [Block], address: Int) -> Bool {
   any block in blocks { block.allows(address) }
 }
@@ -66,6 +108,7 @@ pub Block is Shown {
 // The largest block that can allow just this piece.
 internal fn Block.around(piece: Piece) -> Block {
   claim every address: Int { result.allows(address) == piece.has(address) }
+  claim result.order() == min(piece.order + 3, 32)
 
   order = min(piece.order + 3, 32)
   base = (u64(piece.start) >> order) << order
@@ -89,6 +132,8 @@ internal fn Block.including(self, piece: Piece) -> Block {
   claim every address: Int {
     result.allows(address) == (@allows(address) or piece.has(address))
   }
+
+  claim result.base() == @base() and result.order() == @order()
 
   added = @eighths_of(piece)
   block = Block { word: @word | added }
@@ -134,6 +179,15 @@ proof fn piece_is_whole_eighths(base: Int, order: Order, start: Int, piece_order
   claim first + count <= 8
     and start == base + (first << (order - 3))
     and start + (1 << piece_order) == base + ((first + count) << (order - 3))
+}
+
+proof fn same_eighth(base: Int, order: Order, address: Int, other: Int) {
+  require order >= 8, 0 <= base <= address, base % (1 << order) == 0
+  require 0 <= other - ((address >> (order - 3)) << (order - 3)) < 1 << (order - 3)
+
+  claim base <= other and (other - base) >> (order - 3) == (address - base) >> (order - 3) by {
+    cases order
+  }
 }
 
 fn run_of_eighths(first: Size, count: Size) -> u8 {

@@ -5,8 +5,10 @@
 // still uncovered needs one of those four, and the largest is never a worse choice, since it can
 // include every uncovered piece that the other three can.
 
-import ./block { Block, Order, Piece, in_blocks }
+import ./block { Block, Order, Piece, in_blocks, pieces_nest }
 import ./range { Span, are_in_order, granule, in_spans }
+
+part proofs/fewest
 
 // The pieces are in order of address, and owners says which block each of them went into.
 pub type Cover { pub readonly blocks: List<Block>, pieces: List<Piece>, owners: List<Size?> }
@@ -21,18 +23,50 @@ pub fn Cover.new(spans: [Span]) -> Cover {
     in_blocks(result.blocks, address) == in_spans(spans, address)
   }
 
+  claim every others: List<Block> {
+    if covers_exactly(others, spans) { result.blocks.size <= others.size }
+  }
+
   pieces = cut_into_pieces(spans)
   var smallest_first = List.filled_by(pieces.size, i => Size(i))
   smallest_first.sort_by_int(i => pieces[i].order)
   prove every i in 0..pieces.size { smallest_first.has(i) }
 
   var blocks = List<Block>(), owners: List<Size?> = List.filled(pieces.size, none)
+  spec var seeds = List<Piece>()
   for at, seed in smallest_first {
     invariant are_owned_by(blocks, pieces, owners)
     invariant every i in 0..at { owners[smallest_first[i]] is not none }
     invariant every block in blocks { is_made_of(block, pieces) }
+    invariant seeds.size == blocks.size and need_a_block_each(seeds, spans)
+    invariant every earlier in seeds {
+      every i, piece in pieces {
+        if owners[i] is none { share_no_block(earlier, piece, spans) }
+      }
+    }
 
-    if owners[seed] is none { blocks.push(gather(pieces, seed, blocks.size, edit owners)) }
+    if owners[seed] is not none { continue }
+
+    prove every i, piece in pieces {
+      if owners[i] is none { pieces[seed].order <= piece.order }
+    }
+
+    block = gather(pieces, seed, blocks.size, edit owners)
+    prove every i, piece in pieces {
+      if owners[i] is none { share_no_block(pieces[seed], piece, spans) }
+    } by {
+      no_block_does_better(block, pieces[seed], piece, spans)
+    }
+
+    prove in_pieces(pieces, pieces[seed].start)
+    spec seeds += [pieces[seed]]
+    blocks.push(block)
+  }
+
+  prove every others: List<Block> {
+    if covers_exactly(others, spans) { seeds.size <= others.size }
+  } by {
+    each_seed_takes_a_block(seeds, spans, others)
   }
 
   Cover { blocks, pieces, owners }
@@ -52,6 +86,7 @@ fn cut_into_pieces(spans: [Span]) -> List<Piece> {
   proved require are_in_order(spans)
 
   claim are_sorted(result)
+  claim every piece in result { is_largest(piece, spans) }
   claim every address: Int { in_pieces(result, address) == in_spans(spans, address) }
 
   var pieces = List<Piece>()
@@ -66,7 +101,11 @@ fn cut_into_pieces(spans: [Span]) -> List<Piece> {
           == (in_spans(spans[..at], address) or span.start <= address < start)
       }
 
+      invariant every done in pieces { is_largest(done, spans) }
+      invariant splits_no_piece(span, start)
+
       piece = first_piece(Span { start, end: span.end })
+      proof first_piece_is_largest(spans, at, piece)
       pieces.push(piece)
       start = piece.end()
     }
@@ -79,6 +118,9 @@ fn cut_into_pieces(spans: [Span]) -> List<Piece> {
 fn first_piece(span: Span) -> Piece {
   claim result.start == span.start and span.start < result.end() <= span.end
   claim result.end() % granule == 0
+  claim every other: Piece {
+    if other.start == span.start and other.end() <= span.end { other.order <= result.order }
+  }
 
   start = u32(span.start)
   order: Order = min(start.trailing_zeros(), (span.end - span.start).bit_width() - 1)
@@ -89,19 +131,32 @@ fn first_piece(span: Span) -> Piece {
 // include. Those are all next to the seed.
 fn gather(pieces: [Piece], seed: Size, owner: Size, edit owners: [Size?]) -> Block {
   require owners.size == pieces.size, seed < pieces.size
+  proved require are_sorted(pieces)
 
   claim is_made_of(result, pieces) and owners[seed] == owner
   claim every i, piece in pieces {
     owners[i] == (old owners)[i] or owners[i] == owner and holds(result, piece)
   }
 
+  claim result.order() == min(pieces[seed].order + 3, 32) and result.allows(pieces[seed].start)
+  claim every i, piece in pieces {
+    if result.can_include(piece) { owners[i] is not none }
+  }
+
   var block = Block.around(pieces[seed]), first = seed
+  spec extent = block.extent()
+  prove extent.has(pieces[seed].start)
   owners[seed] = owner
   while first > 0 and block.reaches(pieces[first - 1].start) { first -= 1 }
   for i in first..pieces.size {
     // The block only grows by whole pieces, which is why it never allows an undeclared byte.
     invariant is_made_of(block, pieces)
+    invariant block.base() == extent.start and block.order() == extent.order
+    invariant every j in 0..i {
+      if block.can_include(pieces[j]) { owners[j] is not none }
+    }
 
+    prove block.base() <= pieces[i].start
     if not block.reaches(pieces[i].start) { break }
     if owners[i] is none and block.can_include(pieces[i]) {
       block = block.including(pieces[i])
@@ -110,6 +165,10 @@ fn gather(pieces: [Piece], seed: Size, owner: Size, edit owners: [Size?]) -> Blo
   }
 
   block
+}
+
+pub spec fn covers_exactly(blocks: [Block], spans: [Span]) -> Bool {
+  every address: Int { in_blocks(blocks, address) == in_spans(spans, address) }
 }
 
 spec fn in_pieces(pieces: [Piece], address: Int) -> Bool {

@@ -1,0 +1,108 @@
+// Why no exact cover has fewer blocks. Each block is made around a seed, and no block at all can
+// allow the first bytes of two seeds without allowing a byte outside the spans.
+
+part of cover
+
+spec fn lies_within(piece: Piece, spans: [Span]) -> Bool {
+  every address: Int {
+    if piece.has(address) { in_spans(spans, address) }
+  }
+}
+
+spec fn stays_within(block: Block, spans: [Span]) -> Bool {
+  every address: Int {
+    if block.allows(address) { in_spans(spans, address) }
+  }
+}
+
+// Whether the spans hold no larger piece around this one.
+spec fn is_largest(piece: Piece, spans: [Span]) -> Bool {
+  opaque
+
+  every other: Piece {
+    if other.has(piece.start) and lies_within(other, spans) { other.order <= piece.order }
+  }
+}
+
+spec fn splits_no_piece(span: Span, cut: Int) -> Bool {
+  every piece: Piece {
+    not span.start <= piece.start < cut < piece.end() <= span.end
+  }
+}
+
+spec fn share_no_block(a: Piece, b: Piece, spans: [Span]) -> Bool {
+  opaque
+
+  every block: Block {
+    not (stays_within(block, spans) and block.allows(a.start) and block.allows(b.start))
+  }
+}
+
+spec fn need_a_block_each(seeds: [Piece], spans: [Span]) -> Bool {
+  every i, seed in seeds {
+    in_spans(spans, seed.start) and every j in 0..i { share_no_block(seeds[j], seed, spans) }
+  }
+}
+
+proof fn first_piece_is_largest(spans: [Span], at: Size, piece: Piece) {
+  require are_in_order(spans), at < spans.size
+  require spans[at].start <= piece.start, piece.end() <= spans[at].end
+  require splits_no_piece(spans[at], piece.start)
+  require every other: Piece {
+    if other.start == piece.start and other.end() <= spans[at].end { other.order <= piece.order }
+  }
+
+  claim is_largest(piece, spans)
+  claim splits_no_piece(spans[at], piece.end())
+
+  span = spans[at]
+  prove not in_spans(spans, span.start - 1) and not in_spans(spans, span.end)
+  prove every other: Piece {
+    if other.has(piece.start) and lies_within(other, spans) {
+      not other.has(span.start - 1) and not other.has(span.end)
+    }
+  }
+
+  prove every other: Piece {
+    not span.start <= other.start < piece.end() < other.end() <= span.end
+  } by {
+    pieces_nest(other, piece)
+    pieces_nest(piece, other)
+  }
+}
+
+// A block that allows the seed has an eighth inside it, so it lies within the block that was made.
+proof fn no_block_does_better(made: Block, seed: Piece, left_out: Piece, spans: [Span]) {
+  require is_largest(seed, spans), made.allows(seed.start), made.order() == min(seed.order + 3, 32)
+  require seed.order <= left_out.order, not left_out.has(seed.start), not made.can_include(left_out)
+
+  claim share_no_block(seed, left_out, spans)
+
+  prove not made.extent().has(left_out.start) by { pieces_nest(made.extent(), left_out) }
+  prove every block: Block {
+    if stays_within(block, spans) and block.allows(seed.start) { not block.allows(left_out.start) }
+  } by {
+    prove lies_within(block.eighth_at(seed.start), spans)
+    prove block.order() <= made.order()
+    pieces_nest(block.extent(), made.extent())
+  }
+}
+
+spec fn index_allowing(blocks: [Block], address: u32) -> Int {
+  claim if in_blocks(blocks, address) {
+    0 <= result < blocks.size and blocks[result].allows(address)
+  }
+
+  blocks.find_where(block => block.allows(address)) else 0
+}
+
+proof fn each_seed_takes_a_block(seeds: [Piece], spans: [Span], blocks: [Block]) {
+  require need_a_block_each(seeds, spans), covers_exactly(blocks, spans)
+
+  claim seeds.size <= blocks.size
+
+  prove every block in blocks { stays_within(block, spans) }
+  prove every seed in seeds { in_blocks(blocks, seed.start) }
+
+  pigeonhole_in_range(seeds, seed => index_allowing(blocks, seed.start), 0, blocks.size)
+}
