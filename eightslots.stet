@@ -9,7 +9,7 @@ import ./mpu { Block, Mpu, Slot, slot_count }
 import ./src/block { in_blocks }
 import ./src/range as ranges
 import ./src/slots { Position, Resident, Slots, moves_no_block }
-import ./src/task as tasks { Plan }
+import ./src/task as tasks { Plan, is_invalid }
 
 pub type Range = ranges.Range
 pub type Task = tasks.Task
@@ -80,8 +80,19 @@ pub fn Switcher.admit(edit self, task: Task) -> TaskId fails Uncoverable | TooMa
     identical(self, old self)
   }
 
-  claim if fails Uncoverable.ragged_edge(edge) {
-    edge % 32 != 0 and task.declares(edge - 1) != task.declares(edge)
+  // Every task that can be admitted is, and the reason that's given for a refusal is true.
+  claim succeeds == task.is_admissible()
+  claim if fails Uncoverable.invalid_range(range) {
+    is_invalid(range) and (range == task.stack or task.ranges.has(range))
+  }
+
+  claim if fails Uncoverable.ragged_edge(edge) { task.has_ragged_edge(edge) }
+  claim if fails TooManyBlocks.urgent_task(count) {
+    task.is_urgent and count > 8 and task.fits_in(count) and not task.fits_in(count - 1)
+  }
+
+  claim if fails TooManyBlocks.stack(count) {
+    count > 6 and task.stack_fits_in(count) and not task.stack_fits_in(count - 1)
   }
 
   claim @running == old @running and identical(@tasks[..old @tasks.size], old @tasks)
@@ -181,13 +192,15 @@ pub spec fn Switcher.matches(self, unit: [Block; slot_count]) -> Bool {
 }
 
 // The running task can touch nothing that it didn't declare, and can always touch its stack. If
-// it's urgent, it can touch all that it declared, with no fault.
+// it's urgent, or its blocks all fit, it can touch all that it declared, with no fault.
 pub proof fn running_task_is_protected(switcher: Switcher, address: Int) {
   claim if switcher.running is some(id) {
     switcher.declared(id) is some(task)
       and not switcher.is_stopped(id)
       and (if switcher.allows(address) { task.declares(address) })
       and (if task.stack.start <= address < task.stack.end { switcher.allows(address) })
-      and (if task.is_urgent and task.declares(address) { switcher.allows(address) })
+      and (if (task.is_urgent or task.fits_in(8)) and task.declares(address) {
+        switcher.allows(address)
+      })
   }
 }

@@ -39,6 +39,10 @@ pub spec fn are_in_order(spans: [Span]) -> Bool {
   }
 }
 
+pub proof fn spans_split_no_granule(spans: [Span], edge: Int) {
+  claim edge % 32 == 0 or in_spans(spans, edge - 1) == in_spans(spans, edge)
+}
+
 // Why no blocks allow exactly the bytes of some ranges.
 pub type Uncoverable =
   | invalid_range(Range)  // It runs backward, or leaves the address space.
@@ -66,8 +70,9 @@ pub fn to_spans(ranges: [Range]) -> List<Span> fails Uncoverable {
 
   claim if succeeds { are_in_order(result) }
   claim (fails :invalid_range(_)) == ranges.any(range => not range.is_in_memory())
+  claim if fails :invalid_range(range) { ranges.has(range) and not range.is_in_memory() }
   claim if fails :ragged_edge(edge) {
-    edge % 32 != 0 and in_ranges(ranges, edge - 1) != in_ranges(ranges, edge)
+    0 < edge < 1 << 32 and edge % 32 != 0 and in_ranges(ranges, edge - 1) != in_ranges(ranges, edge)
   }
 
   if ranges.first_where(range => not range.is_in_memory()) is some(range) {

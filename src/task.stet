@@ -2,8 +2,10 @@
 
 import ../mpu { slot_count }
 import ./block { Block, in_blocks }
-import ./cover { Cover }
-import ./range { Range, Span, Uncoverable, granule, in_ranges, in_spans, to_spans }
+import ./cover { Cover, covers_exactly }
+import ./range {
+  Range, Span, Uncoverable, granule, in_ranges, in_spans, spans_split_no_granule, to_spans,
+}
 
 // A task may touch its stack and its other ranges. They can be in any order, and can overlap each
 // other and those of other tasks.
@@ -11,6 +13,44 @@ pub data Task { stack: Range, ranges: List<Range> = [], is_urgent: Bool = false 
 
 pub spec fn Task.declares(self, address: Int) -> Bool {
   @stack.start <= address < @stack.end or in_ranges(@ranges, address)
+}
+
+// The rule for admission. It's written with numbers of its own, and not the code's constants.
+pub spec fn Task.is_admissible(self) -> Bool {
+  not any range in @ranges + [@stack] { is_invalid(range) }
+    and not any edge in 1..1 << 32 { @has_ragged_edge(edge) }
+    and (@fits_in(8) or not @is_urgent and @stack_fits_in(6))
+}
+
+pub spec fn is_invalid(range: Range) -> Bool { not 0 <= range.start <= range.end <= 1 << 32 }
+
+pub spec fn Task.has_ragged_edge(self, edge: Int) -> Bool {
+  edge % 32 != 0 and @declares(edge - 1) != @declares(edge)
+}
+
+// Whether this many blocks, chosen in any way at all, can allow exactly the task's bytes.
+pub spec fn Task.fits_in(self, count: Int) -> Bool {
+  opaque
+
+  any blocks: List<Block> { blocks.size <= count and @is_covered_by(blocks) }
+}
+
+// The same, for the granules that its stack lies in.
+pub spec fn Task.stack_fits_in(self, count: Int) -> Bool {
+  opaque
+
+  any blocks: List<Block> { blocks.size <= count and covers_granules(blocks, @stack) }
+}
+
+spec fn Task.is_covered_by(self, blocks: [Block]) -> Bool {
+  every address: Int { in_blocks(blocks, address) == @declares(address) }
+}
+
+spec fn covers_granules(blocks: [Block], stack: Range) -> Bool {
+  every address: Int {
+    in_blocks(blocks, address)
+      == (stack.start < stack.end and stack.start / 32 * 32 <= address < (stack.end + 31) / 32 * 32)
+  }
 }
 
 // One access can straddle two blocks, and would fault forever if they had to share a slot.
@@ -42,12 +82,28 @@ pub type Plan {
   }
   claim every address in @task.stack.start..@task.stack.end { in_blocks(@pinned, address) }
   claim @pinned == @cover.blocks or not @task.is_urgent and @pinned.size <= 6
+  claim if @task.fits_in(8) { @pinned == @cover.blocks }
 
 pub fn Plan.new(task: Task) -> Plan fails Uncoverable | TooManyBlocks {
   claim if succeeds { identical(result.task, task) }
+  claim succeeds == task.is_admissible()
+
+  prove every address: Int {
+    in_ranges(task.ranges + [task.stack], address) == task.declares(address)
+  }
 
   spans = to_spans(task.ranges + [task.stack])
+  prove every edge in 1..1 << 32 { not task.has_ragged_edge(edge) } by {
+    spans_split_no_granule(spans, edge)
+  }
+
   cover = Cover(spans)
+  prove task.is_covered_by(cover.blocks)
+  prove every others: List<Block> {
+    if task.is_covered_by(others) { covers_exactly(others, spans) }
+  }
+
+  prove every count: Int { task.fits_in(count) == (cover.blocks.size <= count) }
   if cover.blocks.size <= slot_count {
     return Plan { pinned: cover.blocks, cover, task: proof_only(task) }
   }
@@ -56,6 +112,7 @@ pub fn Plan.new(task: Task) -> Plan fails Uncoverable | TooManyBlocks {
 
   // The whole cover may spread the stack over more blocks than it needs by itself.
   pinned = stack_blocks(task.stack)
+  prove every count: Int { task.stack_fits_in(count) == (pinned.size <= count) }
   if pinned.size > max_stack_blocks { fail TooManyBlocks.stack(pinned.size) }
   prove if task.stack.start < task.stack.end {
     in_spans(spans, task.stack.start) and in_spans(spans, task.stack.end - 1)
@@ -69,9 +126,9 @@ pub fn Plan.new(task: Task) -> Plan fails Uncoverable | TooManyBlocks {
 fn stack_blocks(stack: Range) -> List<Block> {
   require stack.is_in_memory()
 
-  claim every address: Int {
-    in_blocks(result, address)
-      == (stack.start < stack.end and stack.start / 32 * 32 <= address < (stack.end + 31) / 32 * 32)
+  claim covers_granules(result, stack)
+  claim every others: List<Block> {
+    if covers_granules(others, stack) { result.size <= others.size }
   }
 
   if stack.start == stack.end { return [] }

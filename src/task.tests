@@ -25,6 +25,12 @@ test "a stack has to leave two slots, but only if the task can fault" {
   }) fails TooManyBlocks.stack(7)
 }
 
+// NOTES.md asks whether this should be admitted.
+test "a stack is judged by itself, even if one block of the task's cover holds all of it" {
+  ranges = first_islands(8) + [Range(0x2000_0000, 0x2001_0000)]
+  expect Plan(Task { stack: seven_block_stack, ranges }) fails TooManyBlocks.stack(7)
+}
+
 test "a ragged stack is refused, unless other ranges complete its granules" {
   stack = Range(8, 248)
   expect Plan(Task { stack }) fails Uncoverable.ragged_edge(8)
