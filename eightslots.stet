@@ -145,6 +145,13 @@ pub fn Switcher.handle_fault(edit self, address: u32) -> FaultOutcome uses Mpu {
     result == :no_task
   }
 
+  // The block that one fault brings in outlasts the next, so two bytes can't evict each other.
+  claim if result == :retry and not (old self).allows(address) { @outlasts_a_fault(address) }
+  claim every other: Int {
+    if (old self).outlasts_a_fault(other) { @allows(other) }
+  }
+
+  claim Mpu.write.calls.size == Int(result == :retry and not (old self).allows(address))
   claim every id: TaskId {
     @is_stopped(id) == ((old self).is_stopped(id) or result == :stopped(id))
   }
@@ -177,6 +184,17 @@ pub spec fn Switcher.declared(self, id: TaskId) -> Task? {
 
 // Whether one of the blocks that the switcher has put in the slots allows this address.
 pub spec fn Switcher.allows(self, address: Int) -> Bool { in_blocks(@slots.held, address) }
+
+// Whether the running task has a block for this address that isn't the next to be evicted.
+pub spec fn Switcher.outlasts_a_fault(self, address: Int) -> Bool {
+  claim if result { @allows(address) }
+
+  @running is some(id)
+    and @tasks.get(Int(id)) is some(task)
+    and any position, block in task.resident {
+      position != task.next_victim and block.allows(address)
+    }
+}
 
 // What the switcher remembers putting in this slot.
 pub spec fn Switcher.block_in(self, slot: Slot) -> Block { @slots.block_in(slot) }

@@ -60,6 +60,16 @@ pub proof fn allows_just_its_eighths(block: Block, address: Int) {
       and (block.eighths() >> ((address - block.base()) / (size / 8))) & 1 == 1)
 }
 
+pub proof fn blocks_split_no_granule(blocks: [Block], address: u32, other: Int) {
+  claim if other >= 0 and other / 32 == address / 32 and in_blocks(blocks, address) {
+    in_blocks(blocks, other)
+  }
+
+  if blocks.first_where(block => block.allows(address)) is some(block) {
+    pieces_nest(Piece { start: (address >> 5) << 5, order: 5 }, block.eighth_at(address))
+  }
+}
+
 // All of the block's eighths, be they on or off.
 internal spec fn Block.extent(self) -> Piece {
   claim result.start == @base() and result.order == @order()
