@@ -48,12 +48,37 @@ pub fn Simulation.new() -> Simulation {
 }
 
 pub fn Simulation.admit(edit self, task: Task) -> TaskId fails Uncoverable | TooManyBlocks {
+  claim succeeds == task.is_admissible() and @running == old @running
+  claim if succeeds {
+    identical(@switcher.declared(result), some(task)) and not @switcher.is_stopped(result)
+  }
+
   @switcher.admit(task)
 }
 
 // Reports on these steps alone. It carries on from where the last run ended, so a long trace can be
 // given in parts. If a step names an unknown task, none of them is taken.
 pub fn Simulation.run(edit self, steps: [Step]) -> Report fails CannotRun {
+  spec start = old self
+  claim fails == any step in steps {
+    step is :switch_to(id) and start.switcher.declared(id) is none
+  }
+
+  claim if fails { identical(self, start) }
+
+  // The stops are just the stray accesses, and they're an urgent task's only faults.
+  claim if succeeds { stops_are_true(result.stops, start, steps) }
+  claim if succeeds { stops_are_complete(result.stops, start, steps) }
+  claim if succeeds { stops_are_in_order(result.stops) }
+  claim if succeeds { urgent_tasks_only_fault_to_stop(result, start.switcher) }
+
+  // Each write is counted, and each fault either wrote one slot or stopped a task.
+  claim if succeeds {
+    result.switch_writes + result.fault_writes == @unit.writes - start.unit.writes
+      and result.faults_by_task.sum() == result.fault_writes + result.stops.size
+  }
+
+  claim if succeeds { @carries_on_from(start, steps, result.stops) }
   claim terminates
 
   task_count = @switcher.task_count()
@@ -63,6 +88,14 @@ pub fn Simulation.run(edit self, steps: [Step]) -> Report fails CannotRun {
 
   var report = Report { faults_by_task: List.filled(task_count, 0) }
   for number, step in steps {
+    invariant @carries_on_from(start, steps[..number], report.stops)
+    invariant stops_are_true(report.stops, start, steps[..number])
+    invariant stops_are_complete(report.stops, start, steps[..number])
+    invariant stops_are_in_order(report.stops)
+    invariant urgent_tasks_only_fault_to_stop(report, start.switcher)
+    invariant report.switch_writes + report.fault_writes == @unit.writes - start.unit.writes
+    invariant report.faults_by_task.sum() == report.fault_writes + report.stops.size
+
     match step {
       :switch_to(id) => @switch_to(id, edit report)
       :access(address, size) => @access(address, size, number, edit report)
@@ -73,6 +106,20 @@ pub fn Simulation.run(edit self, steps: [Step]) -> Report fails CannotRun {
 }
 
 fn Simulation.switch_to(edit self, id: TaskId, edit report: Report) {
+  claim succeeds == (@switcher.declared(id) is not none)
+  claim if succeeds {
+    if @switcher.is_stopped(id) { @running is none } else { @running == id }
+  }
+
+  claim has_same_tasks(@switcher, old @switcher)
+  claim every other: TaskId {
+    @switcher.is_stopped(other) == (old @switcher).is_stopped(other)
+  }
+
+  claim if succeeds {
+    report.switch_writes - old report.switch_writes == @unit.writes - old @unit.writes
+  }
+
   if @switcher.is_stopped(id) {
     @running = none
     report.skipped_steps += 1
@@ -87,11 +134,40 @@ fn Simulation.switch_to(edit self, id: TaskId, edit report: Report) {
 
 // Like a processor, this repeats the whole access after each fault.
 fn Simulation.access(edit self, address: u32, size: AccessSize, step: Size, edit report: Report) {
-  // An access to declared bytes gets through, even if it straddles two blocks.
-  claim if old @running is some(id)
-      and (old @switcher).declared(id) is some(declared)
-      and not is_stray(declared, address, size) {
-    @running == id and lets_through(@unit, address, size)
+  claim (old report.stops).is_prefix_of(report.stops)
+  claim if old @running is some(id) and (old @switcher).declared(id) is some(declared) {
+    if is_stray(declared, address, size) {
+      @running is none
+        and report.stops.size == old report.stops.size + 1
+        and report.stops.last() is some(stop)
+        and stop.task == id
+        and stop.step == step
+        and is_first_stray(declared, address, size, stop.address)
+    } else {
+      // An access to declared bytes gets through, even if it straddles two blocks.
+      @running == id and report.stops == old report.stops and lets_through(@unit, address, size)
+    }
+  } else {
+    identical(self, old self)
+      and report.stops == old report.stops
+      and report.faults_by_task == old report.faults_by_task
+  }
+
+  claim if old @running is some(id) and (old @switcher).declared(id) is some(declared) {
+    writes_made = @unit.writes - old @unit.writes
+    adds_faults(
+      old report.faults_by_task,
+      report.faults_by_task,
+      id,
+      writes_made + Int(@running is none),
+    ) and (writes_made == 0 or not declared.is_urgent)
+  }
+
+  claim report.fault_writes - old report.fault_writes == @unit.writes - old @unit.writes
+  claim has_same_tasks(@switcher, old @switcher)
+  claim every id: TaskId {
+    @switcher.is_stopped(id)
+      == ((old @switcher).is_stopped(id) or old @running == id and @running is none)
   }
 
   task = @running else {
@@ -104,7 +180,12 @@ fn Simulation.access(edit self, address: u32, size: AccessSize, step: Size, edit
   while first_refused(@unit, address, size) is some(refused) {
     decreases 2 - retries
     invariant @switcher.matches(@unit.slots) and @switcher.running == task
-    invariant identical(@switcher.declared(task), (old @switcher).declared(task))
+    invariant has_same_tasks(@switcher, old @switcher)
+    invariant every id: TaskId { @switcher.is_stopped(id) == (old @switcher).is_stopped(id) }
+    invariant @unit.writes == old @unit.writes + retries
+    invariant report.fault_writes == old report.fault_writes + retries
+    invariant adds_faults(old report.faults_by_task, report.faults_by_task, task, retries)
+    invariant if @switcher.declared(task) is some(declared) and declared.is_urgent { retries == 0 }
 
     // The first retry has a block that the second can't evict, so there's never a third.
     invariant match retries {
@@ -157,6 +238,79 @@ fn first_refused(unit: SimulatedMpu, address: u32, size: AccessSize) -> u32? {
   if size > left_in_granule and not unit.allows(next) { next } else { none }
 }
 
+// Whose turn it is after these steps, even if that task has been stopped.
+spec fn turn_after(first: TaskId?, steps: [Step]) -> TaskId? {
+  last = steps.last() else return first
+  if last is :switch_to(id) { id } else { turn_after(first, steps[..steps.size - 1]) }
+}
+
+// Each stop names an access in its task's turn, and the first byte of it that the task didn't
+// declare.
+spec fn stops_are_true(stops: [Stop], start: Simulation, steps: [Step]) -> Bool {
+  every stop in stops {
+    steps.get(stop.step) is some(:access(address, size))
+      and turn_after(start.running, steps[..stop.step]) == stop.task
+      and not start.switcher.is_stopped(stop.task)
+      and start.switcher.declared(stop.task) is some(task)
+      and is_first_stray(task, address, size, stop.address)
+  }
+}
+
+// Each stray access gives a stop, unless its task had already been stopped.
+spec fn stops_are_complete(stops: [Stop], start: Simulation, steps: [Step]) -> Bool {
+  every number, step in steps {
+    if step is :access(address, size)
+        and turn_after(start.running, steps[..number]) is some(id)
+        and start.switcher.declared(id) is some(task)
+        and is_stray(task, address, size) {
+      start.switcher.is_stopped(id) or any stop in stops { stop.task == id and stop.step <= number }
+    }
+  }
+}
+
+// The stops are in the trace's order, and no task has two.
+spec fn stops_are_in_order(stops: [Stop]) -> Bool {
+  every i, stop in stops {
+    every j in 0..i { stops[j].step < stop.step and stops[j].task != stop.task }
+  }
+}
+
+spec fn urgent_tasks_only_fault_to_stop(report: Report, switcher: Switcher) -> Bool {
+  report.faults_by_task.size == switcher.task_count()
+    and every number, faults in report.faults_by_task {
+      if switcher.declared(TaskId(number)) is some(task) and task.is_urgent {
+        faults == Int(has_stop(report.stops, TaskId(number)))
+      }
+    }
+}
+
+// The next run starts in the same turn, with the same tasks, and with just these ones newly
+// stopped.
+spec fn Simulation.carries_on_from(self, start: Simulation, steps: [Step], stops: [Stop]) -> Bool {
+  turn = turn_after(start.running, steps)
+  (if turn is some(id) and @switcher.is_stopped(id) { @running is none } else { @running == turn })
+    and has_same_tasks(@switcher, start.switcher)
+    and every id: TaskId {
+      @switcher.is_stopped(id) == (start.switcher.is_stopped(id) or has_stop(stops, id))
+    }
+}
+
+spec fn has_stop(stops: [Stop], id: TaskId) -> Bool {
+  any stop in stops { stop.task == id }
+}
+
+spec fn has_same_tasks(later: Switcher, earlier: Switcher) -> Bool {
+  every id: TaskId { identical(later.declared(id), earlier.declared(id)) }
+}
+
+spec fn adds_faults(earlier: [Int], later: [Int], id: TaskId, count: Int) -> Bool {
+  later.size == earlier.size
+    and later.sum() == earlier.sum() + count
+    and every number, faults in later {
+      faults == earlier[number] + if number == Int(id) { count } else { 0 }
+    }
+}
+
 spec fn byte_at(address: u32, offset: Int) -> Int { (address + offset) % (1 << 32) }
 
 spec fn distance(from: u32, to: u32) -> Int { (Int(to) - from).floor_mod(1 << 32) }
@@ -165,6 +319,11 @@ spec fn next_granule(address: u32) -> Int { byte_at(address, 32 - address % 32) 
 
 spec fn is_stray(task: Task, address: u32, size: Int) -> Bool {
   any offset in 0..size { not task.declares(byte_at(address, offset)) }
+}
+
+spec fn is_first_stray(task: Task, address: u32, size: Int, byte: u32) -> Bool {
+  offset = distance(address, byte)
+  offset < size and not task.declares(byte) and not is_stray(task, address, offset)
 }
 
 spec fn lets_through(unit: SimulatedMpu, address: u32, size: Int) -> Bool {
