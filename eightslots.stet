@@ -11,6 +11,9 @@ import ./src/range as ranges
 import ./src/slots { Position, Resident, Slots, moves_no_block }
 import ./src/task as tasks { Plan, is_invalid }
 
+// Every write goes through the record of the slots, even in a method that's added later.
+claim never uses Mpu except [Slots.cleared, Slots.put]
+
 pub type Range = ranges.Range
 pub type Task = tasks.Task
 pub type TooManyBlocks = tasks.TooManyBlocks
