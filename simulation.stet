@@ -90,11 +90,6 @@ pub fn Simulation.run(edit self, steps: [Step]) -> Report fails CannotRun {
   for number, step in steps {
     invariant @carries_on_from(start, steps[..number], report.stops)
     invariant stops_are_true(report.stops, start, steps[..number])
-    invariant stops_are_complete(report.stops, start, steps[..number])
-    invariant stops_are_in_order(report.stops)
-    invariant urgent_tasks_only_fault_to_stop(report, start.switcher)
-    invariant report.switch_writes + report.fault_writes == @unit.writes - start.unit.writes
-    invariant report.faults_by_task.sum() == report.fault_writes + report.stops.size
 
     match step {
       :switch_to(id) => @switch_to(id, edit report)

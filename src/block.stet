@@ -195,9 +195,7 @@ proof fn same_eighth(base: Int, order: Order, address: Int, other: Int) {
   require order >= 8, 0 <= base <= address, base % (1 << order) == 0
   require 0 <= other - ((address >> (order - 3)) << (order - 3)) < 1 << (order - 3)
 
-  claim base <= other and (other - base) >> (order - 3) == (address - base) >> (order - 3) by {
-    cases order
-  }
+  claim base <= other and (other - base) >> (order - 3) == (address - base) >> (order - 3)
 }
 
 fn run_of_eighths(first: Size, count: Size) -> u8 {

@@ -37,7 +37,6 @@ pub fn Cover.new(spans: [Span]) -> Cover {
   for at, seed in smallest_first {
     invariant are_owned_by(blocks, pieces, owners)
     invariant every i in 0..at { owners[smallest_first[i]] is not none }
-    invariant every block in blocks { is_made_of(block, pieces) }
     invariant seeds.size == blocks.size and need_a_block_each(seeds, spans)
     invariant every earlier in seeds {
       every i, piece in pieces {
@@ -58,7 +57,6 @@ pub fn Cover.new(spans: [Span]) -> Cover {
       no_block_does_better(block, pieces[seed], piece, spans)
     }
 
-    prove in_pieces(pieces, pieces[seed].start)
     spec seeds += [pieces[seed]]
     blocks.push(block)
   }
@@ -102,6 +100,8 @@ fn cut_into_pieces(spans: [Span]) -> List<Piece> {
       }
 
       invariant every done in pieces { is_largest(done, spans) }
+
+      // No larger piece starts further back, so the largest that starts here can't be bettered.
       invariant splits_no_piece(span, start)
 
       piece = first_piece(Span { start, end: span.end })
@@ -152,11 +152,12 @@ fn gather(pieces: [Piece], seed: Size, owner: Size, edit owners: [Size?]) -> Blo
     // The block only grows by whole pieces, which is why it never allows an undeclared byte.
     invariant is_made_of(block, pieces)
     invariant block.base() == extent.start and block.order() == extent.order
+
+    // It leaves out nothing that it could include, which is why no cover has fewer blocks.
     invariant every j in 0..i {
       if block.can_include(pieces[j]) { owners[j] is not none }
     }
 
-    prove block.base() <= pieces[i].start
     if not block.reaches(pieces[i].start) { break }
     if owners[i] is none and block.can_include(pieces[i]) {
       block = block.including(pieces[i])

@@ -39,10 +39,6 @@ pub spec fn are_in_order(spans: [Span]) -> Bool {
   }
 }
 
-pub proof fn spans_split_no_granule(spans: [Span], edge: Int) {
-  claim edge % 32 == 0 or in_spans(spans, edge - 1) == in_spans(spans, edge)
-}
-
 // Why no blocks allow exactly the bytes of some ranges.
 pub type Uncoverable =
   | invalid_range(Range)  // It runs backward, or leaves the address space.

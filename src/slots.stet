@@ -67,11 +67,13 @@ pub fn Slots.load(edit self, wanted: Resident) {
   @line_up(wanted)
   spec lined_up = @held
   for position, block in wanted {
+    // Each position keeps its slot, and the block that was in it until its turn comes.
     invariant every at, slot in @slot_of {
       lined_up[at] == (old self).block_in(slot)
         and @held[at] == if at < position { wanted[at] } else { lined_up[at] }
     }
 
+    // Each write so far was for an earlier position, which lacked its block.
     invariant every Mpu.write(slot, written) returned _ {
       any at in 0..position {
         slot == @slot_of[at] and written == wanted[at] and written != lined_up[at]
@@ -100,6 +102,7 @@ fn Slots.line_up(edit self, wanted: Resident) {
   claim is_lined_up(@held, wanted, slot_count)
 
   for to in 0..slot_count {
+    // A swap gives no position a block to spare that wasn't already spare.
     invariant is_lined_up(@held, wanted, to)
 
     if @held[to] == wanted[to] { continue }

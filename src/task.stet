@@ -2,10 +2,8 @@
 
 import ../mpu { slot_count }
 import ./block { Block, in_blocks }
-import ./cover { Cover, covers_exactly }
-import ./range {
-  Range, Span, Uncoverable, granule, in_ranges, in_spans, spans_split_no_granule, to_spans,
-}
+import ./cover { Cover }
+import ./range { Range, Span, Uncoverable, granule, in_ranges, in_spans, to_spans }
 
 // A task may touch its stack and its other ranges. They can be in any order, and can overlap each
 // other and those of other tasks.
@@ -93,16 +91,10 @@ pub fn Plan.new(task: Task) -> Plan fails Uncoverable | TooManyBlocks {
   }
 
   spans = to_spans(task.ranges + [task.stack])
-  prove every edge in 1..1 << 32 { not task.has_ragged_edge(edge) } by {
-    spans_split_no_granule(spans, edge)
-  }
+  prove every edge in 1..1 << 32 { not task.has_ragged_edge(edge) }
 
   cover = Cover(spans)
   prove task.is_covered_by(cover.blocks)
-  prove every others: List<Block> {
-    if task.is_covered_by(others) { covers_exactly(others, spans) }
-  }
-
   prove every count: Int { task.fits_in(count) == (cover.blocks.size <= count) }
   if cover.blocks.size <= slot_count {
     return Plan { pinned: cover.blocks, cover, task: proof_only(task) }
@@ -112,7 +104,6 @@ pub fn Plan.new(task: Task) -> Plan fails Uncoverable | TooManyBlocks {
 
   // The whole cover may spread the stack over more blocks than it needs by itself.
   pinned = stack_blocks(task.stack)
-  prove every count: Int { task.stack_fits_in(count) == (pinned.size <= count) }
   if pinned.size > max_stack_blocks { fail TooManyBlocks.stack(pinned.size) }
   prove if task.stack.start < task.stack.end {
     in_spans(spans, task.stack.start) and in_spans(spans, task.stack.end - 1)

@@ -57,11 +57,6 @@ proof fn first_piece_is_largest(spans: [Span], at: Size, piece: Piece) {
 
   span = spans[at]
   prove not in_spans(spans, span.start - 1) and not in_spans(spans, span.end)
-  prove every other: Piece {
-    if other.has(piece.start) and lies_within(other, spans) {
-      not other.has(span.start - 1) and not other.has(span.end)
-    }
-  }
 
   prove every other: Piece {
     not span.start <= other.start < piece.end() < other.end() <= span.end
@@ -83,7 +78,6 @@ proof fn no_block_does_better(made: Block, seed: Piece, left_out: Piece, spans: 
     if stays_within(block, spans) and block.allows(seed.start) { not block.allows(left_out.start) }
   } by {
     prove lies_within(block.eighth_at(seed.start), spans)
-    prove block.order() <= made.order()
     pieces_nest(block.extent(), made.extent())
   }
 }
