@@ -15,6 +15,8 @@
 5. An urgent task is admitted only if all its blocks fit in the slots together, and it never faults on its own bytes.
 6. A task switch writes only the slots that differ.
 7. A task that was stopped never runs again.
+8. A task is refused only for an invalid range, a ragged edge, or needing too many blocks however they're chosen.
+9. A run reports a stop for each task's first stray access, and for nothing else.
 
 ## Other rules that a user would notice
 - A task's stack counts as one of its ranges. Ranges may overlap, within a task or between tasks. An empty range declares nothing, and an empty stack pins nothing.

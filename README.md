@@ -83,15 +83,39 @@ On a desktop-class processor, a simulated switch between tasks of eight blocks t
 
 These hold for any tasks, and after any sequence of calls. They assume that the unit stores what it's written, that nothing else writes to it, and that the kernel runs only the task that `running` names, and only between calls.
 
+**Protection**
 - The slots allow the running task no byte outside its declared ranges.
-- They always allow all of its stack. If it's urgent, they allow every byte that it declared.
+- They always allow all of its stack. If it's urgent, or eight blocks can cover it, they allow every byte that it declared.
 - After a fault on a declared byte, the slots allow that byte. A fault on any other byte stops the task, and nothing else does. A stopped task can't be switched to again.
-- An admitted task's blocks cover exactly its bytes. An edge that's refused as ragged really is an edge of those bytes, and off a multiple of 32.
-- `admit`, `switch_to` and `handle_fault` always end and never panic, and the last two never allocate, if the same is true of the port's provider.
+- The block that a fault brings in isn't evicted by the next fault in that turn.
+
+**Admission**
+- An admitted task's blocks cover exactly its bytes, and no exact cover has fewer.
+- A task is refused if one of the four reasons in the table holds, and is admitted otherwise. The blocks that it "needs" are the fewest in any exact cover, and for a stack, in any exact cover of the 32-byte granules that it lies in.
+- A refusal names a range that really is invalid, an edge that really is ragged, or the number of blocks that really are needed.
+
+**Writes**
+- A switch writes each slot that ends up different once, and writes no other. It never takes a block out of one slot to write it to another.
+- A fault writes one slot if it brings a block in, and otherwise none.
+
+**Simulated runs**
+- Every run ends, and it fails just when its trace names an unknown task.
+- An access to declared bytes gets through, even if it straddles two blocks or wraps around memory.
+- Each stop names an access that its task made, and the first byte of it that the task didn't declare.
+- Each stray access gives a stop, unless its task was already stopped. The stops are in order, and no task has two.
+- An urgent task has one fault if the run stopped it, and otherwise none.
+- The report's writes add up to those that the unit was given. Its faults add up to its fault writes plus its stops.
+
+**Ending**
+- A switcher's `admit`, `switch_to` and `handle_fault` always end and never panic, and the last two never allocate, if the same is true of the port's provider.
+
+The proofs take it that hardware reads a block as `allows_just_its_eighths` in src/block.stet says. That the unit holds what the switcher remembers is proved on the simulated unit, for each of today's calls, in proved.stet. A new call would need a few lines there.
 
 ## What's only tested
 
-- That a cover has the fewest possible blocks, which is compared with an exhaustive search, and that a task is refused for too many blocks only when it has them.
-- That a switch writes only the slots that differ, and that a fault evicts the oldest unpinned block.
-- That an access which straddles two blocks gets through.
-- The simulation and its counts, which are compared with a plain version on generated runs.
+- That a fault evicts the oldest unpinned block, and that a task keeps its blocks from one turn to the next.
+- That a task of more than eight blocks starts with only its stack, and that unused slots are switched off.
+- A run's exact counts of writes, of each ordinary task's faults, and of skipped steps, and the report's three methods that read them.
+- That a run doesn't panic. Its counts are checked for overflow at run time.
+
+Generated runs are compared with a plain version that shares no logic with the package. They have ranges at any scale and at both ends of memory, stacks that are empty, ragged or too large, and tasks that are admitted between runs.
