@@ -87,7 +87,7 @@ These hold for any tasks, and after any sequence of calls. They assume that the 
 - The slots allow the running task no byte outside its declared ranges.
 - They always allow all of its stack. If it's urgent, or eight blocks can cover it, they allow every byte that it declared.
 - After a fault on a declared byte, the slots allow that byte. A fault on any other byte stops the task, and nothing else does. A stopped task can't be switched to again.
-- The block that a fault brings in isn't evicted by the next fault in that turn.
+- A byte that one fault brings in is still allowed after the next fault in that turn.
 
 **Admission**
 - An admitted task's blocks cover exactly its bytes, and no exact cover has fewer.
