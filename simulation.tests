@@ -69,6 +69,14 @@ test "an access that straddles two blocks gets through, even if its first fault 
   expect simulation.run([:access(edge - 2, 4)]) == Report { fault_writes: 2, faults_by_task: [2] }
 }
 
+test "a stack inside a wider range leaves the other slots for faults" {
+  var simulation = Simulation()
+  ranges = first_islands(8) + [Range(0x2000_0000, 0x2001_0000)]
+  task = simulation.admit(Task { stack: six_block_stack, ranges })
+  expect simulation.run([:switch_to(task)]).slot_writes() == 1
+  expect simulation.run(List.filled_by(70, n => touch(n % 7))).faults() == 7
+}
+
 test "a trace that names an unknown task isn't run at all" {
   var simulation = Simulation()
   task = simulation.admit(Task { stack: small_stack })

@@ -25,10 +25,10 @@ test "a stack has to leave two slots, but only if the task can fault" {
   }) fails TooManyBlocks.stack(7)
 }
 
-// NOTES.md asks whether this should be admitted.
-test "a stack is judged by itself, even if one block of the task's cover holds all of it" {
+test "an awkward stack takes one slot, if it's inside a range that one block allows" {
   ranges = first_islands(8) + [Range(0x2000_0000, 0x2001_0000)]
-  expect Plan(Task { stack: seven_block_stack, ranges }) fails TooManyBlocks.stack(7)
+  plan = Plan(Task { stack: seven_block_stack, ranges })
+  expect "{plan.pinned}" == "[524288 bytes at 0x20000000, eighths 00000001]"
 }
 
 test "a ragged stack is refused, unless other ranges complete its granules" {
