@@ -33,15 +33,25 @@ pub spec fn Task.fits_in(self, count: Int) -> Bool {
   any blocks: List<Block> { blocks.size <= count and @is_covered_by(blocks) }
 }
 
-// The same, for the granules that its stack lies in.
+// Whether this many blocks can allow all of its stack, and nothing that it didn't declare.
 pub spec fn Task.stack_fits_in(self, count: Int) -> Bool {
   opaque
 
-  any blocks: List<Block> { blocks.size <= count and covers_granules(blocks, @stack) }
+  any blocks: List<Block> { blocks.size <= count and @has_stack_in(blocks) }
 }
 
 spec fn Task.is_covered_by(self, blocks: [Block]) -> Bool {
   every address: Int { in_blocks(blocks, address) == @declares(address) }
+}
+
+spec fn Task.has_stack_in(self, blocks: [Block]) -> Bool {
+  every address: Int {
+    if in_blocks(blocks, address) {
+      @declares(address)
+    } else {
+      not @stack.start <= address < @stack.end
+    }
+  }
 }
 
 spec fn covers_granules(blocks: [Block], stack: Range) -> Bool {
@@ -81,6 +91,9 @@ pub type Plan {
   claim every address in @task.stack.start..@task.stack.end { in_blocks(@pinned, address) }
   claim @pinned == @cover.blocks or not @task.is_urgent and @pinned.size <= 6
   claim if @task.fits_in(8) { @pinned == @cover.blocks }
+
+  // A task that can fault has as many slots left for that as its stack could leave it.
+  claim @task.fits_in(8) or not @task.stack_fits_in(@pinned.size - 1)
 
 pub fn Plan.new(task: Task) -> Plan fails Uncoverable | TooManyBlocks {
   claim if succeeds { identical(result.task, task) }
