@@ -5,7 +5,6 @@
 - **Are reading, writing and executing told apart?** The spec only speaks of touching a byte, so they aren't. A declared byte is open to all three.
 - **Do pinned blocks stay in the slots while other tasks run?** No, since those tasks could then touch them. They're loaded by the switch to their task, and stay for as long as it runs.
 - **What if an ordinary task's stack leaves no room for its other blocks?** One access can straddle two blocks, and would fault forever if they had to share a slot. So a task that needs more than eight blocks is refused if its stack takes more than six.
-- **Should a stack's blocks be allowed to take in the task's other bytes?** Today those six have to cover just the stack's own granules. So a task of more than eight blocks is refused for the stack 0x20000020..0x2000ffe0, which takes seven, even if it also declares 0x20000000..0x20010000, which takes one. Pinning that one would admit it. Until then, a user can name the wider range as the stack.
 
 ## Rules that must always hold
 1. A task can never touch a byte outside its declared ranges.
@@ -21,7 +20,7 @@
 ## Other rules that a user would notice
 - A task's stack counts as one of its ranges. Ranges may overlap, within a task or between tasks. An empty range declares nothing, and an empty stack pins nothing.
 - A block that two tasks both have stays in its slot at a switch between them. It has to be the same block, with the same eighths on.
-- A task with more than eight blocks starts with only its stack in the slots. It keeps what it has faulted in from one turn to the next.
+- A task with more than eight blocks starts with only its stack's blocks in the slots, which may allow some of its other bytes too. It keeps what it has faulted in from one turn to the next.
 - A fault on a byte that the slots already allow writes nothing, and the task retries.
 - Stopping a task writes no slot. Its blocks go at the next switch.
 - A `TaskId` only means something to the switcher or simulation that gave it.

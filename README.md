@@ -91,7 +91,8 @@ These hold for any tasks, and after any sequence of calls. They assume that the 
 
 **Admission**
 - An admitted task's blocks cover exactly its bytes, and no exact cover has fewer.
-- A task is refused if one of the four reasons in the table holds, and is admitted otherwise. The blocks that it "needs" are the fewest in any exact cover, and for a stack, in any exact cover of the 32-byte granules that it lies in.
+- A task is refused if one of the four reasons in the table holds, and is admitted otherwise. The blocks that it "needs" are the fewest in any exact cover, and for a stack, the fewest that allow all of it and nothing undeclared.
+- A task of more than eight blocks has no more pinned than its stack needs.
 - A refusal names a range that really is invalid, an edge that really is ragged, or the number of blocks that really are needed.
 
 **Writes**
@@ -114,7 +115,7 @@ The proofs take it that hardware reads a block as `allows_just_its_eighths` in s
 ## What's only tested
 
 - That a fault evicts the oldest unpinned block, and that a task keeps its blocks from one turn to the next.
-- That a task of more than eight blocks starts with only its stack, and that unused slots are switched off.
+- That a task of more than eight blocks starts with only its stack's blocks, and that unused slots are switched off.
 - A run's exact counts of writes, of each ordinary task's faults, and of skipped steps, and the report's three methods that read them.
 - That a run doesn't panic. Its counts are checked for overflow at run time.
 

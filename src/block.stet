@@ -1,6 +1,6 @@
 // What one protection slot holds.
 
-import ./range { memory_size }
+import ./range { Range, memory_size }
 
 // A power of two that's given by its exponent, from one granule to the whole address space.
 pub type Order = Int where 5 <= it <= 32
@@ -11,6 +11,10 @@ pub data Piece { start: u32, order: Order } where start.trailing_zeros() >= orde
 pub fn Piece.end(self) -> Int { Int(@start) + (1 << @order) }
 
 pub fn Piece.has(self, address: Int) -> Bool { @start <= address < @end() }
+
+pub fn Piece.overlaps(self, range: Range) -> Bool {
+  max(Int(@start), range.start) < min(@end(), range.end)
+}
 
 // Two pieces never overlap in part.
 pub proof fn pieces_nest(inner: Piece, outer: Piece) {

@@ -1,4 +1,4 @@
-// Works out the fewest blocks that allow exactly the bytes of some spans.
+// Works out the fewest blocks that allow the bytes of some spans, and no others.
 //
 // The spans are first cut into the largest aligned pieces that they hold. One block can allow a
 // piece only if it's 1, 2, 4 or 8 times as large and lies around it. So the smallest piece that's
@@ -6,7 +6,7 @@
 // include every uncovered piece that the other three can.
 
 import ./block { Block, Order, Piece, in_blocks, pieces_nest }
-import ./range { Span, are_in_order, granule, in_spans }
+import ./range { Range, Span, all_memory, are_in_order, granule, in_spans }
 
 part proofs/fewest
 
@@ -16,18 +16,16 @@ pub type Cover { pub readonly blocks: List<Block>, pieces: List<Piece>, owners: 
   claim every owner in @owners { owner is not none }
   claim every block in @blocks { is_made_of(block, @pieces) }
 
-pub fn Cover.new(spans: [Span]) -> Cover {
+// If only some of the spans' bytes are wanted, the blocks may allow more of them, but needn't.
+pub fn Cover.new(spans: [Span], wanted: Range = all_memory) -> Cover {
   proved require are_in_order(spans)
 
-  claim every address: Int {
-    in_blocks(result.blocks, address) == in_spans(spans, address)
-  }
-
+  claim covers(result.blocks, spans, wanted)
   claim every others: List<Block> {
-    if covers_exactly(others, spans) { result.blocks.size <= others.size }
+    if covers(others, spans, wanted) { result.blocks.size <= others.size }
   }
 
-  pieces = cut_into_pieces(spans)
+  pieces = cut_into_pieces(spans, wanted)
   var smallest_first = List.filled_by(pieces.size, i => Size(i))
   smallest_first.sort_by_int(i => pieces[i].order)
   prove every i in 0..pieces.size { smallest_first.has(i) }
@@ -37,7 +35,7 @@ pub fn Cover.new(spans: [Span]) -> Cover {
   for at, seed in smallest_first {
     invariant are_owned_by(blocks, pieces, owners)
     invariant every i in 0..at { owners[smallest_first[i]] is not none }
-    invariant seeds.size == blocks.size and need_a_block_each(seeds, spans)
+    invariant seeds.size == blocks.size and need_a_block_each(seeds, spans, wanted)
     invariant every earlier in seeds {
       every i, piece in pieces {
         if owners[i] is none { share_no_block(earlier, piece, spans) }
@@ -62,11 +60,12 @@ pub fn Cover.new(spans: [Span]) -> Cover {
   }
 
   prove every others: List<Block> {
-    if covers_exactly(others, spans) { seeds.size <= others.size }
+    if covers(others, spans, wanted) { seeds.size <= others.size }
   } by {
-    each_seed_takes_a_block(seeds, spans, others)
+    each_seed_takes_a_block(seeds, spans, wanted, others)
   }
 
+  prove every address: Int { in_blocks(blocks, address) == in_pieces(pieces, address) }
   Cover { blocks, pieces, owners }
 }
 
@@ -80,33 +79,44 @@ pub fn Cover.block_at(self, address: u32) -> Block? {
   @blocks[@owners[after - 1] else panic("every piece goes into a block")]
 }
 
-fn cut_into_pieces(spans: [Span]) -> List<Piece> {
+// Leaves out the pieces that have no wanted byte.
+fn cut_into_pieces(spans: [Span], wanted: Range) -> List<Piece> {
   proved require are_in_order(spans)
 
   claim are_sorted(result)
-  claim every piece in result { is_largest(piece, spans) }
-  claim every address: Int { in_pieces(result, address) == in_spans(spans, address) }
+  claim every piece in result {
+    is_largest(piece, spans) and lies_within(piece, spans) and piece.overlaps(wanted)
+  }
+
+  claim every address in wanted.start..wanted.end {
+    if in_spans(spans, address) { in_pieces(result, address) }
+  }
 
   var pieces = List<Piece>()
   for at, span in spans {
+    if span.end <= wanted.start or wanted.end <= span.start { continue }
+
     var start = span.start
     while start < span.end {
       decreases span.end - start
       invariant span.start <= start <= span.end and are_sorted(pieces)
       invariant every done in pieces { done.end() <= start }
-      invariant every address: Int {
-        in_pieces(pieces, address)
-          == (in_spans(spans[..at], address) or span.start <= address < start)
+      invariant every address in wanted.start..wanted.end {
+        if in_spans(spans[..at], address) or span.start <= address < start {
+          in_pieces(pieces, address)
+        }
       }
 
-      invariant every done in pieces { is_largest(done, spans) }
+      invariant every done in pieces {
+        is_largest(done, spans) and lies_within(done, spans) and done.overlaps(wanted)
+      }
 
       // No larger piece starts further back, so the largest that starts here can't be bettered.
       invariant splits_no_piece(span, start)
 
       piece = first_piece(Span { start, end: span.end })
       proof first_piece_is_largest(spans, at, piece)
-      pieces.push(piece)
+      if piece.overlaps(wanted) { pieces.push(piece) }
       start = piece.end()
     }
   }
@@ -168,8 +178,15 @@ fn gather(pieces: [Piece], seed: Size, owner: Size, edit owners: [Size?]) -> Blo
   block
 }
 
-pub spec fn covers_exactly(blocks: [Block], spans: [Span]) -> Bool {
-  every address: Int { in_blocks(blocks, address) == in_spans(spans, address) }
+// Whether the blocks allow each wanted byte of the spans, and no byte outside the spans.
+pub spec fn covers(blocks: [Block], spans: [Span], wanted: Range) -> Bool {
+  every address: Int {
+    if in_blocks(blocks, address) {
+      in_spans(spans, address)
+    } else {
+      not (in_spans(spans, address) and wanted.start <= address < wanted.end)
+    }
+  }
 }
 
 spec fn in_pieces(pieces: [Piece], address: Int) -> Bool {

@@ -29,25 +29,31 @@ test "the most awkward range takes eight blocks at each end, and one in the midd
 // The plain version, which knows nothing of pieces. It tries both using and not using each block
 // from this one down, where a used block switches on all the eighths that it may. `covered` says
 // which eighths of this block are already allowed by larger ones.
-fn fewest_blocks(spans: [Span], base: Int, size: Int, covered: [Bool]) -> Int {
+fn fewest_blocks(spans: [Span], wanted: Range, base: Int, size: Int, covered: [Bool]) -> Int {
   eighth = size / 8
   starts = List.filled_by(8, n => base + n * eighth)
-  needed = starts.map(start => spans.any(span => span.start < start + eighth and start < span.end))
+  needed = starts.map(start => {
+    from = max(start, wanted.start)
+    to = min(start + eighth, wanted.end)
+    spans.any(span => max(span.start, from) < min(span.end, to))
+  })
+
   if Int(8).all_below(n => covered[n] or not needed[n]) { return 0 }
 
   whole = starts.map(start => spans.any(span => span.start <= start and start + eighth <= span.end))
-  if whole == needed { return 1 }
-  without = fewest_in_halves(spans, base, size, covered)
+  if Int(8).all_below(n => whole[n] or not needed[n]) { return 1 }
+  without = fewest_in_halves(spans, wanted, base, size, covered)
   if whole == covered {
     without
   } else {
-    min(without, 1 + fewest_in_halves(spans, base, size, whole))
+    min(without, 1 + fewest_in_halves(spans, wanted, base, size, whole))
   }
 }
 
-fn fewest_in_halves(spans: [Span], base: Int, size: Int, covered: [Bool]) -> Int {
-  fewest_blocks(spans, base, size / 2, List.filled_by(8, n => covered[n / 2]))
-    + fewest_blocks(spans, base + size / 2, size / 2, List.filled_by(8, n => covered[4 + n / 2]))
+fn fewest_in_halves(spans: [Span], wanted: Range, base: Int, size: Int, covered: [Bool]) -> Int {
+  half = size / 2
+  fewest_blocks(spans, wanted, base, half, List.filled_by(8, n => covered[n / 2]))
+    + fewest_blocks(spans, wanted, base + half, half, List.filled_by(8, n => covered[4 + n / 2]))
 }
 
 // A few ranges that lie close together, at any scale and anywhere in memory.
@@ -86,5 +92,15 @@ test "a cover allows exactly the declared bytes, each through one block" (seed: 
 test "no exact cover has fewer blocks" (seed: u64) {
   var rng = random.new(seed)
   spans = to_spans(clustered_ranges(edit rng))
-  expect Cover(spans).blocks.size == fewest_blocks(spans, 0, memory_size, [false; 8])
+  expect Cover(spans).blocks.size == fewest_blocks(spans, all_memory, 0, memory_size, [false; 8])
+}
+
+test "no fewer blocks allow a part of the spans, and nothing outside them" (seed: u64) {
+  var rng = random.new(seed)
+  spans = to_spans(clustered_ranges(edit rng))
+  span = spans[rng.below(spans.size)]
+  start = span.start + rng.below(span.end - span.start)
+  wanted = Range(start, start + rng.below(span.end - start + 1))
+  expect Cover(spans, wanted).blocks.size
+    == fewest_blocks(spans, wanted, 0, memory_size, [false; 8])
 }

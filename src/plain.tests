@@ -26,8 +26,8 @@ fn aligned_pieces(ranges: [Range], start: Int, size: Int) -> List<Range> {
 pub data PlainBlock { size: Int, pieces: List<Range> }
 
 // Puts the largest block that it can around the smallest piece, until no piece is left.
-fn plain_cover(ranges: [Range]) -> List<PlainBlock> {
-  var left = aligned_pieces(ranges, 0, 1 << 32), blocks = List<PlainBlock>()
+fn plain_cover(take left: List<Range>) -> List<PlainBlock> {
+  var blocks = List<PlainBlock>()
   while left.min_by(piece => piece.end - piece.start) is some(smallest) {
     size = min(8 * (smallest.end - smallest.start), 1 << 32)
     pieces = left.filter(piece => piece.start / size == smallest.start / size)
@@ -51,14 +51,15 @@ pub fn PlainTask.new(task: Task) -> PlainTask fails Refusal {
   ranges = task.ranges + [task.stack]
   if not ranges.all(range => 0 <= range.start <= range.end <= 1 << 32) { fail :invalid_range }
 
-  cover = plain_cover(ranges)
+  pieces = aligned_pieces(ranges, 0, 1 << 32)
+  cover = plain_cover(pieces)
   if cover.any(block => block.size < 256) { fail :ragged_edge }
   if cover.size <= 8 { return PlainTask { cover, pinned: cover } }
   if task.is_urgent { fail :urgent_task(cover.size) }
   if task.stack.start == task.stack.end { return PlainTask { cover, pinned: [] } }
 
-  granules = Range { start: task.stack.start / 32 * 32, end: (task.stack.end + 31) / 32 * 32 }
-  pinned = plain_cover([granules])
+  stack = task.stack
+  pinned = plain_cover(pieces.filter(piece => piece.start < stack.end and stack.start < piece.end))
   if pinned.size > 6 { fail :stack(pinned.size) }
   PlainTask { cover, pinned }
 }

@@ -17,6 +17,8 @@ pub fn Range.new(start: Int, end: Int) -> Range { Range { start, end } }
 
 pub fn Range.has(self, address: Int) -> Bool { @start <= address < @end }
 
+pub const all_memory = Range(0, memory_size)
+
 pub fn Range.is_in_memory(self) -> Bool { 0 <= @start <= @end <= memory_size }
 
 // One or more whole granules in a row.

@@ -3,7 +3,7 @@
 import ../mpu { slot_count }
 import ./block { Block, in_blocks }
 import ./cover { Cover }
-import ./range { Range, Span, Uncoverable, granule, in_ranges, in_spans, to_spans }
+import ./range { Range, Uncoverable, in_ranges, to_spans }
 
 // A task may touch its stack and its other ranges. They can be in any order, and can overlap each
 // other and those of other tasks.
@@ -51,13 +51,6 @@ spec fn Task.has_stack_in(self, blocks: [Block]) -> Bool {
     } else {
       not @stack.start <= address < @stack.end
     }
-  }
-}
-
-spec fn covers_granules(blocks: [Block], stack: Range) -> Bool {
-  every address: Int {
-    in_blocks(blocks, address)
-      == (stack.start < stack.end and stack.start / 32 * 32 <= address < (stack.end + 31) / 32 * 32)
   }
 }
 
@@ -115,26 +108,10 @@ pub fn Plan.new(task: Task) -> Plan fails Uncoverable | TooManyBlocks {
 
   if task.is_urgent { fail TooManyBlocks.urgent_task(cover.blocks.size) }
 
-  // The whole cover may spread the stack over more blocks than it needs by itself.
-  pinned = stack_blocks(task.stack)
+  // The whole cover may spread the stack over more blocks than it needs.
+  pinned = Cover(spans, wanted: task.stack).blocks
+  prove task.has_stack_in(pinned)
+  prove every count: Int { task.stack_fits_in(count) == (pinned.size <= count) }
   if pinned.size > max_stack_blocks { fail TooManyBlocks.stack(pinned.size) }
-  prove if task.stack.start < task.stack.end {
-    in_spans(spans, task.stack.start) and in_spans(spans, task.stack.end - 1)
-  }
-
   Plan { pinned, cover, task: proof_only(task) }
-}
-
-// The blocks for each granule that the stack lies in. If it ends inside one, the task has declared
-// the rest of that granule too, or it would have been refused.
-fn stack_blocks(stack: Range) -> List<Block> {
-  require stack.is_in_memory()
-
-  claim covers_granules(result, stack)
-  claim every others: List<Block> {
-    if covers_granules(others, stack) { result.size <= others.size }
-  }
-
-  if stack.start == stack.end { return [] }
-  Cover([Span { start: stack.start.round_down(granule), end: stack.end.round_up(granule) }]).blocks
 }

@@ -1,5 +1,5 @@
-// Why no exact cover has fewer blocks. Each block is made around a seed, and no block at all can
-// allow the first bytes of two seeds without allowing a byte outside the spans.
+// Why no cover has fewer blocks. Each block is made around a seed, which has a wanted byte, and no
+// block at all can allow bytes of two seeds without allowing a byte outside the spans.
 
 part of cover
 
@@ -34,13 +34,21 @@ spec fn share_no_block(a: Piece, b: Piece, spans: [Span]) -> Bool {
   opaque
 
   every block: Block {
-    not (stays_within(block, spans) and block.allows(a.start) and block.allows(b.start))
+    not (stays_within(block, spans) and allows_some_of(block, a) and allows_some_of(block, b))
   }
 }
 
-spec fn need_a_block_each(seeds: [Piece], spans: [Span]) -> Bool {
+spec fn allows_some_of(block: Block, piece: Piece) -> Bool {
+  any address: u32 { piece.has(address) and block.allows(address) }
+}
+
+spec fn first_wanted(piece: Piece, wanted: Range) -> Int { max(Int(piece.start), wanted.start) }
+
+spec fn need_a_block_each(seeds: [Piece], spans: [Span], wanted: Range) -> Bool {
   every i, seed in seeds {
-    in_spans(spans, seed.start) and every j in 0..i { share_no_block(seeds[j], seed, spans) }
+    lies_within(seed, spans)
+      and seed.overlaps(wanted)
+      and every j in 0..i { share_no_block(seeds[j], seed, spans) }
   }
 }
 
@@ -73,16 +81,27 @@ proof fn no_block_does_better(made: Block, seed: Piece, left_out: Piece, spans: 
 
   claim share_no_block(seed, left_out, spans)
 
-  prove not made.extent().has(left_out.start) by { pieces_nest(made.extent(), left_out) }
+  extent = made.extent()
+  prove left_out.end() <= extent.start or extent.end() <= left_out.start by {
+    pieces_nest(extent, left_out)
+    pieces_nest(left_out, extent)
+  }
+
+  pieces_nest(seed, extent)
   prove every block: Block {
-    if stays_within(block, spans) and block.allows(seed.start) { not block.allows(left_out.start) }
+    every address: u32 {
+      if stays_within(block, spans) and seed.has(address) and block.allows(address) {
+        not allows_some_of(block, left_out)
+      }
+    }
   } by {
-    prove lies_within(block.eighth_at(seed.start), spans)
-    pieces_nest(block.extent(), made.extent())
+    prove lies_within(block.eighth_at(address), spans)
+    pieces_nest(seed, block.eighth_at(address))
+    pieces_nest(block.extent(), extent)
   }
 }
 
-spec fn index_allowing(blocks: [Block], address: u32) -> Int {
+spec fn index_allowing(blocks: [Block], address: Int) -> Int {
   claim if in_blocks(blocks, address) {
     0 <= result < blocks.size and blocks[result].allows(address)
   }
@@ -90,13 +109,18 @@ spec fn index_allowing(blocks: [Block], address: u32) -> Int {
   blocks.find_where(block => block.allows(address)) else 0
 }
 
-proof fn each_seed_takes_a_block(seeds: [Piece], spans: [Span], blocks: [Block]) {
-  require need_a_block_each(seeds, spans), covers_exactly(blocks, spans)
+proof fn each_seed_takes_a_block(seeds: [Piece], spans: [Span], wanted: Range, blocks: [Block]) {
+  require need_a_block_each(seeds, spans, wanted), covers(blocks, spans, wanted)
 
   claim seeds.size <= blocks.size
 
   prove every block in blocks { stays_within(block, spans) }
-  prove every seed in seeds { in_blocks(blocks, seed.start) }
+  prove every seed in seeds { in_blocks(blocks, first_wanted(seed, wanted)) }
 
-  pigeonhole_in_range(seeds, seed => index_allowing(blocks, seed.start), 0, blocks.size)
+  pigeonhole_in_range(
+    seeds,
+    seed => index_allowing(blocks, first_wanted(seed, wanted)),
+    0,
+    blocks.size,
+  )
 }
