@@ -50,7 +50,19 @@ pub fn Simulation.new() -> Simulation {
 pub fn Simulation.admit(edit self, task: Task) -> TaskId fails Uncoverable | TooManyBlocks {
   claim succeeds == task.is_admissible() and @running == old @running
   claim if succeeds {
-    identical(@switcher.declared(result), some(task)) and not @switcher.is_stopped(result)
+    identical(@switcher.declared(result), some(task))
+      and not @switcher.is_stopped(result)
+      and (old @switcher).declared(result) is none
+  } else {
+    identical(self, old self)
+  }
+
+  // It adds no other task, and forgets neither a task nor a stop.
+  claim every other: TaskId {
+    if succeeds and other != result {
+      identical(@switcher.declared(other), (old @switcher).declared(other))
+        and @switcher.is_stopped(other) == (old @switcher).is_stopped(other)
+    }
   }
 
   @switcher.admit(task)
