@@ -113,6 +113,8 @@ pub fn Switcher.admit(edit self, task: Task) -> TaskId fails Uncoverable | TooMa
 pub fn Switcher.switch_to(edit self, id: TaskId) fails CannotRun uses Mpu {
   claim succeeds == (0 <= Int(id) < @task_count() and not @is_stopped(id))
   claim if succeeds { @running == id } else { identical(self, old self) }
+  claim if fails CannotRun.stopped(named) { named == id and @is_stopped(id) }
+  claim if fails CannotRun.unknown_task(named) { named == id and @declared(id) is none }
   claim identical(@tasks, old @tasks)
 
   // A slot is only written if it ends up different, and then just once.

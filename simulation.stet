@@ -76,7 +76,12 @@ pub fn Simulation.run(edit self, steps: [Step]) -> Report fails CannotRun {
     step is :switch_to(id) and start.switcher.declared(id) is none
   }
 
-  claim if fails { identical(self, start) }
+  claim if fails {
+    identical(self, start)
+      and fails CannotRun.unknown_task(id)
+      and steps.has(:switch_to(id))
+      and start.switcher.declared(id) is none
+  }
 
   // The stops are just the stray accesses, and they're an urgent task's only faults.
   claim if succeeds { stops_are_true(result.stops, start, steps) }
