@@ -64,6 +64,9 @@ pub unique type Switcher { tasks: List<Admitted>, slots: Slots, pub readonly run
 
 // Takes over the unit, and switches all of its slots off.
 pub fn Switcher.new() -> Switcher uses Mpu {
+  claim result.task_count() == 0 and result.running is none
+  claim every address: Int { not result.allows(address) }
+
   Switcher { tasks: [], slots: Slots.cleared(), running: none }
 }
 
@@ -147,7 +150,7 @@ pub fn Switcher.handle_fault(edit self, address: u32) -> FaultOutcome uses Mpu {
       result == :stopped(id) and @running is none
     }
   } else {
-    result == :no_task
+    result == :no_task and identical(self, old self)
   }
 
   // The block that one fault brings in outlasts the next, so two bytes can't evict each other.

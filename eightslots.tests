@@ -106,4 +106,7 @@ test "a stray access stops its task for good, and no other" {
 test "a fault before the first switch is the kernel's" {
   var switcher = Switcher()
   expect switcher.handle_fault(0) == :no_task
+  _ = switcher.admit(Task { stack: each(small_stack, Range(0, 0)) })
+  expect switcher.handle_fault(0) == :no_task
+  expect switcher.running is none
 }
