@@ -5,6 +5,7 @@
 - **Are reading, writing and executing told apart?** The spec only speaks of touching a byte, so they aren't. A declared byte is open to all three.
 - **Do pinned blocks stay in the slots while other tasks run?** No, since those tasks could then touch them. They're loaded by the switch to their task, and stay for as long as it runs.
 - **What if an ordinary task's stack leaves no room for its other blocks?** One access can straddle two blocks, and would fault forever if they had to share a slot. So a task that needs more than eight blocks is refused if its stack takes more than six.
+- **How many blocks can one instruction need at once?** The spec doesn't say, so only a lone access is provided for. But a real processor also fetches the instruction through the slots. With the stack 0x20000020..0x20007fe0, which takes six, an instruction in an unpinned block that loads across two others faults forever. Refusing stacks of more than four blocks would leave room for a fetch and an access that both straddle, but would turn away tasks that run today. Or a task could name its code, to be pinned with its stack.
 
 ## Rules that must always hold
 1. A task can never touch a byte outside its declared ranges.

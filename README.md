@@ -73,6 +73,8 @@ fn main() {
 | | `TooManyBlocks.stack` | A task needs more than eight blocks, and its stack more than six. |
 | `switch_to` | `CannotRun` | The task is unknown, or was stopped. |
 
+A task of more than eight blocks is only sure of two slots besides its stack's, which is enough for one access. If an instruction needs more blocks at once than its stack leaves slots, counting the one that it's fetched from, `handle_fault` says `:retry` forever. To leave seven, give the stack a size that's a power of two, and align it to that size.
+
 A call that fails changes nothing. Choosing the next task, and saving its registers, are the kernel's jobs. Stet has no 32-bit target yet, so the package has only run against a simulated unit.
 
 ## Speed
@@ -87,6 +89,7 @@ These hold for any tasks, and after any sequence of calls. They assume that the 
 - The slots allow the running task no byte outside its declared ranges.
 - They always allow all of its stack. If it's urgent, or eight blocks can cover it, they allow every byte that it declared.
 - After a fault on a declared byte, the slots allow that byte. A fault on any other byte stops the task, and nothing else does. A stopped task can't be switched to again.
+- A switch is refused just when its task is unknown or stopped, and says which. That changes nothing, and nor does a fault while no task is running.
 - A byte that one fault brings in is still allowed after the next fault in that turn.
 
 **Admission**
@@ -94,6 +97,7 @@ These hold for any tasks, and after any sequence of calls. They assume that the 
 - A task is refused if one of the four reasons in the table holds, and is admitted otherwise. The blocks that it "needs" are the fewest in any exact cover, and for a stack, the fewest that allow all of it and nothing undeclared.
 - A task of more than eight blocks has no more pinned than its stack needs.
 - A refusal names a range that really is invalid, an edge that really is ragged, or the number of blocks that really are needed.
+- Admitting a task leaves the others' ranges and stops alone, and a refusal changes nothing.
 
 **Writes**
 - A switch writes each slot that ends up different once, and writes no other. It never takes a block out of one slot to write it to another.
@@ -115,6 +119,7 @@ The proofs take it that hardware reads a block as `allows_just_its_eighths` in s
 ## What's only tested
 
 - That a fault evicts the oldest unpinned block, and that a task keeps its blocks from one turn to the next.
+- That an instruction gets through if the stack leaves a slot for each block that it needs. It's proved for the two blocks of one access.
 - That a task of more than eight blocks starts with only its stack's blocks, and that unused slots are switched off.
 - A run's exact counts of writes, of each ordinary task's faults, and of skipped steps, and the report's three methods that read them.
 - That a run doesn't panic. Its counts are checked for overflow at run time.

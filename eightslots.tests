@@ -72,6 +72,26 @@ test "no number of faults evicts a stack block" {
   expect reachable_islands() == [18, 19]
 }
 
+type Island = Int where 0 <= it < 20
+
+test "an instruction gets through, if the stack leaves a slot for each block that it needs" (
+  earlier_faults: List<Island>,
+  first: Island,
+) {
+  (stack, free_slots) = each((six_block_stack, 2), (Range(0x20, 0xfe0), 4), (small_stack, 7))
+  var switcher = running_alone(Task { stack, ranges: first_islands(20) })
+  for n in earlier_faults { expect switcher.handle_fault(island(n)) == :retry }
+
+  // The processor starts the instruction again after each fault.
+  needed = List.filled_by(free_slots, n => island((first + n) % 20))
+  for _ in 0..free_slots {
+    refused = needed.first_where(address => not Mpu.allows(address)) else break
+    expect switcher.handle_fault(refused) == :retry
+  }
+
+  expect needed.all(address => Mpu.allows(address))
+}
+
 test "a task gets back the blocks that it had faulted in" {
   var switcher = running_alone(Task { stack: small_stack, ranges: first_islands(20) })
   expect switcher.handle_fault(island(13)) == :retry
