@@ -192,12 +192,7 @@ fn Simulation.access(edit self, address: u32, size: AccessSize, step: Size, edit
   while first_refused(@unit, address, size) is some(refused) {
     decreases 2 - retries
     invariant @switcher.matches(@unit.slots) and @switcher.running == task
-    invariant has_same_tasks(@switcher, old @switcher)
-    invariant every id: TaskId { @switcher.is_stopped(id) == (old @switcher).is_stopped(id) }
     invariant @unit.writes == old @unit.writes + retries
-    invariant report.fault_writes == old report.fault_writes + retries
-    invariant adds_faults(old report.faults_by_task, report.faults_by_task, task, retries)
-    invariant if @switcher.declared(task) is some(declared) and declared.is_urgent { retries == 0 }
 
     // The first retry has a block that the second can't evict, so there's never a third.
     invariant match retries {

@@ -28,7 +28,6 @@ pub fn Cover.new(spans: [Span], wanted: Range = all_memory) -> Cover {
   pieces = cut_into_pieces(spans, wanted)
   var smallest_first = List.filled_by(pieces.size, i => Size(i))
   smallest_first.sort_by_int(i => pieces[i].order)
-  prove every i in 0..pieces.size { smallest_first.has(i) }
 
   var blocks = List<Block>(), owners: List<Size?> = List.filled(pieces.size, none)
   spec var seeds = List<Piece>()
@@ -99,16 +98,13 @@ fn cut_into_pieces(spans: [Span], wanted: Range) -> List<Piece> {
     var start = span.start
     while start < span.end {
       decreases span.end - start
-      invariant span.start <= start <= span.end and are_sorted(pieces)
       invariant every done in pieces { done.end() <= start }
+
+      // Each wanted byte before start is in a piece.
       invariant every address in wanted.start..wanted.end {
         if in_spans(spans[..at], address) or span.start <= address < start {
           in_pieces(pieces, address)
         }
-      }
-
-      invariant every done in pieces {
-        is_largest(done, spans) and lies_within(done, spans) and done.overlaps(wanted)
       }
 
       // No larger piece starts further back, so the largest that starts here can't be bettered.

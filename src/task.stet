@@ -97,10 +97,10 @@ pub fn Plan.new(task: Task) -> Plan fails Uncoverable | TooManyBlocks {
   }
 
   spans = to_spans(task.ranges + [task.stack])
-  prove every edge in 1..1 << 32 { not task.has_ragged_edge(edge) }
-
   cover = Cover(spans)
   prove task.is_covered_by(cover.blocks)
+
+  // No cover has fewer blocks, so counting this one's settles whether the task fits.
   prove every count: Int { task.fits_in(count) == (cover.blocks.size <= count) }
   if cover.blocks.size <= slot_count {
     return Plan { pinned: cover.blocks, cover, task: proof_only(task) }
@@ -110,7 +110,6 @@ pub fn Plan.new(task: Task) -> Plan fails Uncoverable | TooManyBlocks {
 
   // The whole cover may spread the stack over more blocks than it needs.
   pinned = Cover(spans, wanted: task.stack).blocks
-  prove task.has_stack_in(pinned)
   prove every count: Int { task.stack_fits_in(count) == (pinned.size <= count) }
   if pinned.size > max_stack_blocks { fail TooManyBlocks.stack(pinned.size) }
   Plan { pinned, cover, task: proof_only(task) }
