@@ -1,5 +1,7 @@
 import ./mpu { Mpu, SimulatedMpu }
-import ./src/samples { first_islands, island, islands, six_block_stack, small_stack }
+import ./src/samples {
+  firmware, first_islands, five_block_stack, island, islands, six_block_stack, small_stack,
+}
 
 with Mpu = SimulatedMpu()
 
@@ -90,6 +92,31 @@ test "an instruction gets through, if the stack leaves a slot for each block tha
   }
 
   expect needed.all(address => Mpu.allows(address))
+}
+
+// The bytes that an instruction of 4 bytes touches, if it loads 4 more.
+fn load_instruction(at: u32, from: u32) -> List<u32> {
+  [at, from].flat_map(first => List.filled_by(4, offset => first + u32(offset)))
+}
+
+// Starts an instruction again after each fault, as a processor does, and counts the faults. It
+// returns none if there seems to be no end to them.
+fn Switcher.faults_to_run(edit self, bytes: [u32]) -> Int? {
+  for faults in 0..100 {
+    refused = bytes.first_where(byte => not Mpu.allows(byte)) else return faults
+    expect @handle_fault(refused) == :retry
+  }
+
+  none
+}
+
+test "a large stack doesn't leave its task faulting forever on one load" {
+  (stack, at) = each((six_block_stack, u32(0x0800_0100)), (five_block_stack, u32(0x0800_fffe)))
+  var switcher = running_alone(Task { stack, ranges: firmware() }) catch TooManyBlocks.stack(_) {
+    return
+  }
+
+  expect switcher.faults_to_run(load_instruction(at, 0x2001_1ffe)) is some(0..=4)
 }
 
 test "a task gets back the blocks that it had faulted in" {

@@ -3,6 +3,7 @@
 import ./range { Range }
 
 pub const small_stack = Range(0x2000_0000, 0x2000_0400)
+pub const five_block_stack = Range(0x2000_0020, 0x2000_1fe0)
 pub const six_block_stack = Range(0x2000_0020, 0x2000_7fe0)
 pub const seven_block_stack = Range(0x2000_0020, 0x2000_ffe0)
 
@@ -14,3 +15,12 @@ pub fn islands(numbers: [Int]) -> List<Range> {
 }
 
 pub fn first_islands(count: Size) -> List<Range> { islands(List.filled_by(count, n => n)) }
+
+pub fn devices(count: Size) -> List<Range> {
+  List.filled_by(count, n => Range(0x4000_0000 + n * 0x1_0000, 0x4000_0400 + n * 0x1_0000))
+}
+
+// Its code takes two blocks, which meet at 0x0801_0000, and its data two that meet at 0x2001_2000.
+pub fn firmware() -> List<Range> {
+  [Range(0x0800_0000, 0x0801_0400), Range(0x2001_0000, 0x2001_2020)] + devices(4)
+}
