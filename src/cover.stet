@@ -15,6 +15,7 @@ pub type Cover { pub readonly blocks: List<Block>, pieces: List<Piece>, owners: 
   claim are_sorted(@pieces) and are_owned_by(@blocks, @pieces, @owners)
   claim every owner in @owners { owner is not none }
   claim every block in @blocks { is_made_of(block, @pieces) }
+  claim are_disjoint(@blocks)
 
 // If only some of the spans' bytes are wanted, the blocks may allow more of them, but needn't.
 pub fn Cover.new(spans: [Span], wanted: Range = all_memory) -> Cover {
@@ -33,6 +34,13 @@ pub fn Cover.new(spans: [Span], wanted: Range = all_memory) -> Cover {
   spec var seeds = List<Piece>()
   for at, seed in smallest_first {
     invariant are_owned_by(blocks, pieces, owners)
+    invariant are_disjoint(blocks)
+    invariant every earlier in blocks {
+      every i, piece in pieces {
+        if owners[i] is none { leaves_out(earlier, piece) }
+      }
+    }
+
     invariant every i in 0..at { owners[smallest_first[i]] is not none }
     invariant seeds.size == blocks.size and need_a_block_each(seeds, spans, wanted)
     invariant every earlier in seeds {
@@ -71,7 +79,9 @@ pub fn Cover.new(spans: [Span], wanted: Range = all_memory) -> Cover {
 // Returns the block that allows this address, if one does.
 pub fn Cover.block_at(self, address: u32) -> Block? {
   claim (result is not none) == in_blocks(@blocks, address)
-  claim if result is some(block) { @blocks.has(block) and block.allows(address) }
+  claim every block: Block {
+    (result == block) == (@blocks.has(block) and block.allows(address))
+  }
 
   after = @pieces.partition_point(piece => piece.start <= address)
   if after == 0 or not @pieces[after - 1].has(address) { return none }
@@ -137,9 +147,13 @@ fn first_piece(span: Span) -> Piece {
 // include. Those are all next to the seed.
 fn gather(pieces: [Piece], seed: Size, owner: Size, edit owners: [Size?]) -> Block {
   require owners.size == pieces.size, seed < pieces.size
-  proved require are_sorted(pieces)
+  proved require are_sorted(pieces), owners[seed] is none
 
   claim is_made_of(result, pieces) and owners[seed] == owner
+  claim every i, piece in pieces {
+    leaves_out(result, piece) or (old owners)[i] is none and owners[i] == owner
+  }
+
   claim every i, piece in pieces {
     owners[i] == (old owners)[i] or owners[i] == owner and holds(result, piece)
   }
@@ -158,6 +172,9 @@ fn gather(pieces: [Piece], seed: Size, owner: Size, edit owners: [Size?]) -> Blo
     // The block only grows by whole pieces, which is why it never allows an undeclared byte.
     invariant is_made_of(block, pieces)
     invariant block.base() == extent.start and block.order() == extent.order
+    invariant every j, piece in pieces {
+      leaves_out(block, piece) or (old owners)[j] is none and owners[j] == owner
+    }
 
     // It leaves out nothing that it could include, which is why no cover has fewer blocks.
     invariant every j in 0..i {
@@ -198,6 +215,21 @@ spec fn are_sorted(pieces: [Piece]) -> Bool {
 spec fn holds(block: Block, piece: Piece) -> Bool {
   every address: Int {
     if piece.has(address) { block.allows(address) }
+  }
+}
+
+spec fn leaves_out(block: Block, piece: Piece) -> Bool {
+  every address: Int {
+    if piece.has(address) { not block.allows(address) }
+  }
+}
+
+// Whether no byte is in two of the blocks.
+spec fn are_disjoint(blocks: [Block]) -> Bool {
+  every i, block in blocks {
+    every j in 0..i {
+      every address: Int { not (block.allows(address) and blocks[j].allows(address)) }
+    }
   }
 }
 
