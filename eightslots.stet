@@ -48,16 +48,23 @@ type Admitted { plan: Plan, resident: Resident, next_victim: Position, is_stoppe
   }
   claim @next_victim >= @plan.pinned.size or @plan.pinned.size == slot_count
 
+// Whether the block at this position is sure to stay there for this many more faults.
+spec fn Admitted.keeps(self, position: Int, faults: Int) -> Bool {
+  pinned = @plan.pinned.size
+  ahead = @next_victim - position
+  position < pinned or faults <= if ahead >= 0 { ahead } else { ahead + slot_count - pinned }
+}
+
 pub unique type Switcher { tasks: List<Admitted>, slots: Slots, pub readonly running: TaskId? }
   claim if @running is some(id) {
     @tasks.get(Int(id)) is some(task) and not task.is_stopped and @slots.held == task.resident
   }
 
-  // No task's ranges ever change, and one that was stopped stays so.
+  // No task's ranges or blocks ever change, and one that was stopped stays so.
   claim every method {
     every number, before in old @tasks {
       @tasks.get(number) is some(now)
-        and identical(now.plan.task, before.plan.task)
+        and identical(now.plan, before.plan)
         and (now.is_stopped or not before.is_stopped)
     }
   }
@@ -153,10 +160,25 @@ pub fn Switcher.handle_fault(edit self, address: u32) -> FaultOutcome uses Mpu {
     result == :no_task and identical(self, old self)
   }
 
-  // The block that one fault brings in outlasts the next, so two bytes can't evict each other.
-  claim if result == :retry and not (old self).allows(address) { @outlasts_a_fault(address) }
-  claim every other: Int {
-    if (old self).outlasts_a_fault(other) { @allows(other) }
+  // The block that a fault brings in outlasts the next three, so four blocks can't evict each
+  // other.
+  claim if @running is some(id) and not (old self).allows(address) {
+    @outlasts(id, address, 3) and every block in @blocks_of(id) {
+      every other: Int {
+        if block.allows(address) and block.allows(other) { @outlasts(id, other, 3) }
+      }
+    }
+  }
+
+  // It brings only the running task's blocks nearer to being evicted, and only by one fault.
+  claim every id: TaskId {
+    every other: Int {
+      every faults in 0..=3 {
+        if (old self).outlasts(id, other, faults + Int(old @running == id)) {
+          @outlasts(id, other, faults)
+        }
+      }
+    }
   }
 
   claim Mpu.write.calls.size == Int(result == :retry and not (old self).allows(address))
@@ -193,15 +215,19 @@ pub spec fn Switcher.declared(self, id: TaskId) -> Task? {
 // Whether one of the blocks that the switcher has put in the slots allows this address.
 pub spec fn Switcher.allows(self, address: Int) -> Bool { in_blocks(@slots.held, address) }
 
-// Whether the running task has a block for this address that isn't the next to be evicted.
-pub spec fn Switcher.outlasts_a_fault(self, address: Int) -> Bool {
-  claim if result { @allows(address) }
+// The blocks that cover this task's bytes.
+pub spec fn Switcher.blocks_of(self, id: TaskId) -> [Block] {
+  if @tasks.get(Int(id)) is some(task) { task.plan.cover.blocks } else { [] }
+}
 
-  @running is some(id)
-    and @tasks.get(Int(id)) is some(task)
-    and any position, block in task.resident {
-      position != task.next_victim and block.allows(address)
-    }
+// Whether the slots allow this address whenever the task runs, even after this many more of its
+// faults.
+pub spec fn Switcher.outlasts(self, id: TaskId, address: Int, faults: Int) -> Bool {
+  claim if result and @running == id { @allows(address) }
+
+  @tasks.get(Int(id)) is some(task) and any position, block in task.resident {
+    block.allows(address) and task.keeps(position, faults)
+  }
 }
 
 // What the switcher remembers putting in this slot.

@@ -197,7 +197,7 @@ fn Simulation.access(edit self, address: u32, size: AccessSize, step: Size, edit
     // The first retry has a block that the second can't evict, so there's never a third.
     invariant match retries {
       0 => true
-      1 => @switcher.outlasts_a_fault(address) or @switcher.outlasts_a_fault(next)
+      1 => @switcher.outlasts(task, address, 1) or @switcher.outlasts(task, next, 1)
       else => retries == 2 and @switcher.allows(address) and @switcher.allows(next)
     }
 
