@@ -1,11 +1,7 @@
 # Notes
 
 ## Open questions about the spec
-- **Which processor?** The spec gives no address width and no smallest block. Its description fits the ARMv7-M protection unit, so addresses have 32 bits and the smallest eighth is 32 bytes. As on that unit, an eighth that's switched off doesn't forbid what another slot allows.
-- **Are reading, writing and executing told apart?** The spec only speaks of touching a byte, so they aren't. A declared byte is open to all three.
-- **Do pinned blocks stay in the slots while other tasks run?** No, since those tasks could then touch them. They're loaded by the switch to their task, and stay for as long as it runs.
-- **What if an ordinary task's stack leaves no room for its other blocks?** One access can straddle two blocks, and would fault forever if they had to share a slot. So a task that needs more than eight blocks is refused if its stack takes more than six.
-- **How many blocks can one instruction need at once?** The spec doesn't say, so only a lone access is provided for. But a real processor also fetches the instruction through the slots. With the stack 0x20000020..0x20007fe0, which takes six, an instruction in an unpinned block that loads across two others faults forever. Refusing stacks of more than four blocks would leave room for a fetch and an access that both straddle, but would turn away tasks that run today. Or a task could name its code, to be pinned with its stack.
+None.
 
 ## Rules that must always hold
 1. A task can never touch a byte outside its declared ranges.
@@ -17,8 +13,12 @@
 7. A task that was stopped never runs again.
 8. A task is refused only for an invalid range, a ragged edge, or needing too many blocks however they're chosen.
 9. A run reports a stop for each task's first stray access, and for nothing else.
+10. An admitted task never faults forever on one instruction that needs four of its own blocks or fewer. It gets through after at most four faults, whatever the task faulted on before, and even if other tasks run between them.
 
 ## Other rules that a user would notice
+- The unit follows ARMv7-M, so addresses have 32 bits and the smallest eighth is 32 bytes. An eighth that's switched off doesn't forbid what another slot allows.
+- Reading, writing and executing aren't told apart. A declared byte is open to all three.
+- A task's blocks are pinned only while it runs, since other tasks could otherwise touch them.
 - A task's stack counts as one of its ranges. Ranges may overlap, within a task or between tasks. An empty range declares nothing, and an empty stack pins nothing.
 - A block that two tasks both have stays in its slot at a switch between them. It has to be the same block, with the same eighths on.
 - A task with more than eight blocks starts with only its stack's blocks in the slots, which may allow some of its other bytes too. It keeps what it has faulted in from one turn to the next.

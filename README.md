@@ -70,10 +70,12 @@ fn main() {
 | `admit` | `Uncoverable.ragged_edge` | The task's bytes, taken together, start or end off a multiple of 32. |
 | | `Uncoverable.invalid_range` | A range runs backward, or leaves the 32-bit address space. |
 | | `TooManyBlocks.urgent_task` | An urgent task needs more than eight blocks. |
-| | `TooManyBlocks.stack` | A task needs more than eight blocks, and its stack more than six. |
+| | `TooManyBlocks.stack` | A task that isn't urgent needs more than eight blocks, and its stack more than four. |
 | `switch_to` | `CannotRun` | The task is unknown, or was stopped. |
 
-A task of more than eight blocks is only sure of two slots besides its stack's, which is enough for one access. If an instruction needs more blocks at once than its stack leaves slots, counting the one that it's fetched from, `handle_fault` says `:retry` forever. To leave seven, give the stack a size that's a power of two, and align it to that size.
+One instruction can need four blocks at once, two for its fetch and two for its access. So in a task of more than eight blocks, the stack may take only four of the slots. An instruction that needs more than four blocks isn't provided for, and `handle_fault` may say `:retry` to it forever.
+
+If a task is refused with `TooManyBlocks.stack`, align its stack. A stack of up to 16 KiB that starts and ends on multiples of 256 never needs more than four blocks. A larger one needs just one block if its size is a power of two, and it's aligned to that size.
 
 A call that fails changes nothing. Choosing the next task, and saving its registers, are the kernel's jobs. Stet has no 32-bit target yet, so the package has only run against a simulated unit.
 
@@ -90,7 +92,11 @@ These hold for any tasks, and after any sequence of calls. They assume that the 
 - They always allow all of its stack. If it's urgent, or eight blocks can cover it, they allow every byte that it declared.
 - After a fault on a declared byte, the slots allow that byte. A fault on any other byte stops the task, and nothing else does. A stopped task can't be switched to again.
 - A switch is refused just when its task is unknown or stopped, and says which. That changes nothing, and nor does a fault while no task is running.
-- A byte that one fault brings in is still allowed after the next fault in that turn.
+
+**Faults**
+- The block that a fault brings in outlasts its task's next three faults.
+- An instruction whose bytes are in four of its task's blocks, or fewer, gets through after at most four faults. That's so whatever the task faulted on before, and even if other tasks are admitted, run or fault in between.
+- Declared bytes in one aligned run of 32 are all in one block, so that covers any instruction that touches only declared bytes, in at most four such runs.
 
 **Admission**
 - An admitted task's blocks cover exactly its bytes, and no exact cover has fewer.
@@ -119,7 +125,8 @@ The proofs take it that hardware reads a block as `allows_just_its_eighths` in s
 ## What's only tested
 
 - That a fault evicts the oldest unpinned block, and that a task keeps its blocks from one turn to the next.
-- That an instruction gets through if the stack leaves a slot for each block that it needs. It's proved for the two blocks of one access.
+- That an instruction of more than four blocks gets through if the stack leaves a slot for each.
+- That a stack of up to 16 KiB on multiples of 256 needs at most four blocks, and an aligned power of two needs one.
 - That a task of more than eight blocks starts with only its stack's blocks, and that unused slots are switched off.
 - A run's exact counts of writes, of each ordinary task's faults, and of skipped steps, and the report's three methods that read them.
 - That a run doesn't panic. Its counts are checked for overflow at run time.

@@ -105,7 +105,7 @@ pub fn Switcher.admit(edit self, task: Task) -> TaskId fails Uncoverable | TooMa
   }
 
   claim if fails TooManyBlocks.stack(count) {
-    count > 6 and task.stack_fits_in(count) and not task.stack_fits_in(count - 1)
+    count > 4 and task.stack_fits_in(count) and not task.stack_fits_in(count - 1)
   }
 
   claim @running == old @running and identical(@tasks[..old @tasks.size], old @tasks)

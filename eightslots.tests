@@ -1,6 +1,7 @@
 import ./mpu { Mpu, SimulatedMpu }
 import ./src/samples {
-  firmware, first_islands, five_block_stack, island, islands, six_block_stack, small_stack,
+  devices, firmware, first_islands, five_block_stack, four_block_stack, island, islands,
+  six_block_stack, small_stack,
 }
 
 with Mpu = SimulatedMpu()
@@ -65,13 +66,13 @@ test "faults fill the unused slots, and then evict the oldest block" {
 }
 
 test "no number of faults evicts a stack block" {
-  var switcher = running_alone(Task { stack: six_block_stack, ranges: first_islands(20) })
+  var switcher = running_alone(Task { stack: four_block_stack, ranges: first_islands(20) })
   for n in 0..20 {
     expect switcher.handle_fault(island(n)) == :retry
-    for address in six_block_stack.start..six_block_stack.end by 32 { expect Mpu.allows(address) }
+    for address in four_block_stack.start..four_block_stack.end by 32 { expect Mpu.allows(address) }
   }
 
-  expect reachable_islands() == [18, 19]
+  expect reachable_islands() == [16, 17, 18, 19]
 }
 
 type Island = Int where 0 <= it < 20
@@ -80,7 +81,7 @@ test "an instruction gets through, if the stack leaves a slot for each block tha
   earlier_faults: List<Island>,
   first: Island,
 ) {
-  (stack, free_slots) = each((six_block_stack, 2), (Range(0x20, 0xfe0), 4), (small_stack, 7))
+  (stack, free_slots) = each((four_block_stack, 4), (small_stack, 7))
   var switcher = running_alone(Task { stack, ranges: first_islands(20) })
   for n in earlier_faults { expect switcher.handle_fault(island(n)) == :retry }
 
@@ -111,12 +112,70 @@ fn Switcher.faults_to_run(edit self, bytes: [u32]) -> Int? {
 }
 
 test "a large stack doesn't leave its task faulting forever on one load" {
-  (stack, at) = each((six_block_stack, u32(0x0800_0100)), (five_block_stack, u32(0x0800_fffe)))
+  (stack, at) = each(
+    (six_block_stack, u32(0x0800_0100)),
+    (five_block_stack, u32(0x0800_fffe)),
+    (four_block_stack, u32(0x0800_fffe)),
+  )
   var switcher = running_alone(Task { stack, ranges: firmware() }) catch TooManyBlocks.stack(_) {
     return
   }
 
   expect switcher.faults_to_run(load_instruction(at, 0x2001_1ffe)) is some(0..=4)
+}
+
+test "a task that can fault is refused if its stack needs more than four slots" {
+  var switcher = Switcher()
+  expect switcher.admit(Task {
+    stack: six_block_stack,
+    ranges: firmware(),
+  }) fails TooManyBlocks.stack(6)
+
+  expect switcher.admit(Task {
+    stack: five_block_stack,
+    ranges: firmware(),
+  }) fails TooManyBlocks.stack(5)
+
+  expect "{TooManyBlocks.stack(5)}" == "the stack needs 5 slots, and faults leave it only 4"
+}
+
+test "a stack of four blocks leaves room for a fetch and a load that both straddle" {
+  var switcher = Switcher()
+  task = switcher.admit(Task { stack: four_block_stack, ranges: firmware() })
+  expect switcher.writes_to_switch(task) == 4
+  expect switcher.faults_to_run(load_instruction(0x0800_fffe, 0x2001_1ffe)) == 4
+}
+
+test "an instruction gets through with the slots full, though another task runs after each fault" {
+  var switcher = running_alone(Task { stack: four_block_stack, ranges: firmware() })
+  other = switcher.admit(Task { stack: Range(0x2000_8000, 0x2000_8400) })
+  for device in devices(4) { expect switcher.faults_to_run([u32(device.start)]) == 1 }
+
+  bytes = load_instruction(0x0800_fffe, 0x2001_1ffe)
+  for _ in 0..4 {
+    refused = bytes.first_where(byte => not Mpu.allows(byte)) else panic("it got through early")
+    expect switcher.handle_fault(refused) == :retry
+    switcher.switch_to(other)
+    switcher.switch_to(TaskId(0))
+  }
+
+  expect switcher.faults_to_run(bytes) == 0
+}
+
+test "a stack may need more than four slots if eight blocks cover its task" {
+  var switcher = Switcher()
+  task = Task { stack: six_block_stack, ranges: devices(2), is_urgent: each(false, true) }
+  expect switcher.writes_to_switch(switcher.admit(task)) == 8
+
+  larger = Task { stack: six_block_stack, ranges: devices(3) }
+  expect switcher.admit(larger) fails TooManyBlocks.stack(6)
+  expect switcher.admit(Task { ..larger, is_urgent: true }) fails TooManyBlocks.urgent_task(9)
+}
+
+test "a range beside a stack can bring it down to four slots" {
+  var switcher = Switcher()
+  ranges = firmware() + [Range(0x2000_0000, 0x2000_0020)]
+  expect switcher.writes_to_switch(switcher.admit(Task { stack: six_block_stack, ranges })) == 4
 }
 
 test "a task gets back the blocks that it had faulted in" {

@@ -1,7 +1,9 @@
 import random
 import ./eightslots { Range }
 import ./src/plain { PlainBlock, PlainTask, Refusal, allowed_ranges, is_all_in }
-import ./src/samples { first_islands, island, islands, six_block_stack, small_stack }
+import ./src/samples {
+  first_islands, four_block_stack, island, islands, six_block_stack, small_stack,
+}
 
 fn touch(island_number: Int) -> Step { :access(island(island_number), 4) }
 
@@ -64,8 +66,8 @@ test "an access that straddles two blocks gets through, even if its first fault 
   edge = island(10)
   var simulation = Simulation()
   ranges = first_islands(3) + [Range(edge - 32, edge + 32)]
-  task = simulation.admit(Task { stack: six_block_stack, ranges })
-  _ = simulation.run([:switch_to(task), :access(edge - 2, 2), touch(0)])
+  task = simulation.admit(Task { stack: four_block_stack, ranges })
+  _ = simulation.run([:switch_to(task), :access(edge - 2, 2), touch(0), touch(1), touch(2)])
   expect simulation.run([:access(edge - 2, 4)]) == Report { fault_writes: 2, faults_by_task: [2] }
 }
 

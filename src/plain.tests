@@ -60,7 +60,7 @@ pub fn PlainTask.new(task: Task) -> PlainTask fails Refusal {
 
   stack = task.stack
   pinned = plain_cover(pieces.filter(piece => piece.start < stack.end and stack.start < piece.end))
-  if pinned.size > 6 { fail :stack(pinned.size) }
+  if pinned.size > 4 { fail :stack(pinned.size) }
   PlainTask { cover, pinned }
 }
 

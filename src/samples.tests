@@ -3,6 +3,7 @@
 import ./range { Range }
 
 pub const small_stack = Range(0x2000_0000, 0x2000_0400)
+pub const four_block_stack = Range(0x2000_0020, 0x2000_0fe0)
 pub const five_block_stack = Range(0x2000_0020, 0x2000_1fe0)
 pub const six_block_stack = Range(0x2000_0020, 0x2000_7fe0)
 pub const seven_block_stack = Range(0x2000_0020, 0x2000_ffe0)

@@ -17,7 +17,7 @@ pub spec fn Task.declares(self, address: Int) -> Bool {
 pub spec fn Task.is_admissible(self) -> Bool {
   not any range in @ranges + [@stack] { is_invalid(range) }
     and not any edge in 1..1 << 32 { @has_ragged_edge(edge) }
-    and (@fits_in(8) or not @is_urgent and @stack_fits_in(6))
+    and (@fits_in(8) or not @is_urgent and @stack_fits_in(4))
 }
 
 pub spec fn is_invalid(range: Range) -> Bool { not 0 <= range.start <= range.end <= 1 << 32 }
@@ -54,8 +54,9 @@ spec fn Task.has_stack_in(self, blocks: [Block]) -> Bool {
   }
 }
 
-// One access can straddle two blocks, and would fault forever if they had to share a slot.
-const max_stack_blocks = slot_count - 2
+// An instruction's fetch and its access can each straddle two blocks, and it would fault forever if
+// those four had to share fewer slots.
+const max_stack_blocks = slot_count - 4
 
 // Why a task's blocks can't be given slots. Each case has the number that would have to be pinned.
 pub type TooManyBlocks = urgent_task(Int) | stack(Int)
@@ -82,7 +83,7 @@ pub type Plan {
     if in_blocks(@pinned, address) { @task.declares(address) }
   }
   claim every address in @task.stack.start..@task.stack.end { in_blocks(@pinned, address) }
-  claim @pinned == @cover.blocks or not @task.is_urgent and @pinned.size <= 6
+  claim @pinned == @cover.blocks or not @task.is_urgent and @pinned.size <= 4
   claim if @task.fits_in(8) { @pinned == @cover.blocks }
 
   // A task that can fault has as many slots left for that as its stack could leave it.

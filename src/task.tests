@@ -1,4 +1,6 @@
-import ./samples { first_islands, seven_block_stack, six_block_stack, small_stack }
+import ./samples {
+  first_islands, five_block_stack, four_block_stack, seven_block_stack, small_stack,
+}
 
 test "a task whose blocks all fit has them all pinned" {
   plan = Plan(Task { stack: small_stack, ranges: first_islands(7), is_urgent: each(false, true) })
@@ -16,13 +18,33 @@ test "an urgent task fits if its stack can share a block with its data" {
   expect Plan(Task { stack: small_stack, ranges, is_urgent: true }).pinned.size == 8
 }
 
-test "a stack has to leave two slots, but only if the task can fault" {
-  expect Plan(Task { stack: six_block_stack, ranges: first_islands(3) }).pinned.size == 6
+test "a stack has to leave four slots, but only if the task can fault" {
+  expect Plan(Task { stack: four_block_stack, ranges: first_islands(5) }).pinned.size == 4
+  expect Plan(Task { stack: five_block_stack, ranges: first_islands(3) }).pinned.size == 8
+  expect Plan(Task { stack: five_block_stack, ranges: first_islands(4) }) fails TooManyBlocks.stack(
+    5
+  )
   expect Plan(Task { stack: seven_block_stack, ranges: first_islands(1) }).pinned.size == 8
   expect Plan(Task {
     stack: seven_block_stack,
     ranges: first_islands(2),
   }) fails TooManyBlocks.stack(7)
+}
+
+// No block of such a stack is over 128 KiB, so these are all the ways that it can lie among them.
+test "a stack of up to 16 KiB on multiples of 256 never needs more than four slots" {
+  for start in 0x2000_0000..0x2002_0000 by 256 {
+    for size in 0..=16 * 1024 by 256 {
+      task = Task { stack: Range(start, start + size), ranges: first_islands(9) }
+      expect Plan(task).pinned.size <= 4
+    }
+  }
+}
+
+test "a stack that's an aligned power of two takes one slot" {
+  size = 1 << each(5..32)
+  ranges = List.filled_by(9, n => Range(0x8000_0000 + n * 0x1000, 0x8000_0020 + n * 0x1000))
+  expect Plan(Task { stack: Range(0x8000_0000 - size, 0x8000_0000), ranges }).pinned.size == 1
 }
 
 test "an awkward stack takes one slot, if it's inside a range that one block allows" {
