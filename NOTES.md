@@ -14,6 +14,7 @@ None.
 8. A task is refused only for an invalid range, a ragged edge, or needing too many blocks however they're chosen.
 9. A run reports a stop for each task's first stray access, and for nothing else.
 10. An admitted task never faults forever on one instruction that needs four of its own blocks or fewer. It gets through after at most four faults, whatever the task faulted on before, and even if other tasks run between them.
+11. The reason that's given for a refusal is true, from a switcher and from a simulation alike.
 
 ## Other rules that a user would notice
 - The unit follows ARMv7-M, so addresses have 32 bits and the smallest eighth is 32 bytes. An eighth that's switched off doesn't forbid what another slot allows.

@@ -99,10 +99,10 @@ These hold for any tasks, and after any sequence of calls. They assume that the 
 - Declared bytes in one aligned run of 32 are all in one block, so that covers any instruction that touches only declared bytes, in at most four such runs.
 
 **Admission**
-- An admitted task's blocks cover exactly its bytes, and no exact cover has fewer.
+- An admitted task's blocks cover exactly its bytes, no byte is in two of them, and no exact cover has fewer.
 - A task is refused if one of the four reasons in the table holds, and is admitted otherwise. The blocks that it "needs" are the fewest in any exact cover, and for a stack, the fewest that allow all of it and nothing undeclared.
 - A task of more than eight blocks has no more pinned than its stack needs.
-- A refusal names a range that really is invalid, an edge that really is ragged, or the number of blocks that really are needed.
+- A refusal's reason is true as the table gives it, from a switcher and from a simulation alike. It names a range of the task's that really is invalid, an edge that really is ragged, or the number of blocks that really are needed.
 - Admitting a task leaves the others' ranges and stops alone, and a refusal changes nothing.
 
 **Writes**
@@ -110,7 +110,7 @@ These hold for any tasks, and after any sequence of calls. They assume that the 
 - A fault writes one slot if it brings a block in, and otherwise none.
 
 **Simulated runs**
-- Every run ends, and it fails just when its trace names an unknown task.
+- Every run ends, and it fails just when its trace names an unknown task. The failure names such a task.
 - An access to declared bytes gets through, even if it straddles two blocks or wraps around memory.
 - Each stop names an access that its task made, and the first byte of it that the task didn't declare.
 - Each stray access gives a stop, unless its task was already stopped. The stops are in order, and no task has two.

@@ -9,7 +9,7 @@ import ./mpu { Block, Mpu, Slot, slot_count }
 import ./src/block { in_blocks }
 import ./src/range as ranges
 import ./src/slots { Position, Resident, Slots, moves_no_block }
-import ./src/task as tasks { Plan, is_invalid }
+import ./src/task as tasks { Plan }
 
 // Every write goes through the record of the slots, even in a method that's added later.
 claim never uses Mpu except [Slots.cleared, Slots.put]
@@ -95,18 +95,8 @@ pub fn Switcher.admit(edit self, task: Task) -> TaskId fails Uncoverable | TooMa
 
   // Every task that can be admitted is, and the reason that's given for a refusal is true.
   claim succeeds == task.is_admissible()
-  claim if fails Uncoverable.invalid_range(range) {
-    is_invalid(range) and (range == task.stack or task.ranges.has(range))
-  }
-
-  claim if fails Uncoverable.ragged_edge(edge) { task.has_ragged_edge(edge) }
-  claim if fails TooManyBlocks.urgent_task(count) {
-    task.is_urgent and count > 8 and task.fits_in(count) and not task.fits_in(count - 1)
-  }
-
-  claim if fails TooManyBlocks.stack(count) {
-    count > 4 and task.stack_fits_in(count) and not task.stack_fits_in(count - 1)
-  }
+  claim if fails Uncoverable(reason) { task.is_uncoverable(reason) }
+  claim if fails TooManyBlocks(reason) { task.has_too_many_blocks(reason) }
 
   claim @running == old @running and identical(@tasks[..old @tasks.size], old @tasks)
   claim never panics

@@ -57,6 +57,10 @@ pub fn Simulation.admit(edit self, task: Task) -> TaskId fails Uncoverable | Too
     identical(self, old self)
   }
 
+  // The reason that's given for a refusal is true.
+  claim if fails Uncoverable(reason) { task.is_uncoverable(reason) }
+  claim if fails TooManyBlocks(reason) { task.has_too_many_blocks(reason) }
+
   // It adds no other task, and forgets neither a task nor a stop.
   claim every other: TaskId {
     if succeeds and other != result {

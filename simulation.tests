@@ -89,6 +89,20 @@ test "a trace that names an unknown task isn't run at all" {
   expect simulation.run([touch(0)]) == Report { faults_by_task: [0], skipped_steps: 1 }
 }
 
+test "a refusal names the range that's invalid, or the edge that's ragged" {
+  var simulation = Simulation()
+  backward = Range(0x3000_0400, 0x3000_0000)
+  task = each(
+    Task { stack: small_stack, ranges: [backward] },
+    Task { stack: backward, ranges: [small_stack] },
+  )
+  expect simulation.admit(task) fails Uncoverable.invalid_range(backward)
+  expect simulation.admit(Task {
+    stack: small_stack,
+    ranges: [Range(64, 100)],
+  }) fails Uncoverable.ragged_edge(100)
+}
+
 // Generated tasks share a few areas of memory, so that their ranges often meet and overlap. An area
 // has 1,024 cells, so it may be anything from 32 KiB to the whole address space.
 data Area { start: Int, cell_size: Int }

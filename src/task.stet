@@ -20,7 +20,24 @@ pub spec fn Task.is_admissible(self) -> Bool {
     and (@fits_in(8) or not @is_urgent and @stack_fits_in(4))
 }
 
-pub spec fn is_invalid(range: Range) -> Bool { not 0 <= range.start <= range.end <= 1 << 32 }
+// Whether this reason for refusing the task is true of it.
+pub spec fn Task.is_uncoverable(self, reason: Uncoverable) -> Bool {
+  match reason {
+    :invalid_range(range) => is_invalid(range) and (range == @stack or @ranges.has(range))
+    :ragged_edge(edge) => @has_ragged_edge(edge)
+  }
+}
+
+// The same, for a reason that gives a number of blocks.
+pub spec fn Task.has_too_many_blocks(self, reason: TooManyBlocks) -> Bool {
+  not @fits_in(8) and match reason {
+    :urgent_task(count) => @is_urgent and count > 8 and @fits_in(count) and not @fits_in(count - 1)
+    :stack(count) =>
+      not @is_urgent and count > 4 and @stack_fits_in(count) and not @stack_fits_in(count - 1)
+  }
+}
+
+spec fn is_invalid(range: Range) -> Bool { not 0 <= range.start <= range.end <= 1 << 32 }
 
 pub spec fn Task.has_ragged_edge(self, edge: Int) -> Bool {
   edge % 32 != 0 and @declares(edge - 1) != @declares(edge)
