@@ -1,5 +1,6 @@
 // The switcher's own claims are about what it remembers of the slots. These show that its writes
-// keep a unit equal to that, whatever the unit held at first. They're only here for their proofs.
+// keep a unit equal to that, whatever the unit held at first, and then that no instruction faults
+// forever. They're only here for their proofs.
 
 import ./eightslots { FaultOutcome, Switcher, Task, TaskId }
 import ./mpu { Block, Mpu, SimulatedMpu }
@@ -78,11 +79,15 @@ pub fn faults_on_one_instruction(
       :fault(address) => {
         at = needed.find_where(block => block.allows(address)) else continue
         if unit.allows(address) { continue }
+
+        // The blocks that were brought in are all still there, so this is another of the four.
         prove not switcher.allows(address)
         prove not is_brought_in[at]
         prove 0 <= faults <= 3
         spec before = switcher
         _ = handle_fault(edit switcher, edit unit, address)
+
+        // It will outlast the faults that are left, and so will they.
         prove switcher.running == id
         prove every other: Int {
           if needed[at].allows(other) { switcher.outlasts(id, other, 3 - faults) }
@@ -101,8 +106,8 @@ pub fn faults_on_one_instruction(
   faults
 }
 
-// So an instruction whose bytes are declared, and lie in four aligned runs of 32, needs four
-// blocks.
+// A declared run of 32 aligned bytes is all in one block, so an instruction that touches four such
+// runs needs at most four blocks.
 pub proof fn one_block_has_each_run(switcher: Switcher, id: TaskId, address: u32) {
   claim if switcher.declared(id) is some(task) and task.declares(address) {
     any block in switcher.blocks_of(id) {

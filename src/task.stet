@@ -116,6 +116,8 @@ pub fn Plan.new(task: Task) -> Plan fails Uncoverable | TooManyBlocks {
 
   spans = to_spans(task.ranges + [task.stack])
   cover = Cover(spans)
+
+  // These are the blocks that show how many the task fits in.
   prove task.is_covered_by(cover.blocks)
 
   // No cover has fewer blocks, so counting this one's settles whether the task fits.
