@@ -205,9 +205,9 @@ pub spec fn Switcher.declared(self, id: TaskId) -> Task? {
 // Whether one of the blocks that the switcher has put in the slots allows this address.
 pub spec fn Switcher.allows(self, address: Int) -> Bool { in_blocks(@slots.held, address) }
 
-// The blocks that cover this task's bytes.
+// The blocks that this task may have in the slots. A stack's needn't be among its cover's.
 pub spec fn Switcher.blocks_of(self, id: TaskId) -> [Block] {
-  if @tasks.get(Int(id)) is some(task) { task.plan.cover.blocks } else { [] }
+  if @tasks.get(Int(id)) is some(task) { task.plan.cover.blocks + task.plan.pinned } else { [] }
 }
 
 // Whether the slots allow this address whenever the task runs, even after this many more of its
