@@ -210,6 +210,9 @@ fn Simulation.access(edit self, address: u32, size: AccessSize, step: Size, edit
     report.fault_writes += @unit.writes - writes
     report.faults_by_task[Int(task)] += 1
     if outcome is :stopped(_) {
+      // The refused byte is one of the access's own, so the access is a stray one.
+      prove byte_at(address, distance(address, refused)) == refused
+      prove @switcher.declared(task) is some(declared) and is_stray(declared, address, size)
       report.stops.push(Stop { task, address: refused, step })
       @running = none
       return
