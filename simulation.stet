@@ -206,6 +206,7 @@ fn Simulation.access(edit self, address: u32, size: AccessSize, step: Size, edit
     }
 
     writes = @unit.writes
+    spec before = @switcher
     outcome = with Mpu = edit @unit { @switcher.handle_fault(refused) }
     report.fault_writes += @unit.writes - writes
     report.faults_by_task[Int(task)] += 1
@@ -216,6 +217,14 @@ fn Simulation.access(edit self, address: u32, size: AccessSize, step: Size, edit
       report.stops.push(Stop { task, address: refused, step })
       @running = none
       return
+    }
+
+    // This block outlasts the next fault, and the one before has outlasted this one.
+    prove @switcher.outlasts(task, refused, 1)
+    prove every byte: Int {
+      if before.outlasts(task, byte, 1) { @switcher.allows(byte) }
+    } by {
+      prove @switcher.outlasts(task, byte, 0)
     }
 
     spec retries += 1
