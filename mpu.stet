@@ -3,16 +3,20 @@
 pub module
 
 import ./src/block
+import ./src/rights
 
+pub type AccessKind = rights.AccessKind
 pub type Block = block.Block
 pub type Order = block.Order
+pub type Rights = rights.Rights
 
 pub const slot_count = 8
 
 pub type Slot = Int where 0 <= it < slot_count
 
-// The unit has to let a task touch a byte exactly when the block in some slot allows it. Only one
-// switcher may write to it, and no task may run during a call of that switcher.
+// The unit has to let an access to a byte through exactly when the block in some slot allows the
+// byte, and has the right. Any such slot may decide, since a switcher's never disagree. Only one
+// switcher may write to the unit, and no task may run during a call of that switcher.
 pub port Mpu {
   // Replaces what a slot holds. A block with no eighths switched on disables the slot.
   write(slot: Slot, block: Block)

@@ -1,12 +1,15 @@
 // What one protection slot holds.
 
 import ./range { Range, memory_size }
+import ./rights { Rights }
 
 // A power of two that's given by its exponent, from one granule to the whole address space.
 pub type Order = Int where 5 <= it <= 32
 
-// A run of bytes whose size is a power of two, and whose start is a multiple of that size.
-pub data Piece { start: u32, order: Order } where start.trailing_zeros() >= order
+// A run of bytes whose size is a power of two, and whose start is a multiple of that size. They
+// all have the same rights.
+pub data Piece { start: u32, order: Order, rights: Rights = :open }
+  where start.trailing_zeros() >= order
 
 pub fn Piece.end(self) -> Int { Int(@start) + (1 << @order) }
 
@@ -27,25 +30,28 @@ pub proof fn pieces_nest(inner: Piece, outer: Piece) {
 }
 
 // An aligned block of 256 bytes to 4 GiB, whose eighths are each switched on or off. There's no
-// need for smaller blocks, since one of 256 bytes can allow any of its granules.
+// need for smaller blocks, since one of 256 bytes can allow any of its granules. Its rights
+// apply to every byte that it allows.
 //
 // A task switch mostly compares blocks, so each is packed into one word. From the lowest bit, that
-// has 8 bits for the eighths, the base's top 24 bits, and then the order.
-pub type Block { word: u64 } where 8 <= word >> 32 <= 32
-  claim (@word & 0xffff_ff00) % (1 << (@word >> 32)) == 0
+// has 8 bits for the eighths, the base's top 24 bits, 2 bits for the rights, and then the order.
+pub type Block { word: u64 } where 8 <= word >> 34 <= 32
+  claim (@word & 0xffff_ff00) % (1 << (@word >> 34)) == 0
 
 // What an unused slot holds. It allows nothing.
 pub fn Block.off() -> Block {
   claim every address: Int { not result.allows(address) }
 
-  Block { word: 8 << 32 }
+  Block { word: 8 << 34 }
 }
 
 // The block's first address, which is a multiple of its size.
 pub fn Block.base(self) -> u32 { u32(@word & 0xffff_ff00) }
 
 // The block's size is 2 to this power.
-pub fn Block.order(self) -> Order { Int(@word >> 32) }
+pub fn Block.order(self) -> Order { Int(@word >> 34) }
+
+pub fn Block.rights(self) -> Rights { Rights.all[Int((@word >> 32) & 3)] }
 
 // Bit n is set if eighth n is switched on. Eighth 0 starts at the base.
 pub fn Block.eighths(self) -> u8 { u8(@word & 0xff) }
@@ -76,25 +82,25 @@ pub proof fn blocks_split_no_granule(blocks: [Block], address: u32, other: Int) 
 
 // All of the block's eighths, be they on or off.
 internal spec fn Block.extent(self) -> Piece {
-  claim result.start == @base() and result.order == @order()
+  claim result.start == @base() and result.order == @order() and result.rights == @rights()
   claim every address: Int {
     if @allows(address) { result.has(address) }
   }
 
-  Piece { start: @base(), order: @order() }
+  Piece { start: @base(), order: @order(), rights: @rights() }
 }
 
 // The eighth through which the block allows this address.
 internal spec fn Block.eighth_at(self, address: u32) -> Piece {
   require @allows(address)
 
-  claim result.has(address) and result.order == @order() - 3
+  claim result.has(address) and result.order == @order() - 3 and result.rights == @rights()
   claim every other: Int {
     if result.has(other) { @allows(other) }
   }
 
   order = @order() - 3
-  eighth = Piece { start: (address >> order) << order, order }
+  eighth = Piece { start: (address >> order) << order, order, rights: @rights() }
   prove every other: Int {
     if eighth.has(other) {
       @base() <= other and (other - @base()) >> order == (address - @base()) >> order
@@ -115,18 +121,19 @@ pub Block is Equal
 pub Block is Shown {
   fn text(self) -> Text {
     if @eighths() == 0 { return "off" }
-    "{1 << @order()} bytes at 0x{@base().hex(8)}, eighths {@eighths().to_radix(2, 8)}"
+    rights = if @rights() == :open { "" } else { ", {@rights().label}" }
+    "{1 << @order()} bytes at 0x{@base().hex(8)}, eighths {@eighths().to_radix(2, 8)}{rights}"
   }
 }
 
 // The largest block that can allow just this piece.
 internal fn Block.around(piece: Piece) -> Block {
   claim every address: Int { result.allows(address) == piece.has(address) }
-  claim result.order() == min(piece.order + 3, 32)
+  claim result.order() == min(piece.order + 3, 32) and result.rights() == piece.rights
 
   order = min(piece.order + 3, 32)
   base = (u64(piece.start) >> order) << order
-  Block { word: (u64(order) << 32) | base }.including(piece)
+  Block { word: (u64(order) << 34) | (u64(Int(piece.rights)) << 32) | base }.including(piece)
 }
 
 // Whether the address is in one of the block's eighths, be it on or off.
@@ -134,9 +141,9 @@ internal fn Block.reaches(self, address: u32) -> Bool {
   @base() <= address < Int(@base()) + (1 << @order())
 }
 
-// Whether the piece is made of whole eighths of this block.
+// Whether the piece is made of whole eighths of this block, and has its rights.
 internal fn Block.can_include(self, piece: Piece) -> Bool {
-  @reaches(piece.start) and @order() - 3 <= piece.order <= @order()
+  @reaches(piece.start) and @order() - 3 <= piece.order <= @order() and piece.rights == @rights()
 }
 
 // Switches on the piece's eighths.
@@ -147,12 +154,13 @@ internal fn Block.including(self, piece: Piece) -> Block {
     result.allows(address) == (@allows(address) or piece.has(address))
   }
 
-  claim result.base() == @base() and result.order() == @order()
+  claim result.base() == @base() and result.order() == @order() and result.rights() == @rights()
 
   added = @eighths_of(piece)
   block = Block { word: @word | added }
   prove block.base() == @base()
     and block.order() == @order()
+    and block.rights() == @rights()
     and block.eighths() == @eighths() | added
 
   block

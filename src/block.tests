@@ -27,3 +27,21 @@ test "a block can't include a piece that's outside it, or smaller than its eight
 }
 
 test "an unused slot allows nothing" (address: Int) { expect not Block.off().allows(address) }
+
+test "a block carries its piece's rights, and differs from one that has others" (
+  rights: Rights,
+  other: Rights,
+) {
+  piece = Piece { start: 0xffff_ffe0, order: 5, rights }
+  block = Block.around(piece)
+  expect (block.base(), block.order(), block.eighths()) == (0xffff_ff00, 8, 0x80)
+  expect block.rights() == rights
+  expect (block == Block.around(Piece { ..piece, rights: other })) == (rights == other)
+  expect block.can_include(Piece { start: 0xffff_ff00, order: 5, rights: other })
+    == (rights == other)
+}
+
+test "a block's text gives its rights, unless it's open" {
+  block = Block.around(Piece { start: 0x100, order: 5, rights: :read_only })
+  expect "{block}" == "256 bytes at 0x00000100, eighths 00000001, read-only"
+}
