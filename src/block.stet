@@ -116,6 +116,11 @@ pub spec fn in_blocks(blocks: [Block], address: Int) -> Bool {
   any block in blocks { block.allows(address) }
 }
 
+// Whether one of the blocks allows the byte, with just these rights.
+pub spec fn in_blocks_as(blocks: [Block], address: Int, rights: Rights) -> Bool {
+  any block in blocks { block.allows(address) and block.rights() == rights }
+}
+
 pub Block is Equal
 
 pub Block is Shown {

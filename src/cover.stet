@@ -1,12 +1,14 @@
-// Works out the fewest blocks that allow the bytes of some spans, and no others.
+// Works out the fewest blocks that allow the bytes of some spans with their rights, and no others.
 //
 // The spans are first cut into the largest aligned pieces that they hold. One block can allow a
 // piece only if it's 1, 2, 4 or 8 times as large and lies around it. So the smallest piece that's
 // still uncovered needs one of those four, and the largest is never a worse choice, since it can
-// include every uncovered piece that the other three can.
+// include every uncovered piece that the other three can. Pieces whose rights differ never share a
+// block.
 
-import ./block { Block, Order, Piece, in_blocks, pieces_nest }
+import ./block { Block, Order, Piece, in_blocks, in_blocks_as, pieces_nest }
 import ./range { Range, Span, all_memory, are_in_order, granule, in_spans }
+import ./rights { Rights }
 
 part proofs/fewest
 
@@ -72,7 +74,12 @@ pub fn Cover.new(spans: [Span], wanted: Range = all_memory) -> Cover {
     each_seed_takes_a_block(seeds, spans, wanted, others)
   }
 
-  prove every address: Int { in_blocks(blocks, address) == in_pieces(pieces, address) }
+  prove every address: Int {
+    every rights: Rights {
+      in_blocks_as(blocks, address, rights) == in_pieces(pieces, address, rights)
+    }
+  }
+
   Cover { blocks, pieces, owners }
 }
 
@@ -98,7 +105,9 @@ fn cut_into_pieces(spans: [Span], wanted: Range) -> List<Piece> {
   }
 
   claim every address in wanted.start..wanted.end {
-    if in_spans(spans, address) { in_pieces(result, address) }
+    every rights: Rights {
+      if in_spans(spans, address, rights) { in_pieces(result, address, rights) }
+    }
   }
 
   var pieces = List<Piece>()
@@ -112,15 +121,18 @@ fn cut_into_pieces(spans: [Span], wanted: Range) -> List<Piece> {
 
       // Each wanted byte before start is in a piece.
       invariant every address in wanted.start..wanted.end {
-        if in_spans(spans[..at], address) or span.start <= address < start {
-          in_pieces(pieces, address)
+        every rights: Rights {
+          if in_spans(spans[..at], address, rights)
+              or span.start <= address < start and rights == span.rights {
+            in_pieces(pieces, address, rights)
+          }
         }
       }
 
       // No larger piece starts further back, so the largest that starts here can't be bettered.
       invariant splits_no_piece(span, start)
 
-      piece = first_piece(Span { start, end: span.end })
+      piece = first_piece(Span { ..span, start })
       proof first_piece_is_largest(spans, at, piece)
       if piece.overlaps(wanted) { pieces.push(piece) }
       start = piece.end()
@@ -133,18 +145,18 @@ fn cut_into_pieces(spans: [Span], wanted: Range) -> List<Piece> {
 // The largest piece that the span begins with.
 fn first_piece(span: Span) -> Piece {
   claim result.start == span.start and span.start < result.end() <= span.end
-  claim result.end() % granule == 0
+  claim result.end() % granule == 0 and result.rights == span.rights
   claim every other: Piece {
     if other.start == span.start and other.end() <= span.end { other.order <= result.order }
   }
 
   start = u32(span.start)
   order: Order = min(start.trailing_zeros(), (span.end - span.start).bit_width() - 1)
-  Piece { start, order }
+  Piece { start, order, rights: span.rights }
 }
 
 // Makes the block around pieces[seed], and gives it every piece without an owner that it can
-// include. Those are all next to the seed.
+// include. Those are all near the seed.
 fn gather(pieces: [Piece], seed: Size, owner: Size, edit owners: [Size?]) -> Block {
   require owners.size == pieces.size, seed < pieces.size
   proved require are_sorted(pieces), owners[seed] is none
@@ -159,6 +171,7 @@ fn gather(pieces: [Piece], seed: Size, owner: Size, edit owners: [Size?]) -> Blo
   }
 
   claim result.order() == min(pieces[seed].order + 3, 32) and result.allows(pieces[seed].start)
+  claim result.rights() == pieces[seed].rights
   claim every i, piece in pieces {
     if result.can_include(piece) { owners[i] is not none }
   }
@@ -172,6 +185,7 @@ fn gather(pieces: [Piece], seed: Size, owner: Size, edit owners: [Size?]) -> Blo
     // The block only grows by whole pieces, which is why it never allows an undeclared byte.
     invariant is_made_of(block, pieces)
     invariant block.base() == extent.start and block.order() == extent.order
+    invariant block.rights() == extent.rights
 
     // It leaves out nothing that it could include, which is why no cover has fewer blocks.
     invariant every j in 0..i {
@@ -188,19 +202,22 @@ fn gather(pieces: [Piece], seed: Size, owner: Size, edit owners: [Size?]) -> Blo
   block
 }
 
-// Whether the blocks allow each wanted byte of the spans, and no byte outside the spans.
+// Whether the blocks allow each wanted byte of the spans, no byte outside the spans, and no byte
+// with other rights than its span's.
 pub spec fn covers(blocks: [Block], spans: [Span], wanted: Range) -> Bool {
   every address: Int {
-    if in_blocks(blocks, address) {
-      in_spans(spans, address)
-    } else {
-      not (in_spans(spans, address) and wanted.start <= address < wanted.end)
+    every rights: Rights {
+      if in_blocks_as(blocks, address, rights) {
+        in_spans(spans, address, rights)
+      } else {
+        not (in_spans(spans, address, rights) and wanted.start <= address < wanted.end)
+      }
     }
   }
 }
 
-spec fn in_pieces(pieces: [Piece], address: Int) -> Bool {
-  any piece in pieces { piece.has(address) }
+spec fn in_pieces(pieces: [Piece], address: Int, rights: Rights) -> Bool {
+  any piece in pieces { piece.has(address) and piece.rights == rights }
 }
 
 spec fn are_sorted(pieces: [Piece]) -> Bool {
@@ -210,7 +227,7 @@ spec fn are_sorted(pieces: [Piece]) -> Bool {
 }
 
 spec fn holds(block: Block, piece: Piece) -> Bool {
-  every address: Int {
+  block.rights() == piece.rights and every address: Int {
     if piece.has(address) { block.allows(address) }
   }
 }
@@ -232,7 +249,7 @@ spec fn are_disjoint(blocks: [Block]) -> Bool {
 
 spec fn is_made_of(block: Block, pieces: [Piece]) -> Bool {
   every address: Int {
-    if block.allows(address) { in_pieces(pieces, address) }
+    if block.allows(address) { in_pieces(pieces, address, block.rights()) }
   }
 }
 

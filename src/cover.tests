@@ -17,6 +17,19 @@ test "the ends of the address space can be covered" {
     == ["256 bytes at 0xffffff00, eighths 10000000"]
 }
 
+test "bytes whose rights differ never share a block" {
+  spans = [
+    Span { start: 0, end: 64, rights: :data },
+    Span { start: 64, end: 128, rights: :code },
+    Span { start: 128, end: 256, rights: :data },
+  ]
+
+  expect Cover(spans).blocks.map(block => "{block}") == [
+    "512 bytes at 0x00000000, eighths 00001101, data",
+    "512 bytes at 0x00000000, eighths 00000010, code",
+  ]
+}
+
 test "no bytes need no blocks" {
   cover = cover_of([])
   expect cover.blocks.is_empty() and cover.block_at(0) is none

@@ -1,5 +1,7 @@
 // Byte ranges, and the test of whether blocks can cover them exactly.
 
+import ./rights { Rights }
+
 // Addresses have 32 bits.
 pub const memory_size = 1 << 32
 
@@ -21,8 +23,8 @@ pub const all_memory = Range(0, memory_size)
 
 pub fn Range.is_in_memory(self) -> Bool { 0 <= @start <= @end <= memory_size }
 
-// One or more whole granules in a row.
-pub data Span { start: Int, end: Int }
+// One or more whole granules in a row, which have the same rights.
+pub data Span { start: Int, end: Int, rights: Rights = :open }
   where 0 <= start < end <= memory_size and start % granule == 0 and end % granule == 0
 
 pub fn Span.has(self, address: Int) -> Bool { @start <= address < @end }
@@ -31,13 +33,17 @@ pub spec fn in_ranges(ranges: [Range], address: Int) -> Bool {
   any range in ranges { range.start <= address < range.end }
 }
 
-pub spec fn in_spans(spans: [Span], address: Int) -> Bool {
-  any span in spans { span.start <= address < span.end }
+// Whether the byte is in a span that has just these rights.
+pub spec fn in_spans(spans: [Span], address: Int, rights: Rights) -> Bool {
+  any span in spans { span.start <= address < span.end and span.rights == rights }
 }
 
+// Two spans may only touch if their rights differ.
 pub spec fn are_in_order(spans: [Span]) -> Bool {
   every i, span in spans {
-    every j in 0..i { spans[j].end < span.start }
+    every j in 0..i {
+      spans[j].end < span.start or spans[j].end == span.start and spans[j].rights != span.rights
+    }
   }
 }
 
@@ -63,7 +69,9 @@ pub fn address_text(address: Int) -> Text {
 // merging, since two ranges that meet inside a granule can still be covered together.
 pub fn to_spans(ranges: [Range]) -> List<Span> fails Uncoverable {
   claim if succeeds {
-    every address: Int { in_spans(result, address) == in_ranges(ranges, address) }
+    every address: Int {
+      in_spans(result, address, :open) == in_ranges(ranges, address)
+    }
   }
 
   claim if succeeds { are_in_order(result) }

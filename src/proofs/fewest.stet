@@ -1,17 +1,18 @@
 // Why no cover has fewer blocks. Each block is made around a seed, which has a wanted byte, and no
-// block at all can allow bytes of two seeds without allowing a byte outside the spans.
+// block at all can allow bytes of two seeds without allowing a byte outside the spans, or one with
+// the wrong rights.
 
 part of cover
 
 spec fn lies_within(piece: Piece, spans: [Span]) -> Bool {
   every address: Int {
-    if piece.has(address) { in_spans(spans, address) }
+    if piece.has(address) { in_spans(spans, address, piece.rights) }
   }
 }
 
 spec fn stays_within(block: Block, spans: [Span]) -> Bool {
   every address: Int {
-    if block.allows(address) { in_spans(spans, address) }
+    if block.allows(address) { in_spans(spans, address, block.rights()) }
   }
 }
 
@@ -55,6 +56,7 @@ spec fn need_a_block_each(seeds: [Piece], spans: [Span], wanted: Range) -> Bool 
 proof fn first_piece_is_largest(spans: [Span], at: Size, piece: Piece) {
   require are_in_order(spans), at < spans.size
   require spans[at].start <= piece.start, piece.end() <= spans[at].end
+  require piece.rights == spans[at].rights
   require splits_no_piece(spans[at], piece.start)
   require every other: Piece {
     if other.start == piece.start and other.end() <= spans[at].end { other.order <= piece.order }
@@ -64,7 +66,8 @@ proof fn first_piece_is_largest(spans: [Span], at: Size, piece: Piece) {
   claim splits_no_piece(spans[at], piece.end())
 
   span = spans[at]
-  prove not in_spans(spans, span.start - 1) and not in_spans(spans, span.end)
+  prove not in_spans(spans, span.start - 1, span.rights)
+    and not in_spans(spans, span.end, span.rights)
 
   prove every other: Piece {
     not span.start <= other.start < piece.end() < other.end() <= span.end
@@ -78,8 +81,12 @@ proof fn first_piece_is_largest(spans: [Span], at: Size, piece: Piece) {
 proof fn no_block_does_better(made: Block, seed: Piece, left_out: Piece, spans: [Span]) {
   require is_largest(seed, spans), made.allows(seed.start), made.order() == min(seed.order + 3, 32)
   require seed.order <= left_out.order, not left_out.has(seed.start), not made.can_include(left_out)
+  require are_in_order(spans), lies_within(seed, spans), lies_within(left_out, spans)
+  require made.rights() == seed.rights
 
   claim share_no_block(seed, left_out, spans)
+
+  if seed.rights != left_out.rights { return }
 
   extent = made.extent()
   prove left_out.end() <= extent.start or extent.end() <= left_out.start by {
