@@ -8,13 +8,16 @@ pub module
 import ./mpu { Block, Mpu, Slot, slot_count }
 import ./src/block { in_blocks }
 import ./src/range as ranges
+import ./src/rights
 import ./src/slots { Position, Resident, Slots, moves_no_block }
 import ./src/task as tasks { Plan }
 
 // Every write goes through the record of the slots, even in a method that's added later.
 claim never uses Mpu except [Slots.cleared, Slots.put]
 
+pub type AccessKind = rights.AccessKind
 pub type Range = ranges.Range
+pub type Rights = rights.Rights
 pub type Task = tasks.Task
 pub type TooManyBlocks = tasks.TooManyBlocks
 pub type Uncoverable = ranges.Uncoverable
@@ -43,9 +46,7 @@ pub type FaultOutcome =
 // used.
 type Admitted { plan: Plan, resident: Resident, next_victim: Position, is_stopped: Bool = false }
   claim every position, block in @plan.pinned { @resident[position] == block }
-  claim every address: Int {
-    if in_blocks(@resident, address) { @plan.task.declares(address) }
-  }
+  claim @plan.task.agrees_with(@resident)
   claim @next_victim >= @plan.pinned.size or @plan.pinned.size == slot_count
 
 // Whether the block at this position is sure to stay there for this many more faults.

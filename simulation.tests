@@ -162,6 +162,7 @@ fn admit_any_task(
     _ = simulation.admit(task) catch reason {
       refusal: Refusal = match reason {
         Uncoverable.invalid_range(_) => :invalid_range
+        Uncoverable.writable_and_executable(byte) => :writable_and_executable(byte)
         Uncoverable.ragged_edge(_) => :ragged_edge
         TooManyBlocks.urgent_task(blocks) => :urgent_task(blocks)
         TooManyBlocks.stack(blocks) => :stack(blocks)

@@ -38,7 +38,12 @@ fn plain_cover(take left: List<Range>) -> List<PlainBlock> {
   blocks
 }
 
-pub type Refusal = invalid_range | ragged_edge | urgent_task(Int) | stack(Int)
+pub type Refusal =
+  | invalid_range
+  | writable_and_executable(Int)
+  | ragged_edge
+  | urgent_task(Int)
+  | stack(Int)
 
 // The blocks that faults have brought in are a queue, with the oldest first.
 pub type PlainTask {

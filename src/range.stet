@@ -1,6 +1,6 @@
 // Byte ranges, and the test of whether blocks can cover them exactly.
 
-import ./rights { Rights }
+import ./rights { AccessKind, Rights }
 
 // Addresses have 32 bits.
 pub const memory_size = 1 << 32
@@ -8,14 +8,16 @@ pub const memory_size = 1 << 32
 // The size of the smallest eighth. No slot can draw a line between two bytes of one granule.
 pub const granule = 32
 
-// The bytes from start up to end, which is left out.
-pub data Range { start: Int, end: Int }
+// The bytes from start up to end, which is left out, and what a task may do with them.
+pub data Range { start: Int, end: Int, rights: Rights = :open }
 
 Range is Shown {
   fn text(self) -> Text { "{address_text(@start)}..{address_text(@end)}" }
 }
 
-pub fn Range.new(start: Int, end: Int) -> Range { Range { start, end } }
+pub fn Range.new(start: Int, end: Int, rights: Rights = :open) -> Range {
+  Range { start, end, rights }
+}
 
 pub fn Range.has(self, address: Int) -> Bool { @start <= address < @end }
 
@@ -33,6 +35,40 @@ pub spec fn in_ranges(ranges: [Range], address: Int) -> Bool {
   any range in ranges { range.start <= address < range.end }
 }
 
+// Whether the byte is in a range that gives just these rights.
+pub spec fn in_ranges_as(ranges: [Range], address: Int, rights: Rights) -> Bool {
+  any range in ranges {
+    range.start <= address < range.end and range.rights == rights
+  }
+}
+
+// A byte has every right that any range gives it.
+pub spec fn ranges_permit(ranges: [Range], address: Int, kind: AccessKind) -> Bool {
+  any range in ranges {
+    range.start <= address < range.end and range.rights.permits(kind)
+  }
+}
+
+// All of a byte's rights together, or none if it's in no range.
+pub spec fn rights_in(ranges: [Range], address: Int) -> Rights? {
+  claim (result is not none) == in_ranges(ranges, address)
+  claim every kind: AccessKind {
+    (result is some(rights) and rights.permits(kind)) == ranges_permit(ranges, address, kind)
+  }
+
+  if in_ranges_as(ranges, address, :open) or mixes_data_and_code(ranges, address) { return :open }
+  if in_ranges_as(ranges, address, :data) { return :data }
+  if in_ranges_as(ranges, address, :code) { return :code }
+  if in_ranges_as(ranges, address, :read_only) { :read_only } else { none }
+}
+
+// Whether the byte would be both writable and executable, though no range declares it open.
+pub spec fn mixes_data_and_code(ranges: [Range], address: Int) -> Bool {
+  in_ranges_as(ranges, address, :data)
+    and in_ranges_as(ranges, address, :code)
+    and not in_ranges_as(ranges, address, :open)
+}
+
 // Whether the byte is in a span that has just these rights.
 pub spec fn in_spans(spans: [Span], address: Int, rights: Rights) -> Bool {
   any span in spans { span.start <= address < span.end and span.rights == rights }
@@ -47,16 +83,21 @@ pub spec fn are_in_order(spans: [Span]) -> Bool {
   }
 }
 
-// Why no blocks allow exactly the bytes of some ranges.
+// Why some ranges can't be given blocks that allow exactly their bytes, with their rights.
 pub type Uncoverable =
-  | invalid_range(Range)  // It runs backward, or leaves the address space.
-  | ragged_edge(Int)      // The declared bytes start or end at this address, inside a granule.
+  | invalid_range(Range)  // It runs backward, leaves the address space or is an unwritable stack.
+  | ragged_edge(Int)  // The bytes on the two sides have different rights, inside a granule.
+  | writable_and_executable(Int)  // The lowest byte that's in data and code, and in nothing open.
 
 pub Uncoverable is Shown {
   fn text(self) -> Text {
     match self {
+      :invalid_range(range) if range.is_in_memory() =>
+        "the stack {range} is {range.rights.label}, and has to be data or open"
       :invalid_range(range) => "{range} isn't a range of 32-bit addresses"
       :ragged_edge(edge) => "the edge at {address_text(edge)} isn't a multiple of {granule} bytes"
+      :writable_and_executable(byte) =>
+        "the byte at {address_text(byte)} would be both writable and executable"
     }
   }
 }
@@ -65,20 +106,28 @@ pub fn address_text(address: Int) -> Text {
   if address < 0 { "{address}" } else { "0x{address.hex(8)}" }
 }
 
-// Returns the same bytes as spans, in order and with gaps between them. Edges are only tested after
-// merging, since two ranges that meet inside a granule can still be covered together.
+// Returns the same bytes as spans, in order and with the rights that the ranges add up to. Edges
+// are only tested after merging, since two ranges that meet inside a granule can still be covered
+// together.
 pub fn to_spans(ranges: [Range]) -> List<Span> fails Uncoverable {
   claim if succeeds {
     every address: Int {
-      in_spans(result, address, :open) == in_ranges(ranges, address)
+      every rights: Rights {
+        in_spans(result, address, rights) == (rights_in(ranges, address) == rights)
+      }
     }
   }
 
   claim if succeeds { are_in_order(result) }
   claim (fails :invalid_range(_)) == ranges.any(range => not range.is_in_memory())
   claim if fails :invalid_range(range) { ranges.has(range) and not range.is_in_memory() }
+  claim if fails :writable_and_executable(byte) { is_first_mixed(ranges, byte) }
+  claim if succeeds or fails :ragged_edge(_) {
+    every address: Int { not mixes_data_and_code(ranges, address) }
+  }
+
   claim if fails :ragged_edge(edge) {
-    0 < edge < 1 << 32 and edge % 32 != 0 and in_ranges(ranges, edge - 1) != in_ranges(ranges, edge)
+    0 < edge < 1 << 32 and edge % 32 != 0 and rights_in(ranges, edge - 1) != rights_in(ranges, edge)
   }
 
   if ranges.first_where(range => not range.is_in_memory()) is some(range) {
@@ -92,43 +141,90 @@ pub fn to_spans(ranges: [Range]) -> List<Span> fails Uncoverable {
 
     if range.start % granule != 0 { fail :ragged_edge(range.start) }
     if range.end % granule != 0 { fail :ragged_edge(range.end) }
-    spans.push(Span { start: range.start, end: range.end })
+    spans.push(Span { start: range.start, end: range.end, rights: range.rights })
   }
 
   spans
 }
 
-spec fn are_apart(ranges: [Range]) -> Bool {
-  every i, range in ranges {
-    range.start < range.end and every j in 0..i { ranges[j].end < range.start }
+pub spec fn is_first_mixed(ranges: [Range], byte: Int) -> Bool {
+  mixes_data_and_code(ranges, byte) and every lower: Int {
+    if lower < byte { not mixes_data_and_code(ranges, lower) }
   }
 }
 
-// Sorts the ranges, joins those that overlap or touch, and drops the empty ones.
-fn merged(ranges: [Range]) -> List<Range> {
-  claim every address: Int { in_ranges(result, address) == in_ranges(ranges, address) }
-  claim are_apart(result)
-  claim if ranges.all(range => range.is_in_memory()) { result.all(range => range.is_in_memory()) }
+// Whether the ranges are in order, end by this address, and only touch if their rights differ.
+spec fn are_apart(ranges: [Range], limit: Int) -> Bool {
+  every i, range in ranges {
+    0 <= range.start < range.end <= limit and every j in 0..i {
+      ranges[j].end < range.start
+        or ranges[j].end == range.start and ranges[j].rights != range.rights
+    }
+  }
+}
+
+// Returns the longest runs of bytes that have the same rights, in order.
+fn merged(ranges: [Range]) -> List<Range> fails Uncoverable {
+  proved require every range in ranges { range.is_in_memory() }
+
+  claim if succeeds {
+    are_apart(result, memory_size) and is_merged_below(memory_size, result, ranges)
+  } else {
+    fails :writable_and_executable(byte) and is_first_mixed(ranges, byte)
+  }
 
   sorted = ranges.sorted_by(range => range.start)
-  var joined = List<Range>()
+  var joined = List<Range>(), ends: Ends = [0; 4]
   for at, range in sorted {
-    invariant every done in joined {
-      every i in at..sorted.size { done.start <= sorted[i].start }
-    }
+    ends[Int(range.rights)] = max(ends[Int(range.rights)], range.end)
 
-    invariant every address: Int {
-      in_ranges(joined, address) == in_ranges(sorted[..at], address)
-    }
+    // Until the next range starts, rights only change where one of those so far ends.
+    limit = if sorted.get(at + 1) is some(next) { next.start } else { memory_size }
+    var start = range.start
+    while start < limit {
+      decreases limit - start
 
-    if range.end <= range.start { continue }
-    last = joined.size - 1
-    if last >= 0 and range.start <= joined[last].end {
-      joined[last].end = max(joined[last].end, range.end)
-    } else {
-      joined.push(range)
+      rights = rights_at(ends, start) else break
+      end = min(ends[Int(rights)], limit)
+      join(edit joined, Range { start, end, rights })
+      start = end
     }
   }
 
   joined
+}
+
+spec fn is_merged_below(limit: Int, joined: [Range], ranges: [Range]) -> Bool {
+  every address: Int {
+    if address < limit {
+      not mixes_data_and_code(ranges, address) and every rights: Rights {
+        in_ranges_as(joined, address, rights) == (rights_in(ranges, address) == rights)
+      }
+    }
+  }
+}
+
+// For each of the four rights, the furthest end of the ranges that give it and have started.
+type Ends = [Int; 4]
+
+// The rights of a byte, given the ends of all the ranges that start at or before it.
+fn rights_at(ends: Ends, byte: Int) -> Rights? fails Uncoverable {
+  if byte < ends[Int(Rights.open)] { return :open }
+
+  is_data = byte < ends[Int(Rights.data)]
+  is_code = byte < ends[Int(Rights.code)]
+  if is_data and is_code { fail :writable_and_executable(byte) }
+  if is_data { return :data }
+  if is_code { return :code }
+  if byte < ends[Int(Rights.read_only)] { :read_only } else { none }
+}
+
+// Adds a run, or lengthens the last one if this carries on from it.
+fn join(edit runs: List<Range>, run: Range) {
+  last = runs.size - 1
+  if last >= 0 and runs[last].end == run.start and runs[last].rights == run.rights {
+    runs[last].end = run.end
+  } else {
+    runs.push(run)
+  }
 }

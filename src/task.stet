@@ -3,34 +3,60 @@
 import ../mpu { slot_count }
 import ./block { Block, in_blocks }
 import ./cover { Cover }
-import ./range { Range, Uncoverable, in_ranges, to_spans }
+import ./range {
+  Range, Uncoverable, in_ranges, is_first_mixed, mixes_data_and_code, ranges_permit, rights_in,
+  to_spans,
+}
+import ./rights { AccessKind, Rights }
 
 // A task may touch its stack and its other ranges. They can be in any order, and can overlap each
-// other and those of other tasks.
+// other and those of other tasks. The stack has to be data or open.
 pub data Task { stack: Range, ranges: List<Range> = [], is_urgent: Bool = false }
 
 pub spec fn Task.declares(self, address: Int) -> Bool {
   @stack.start <= address < @stack.end or in_ranges(@ranges, address)
 }
 
+// A byte has every right that the stack or any other range gives it.
+pub spec fn Task.permits(self, address: Int, kind: AccessKind) -> Bool {
+  ranges_permit(@ranges + [@stack], address, kind)
+}
+
+// All of a byte's rights together, or none if it's undeclared.
+pub spec fn Task.rights_at(self, address: Int) -> Rights? {
+  opaque
+
+  claim (result is not none) == @declares(address)
+  claim every kind: AccessKind {
+    (result is some(rights) and rights.permits(kind)) == @permits(address, kind)
+  }
+
+  rights_in(@ranges + [@stack], address)
+}
+
 // The rule for admission. It's written with numbers of its own, and not the code's constants.
 pub spec fn Task.is_admissible(self) -> Bool {
-  not any range in @ranges + [@stack] { is_invalid(range) }
+  not @has_invalid_range()
+    and not @has_mixed_byte()
     and not any edge in 1..1 << 32 { @has_ragged_edge(edge) }
     and (@fits_in(8) or not @is_urgent and @stack_fits_in(4))
 }
 
-// Whether this reason for refusing the task is true of it.
+// Whether this reason for refusing the task is true of it, and none that comes before it is.
 pub spec fn Task.is_uncoverable(self, reason: Uncoverable) -> Bool {
   match reason {
-    :invalid_range(range) => is_invalid(range) and (range == @stack or @ranges.has(range))
-    :ragged_edge(edge) => @has_ragged_edge(edge)
+    :invalid_range(range) =>
+      range == @stack and is_invalid_stack(range) or @ranges.has(range) and is_invalid(range)
+    :writable_and_executable(byte) =>
+      not @has_invalid_range() and is_first_mixed(@ranges + [@stack], byte)
+    :ragged_edge(edge) =>
+      not @has_invalid_range() and not @has_mixed_byte() and @has_ragged_edge(edge)
   }
 }
 
 // The same, for a reason that gives a number of blocks.
 pub spec fn Task.has_too_many_blocks(self, reason: TooManyBlocks) -> Bool {
-  not @fits_in(8) and match reason {
+  not @has_invalid_range() and not @has_mixed_byte() and not @fits_in(8) and match reason {
     :urgent_task(count) => @is_urgent and count > 8 and @fits_in(count) and not @fits_in(count - 1)
     :stack(count) =>
       not @is_urgent and count > 4 and @stack_fits_in(count) and not @stack_fits_in(count - 1)
@@ -39,36 +65,54 @@ pub spec fn Task.has_too_many_blocks(self, reason: TooManyBlocks) -> Bool {
 
 spec fn is_invalid(range: Range) -> Bool { not 0 <= range.start <= range.end <= 1 << 32 }
 
-pub spec fn Task.has_ragged_edge(self, edge: Int) -> Bool {
-  edge % 32 != 0 and @declares(edge - 1) != @declares(edge)
+spec fn is_invalid_stack(stack: Range) -> Bool {
+  is_invalid(stack) or stack.rights is not (:data | :open)
 }
 
-// Whether this many blocks, chosen in any way at all, can allow exactly the task's bytes.
+spec fn Task.has_invalid_range(self) -> Bool {
+  is_invalid_stack(@stack) or any range in @ranges { is_invalid(range) }
+}
+
+spec fn Task.has_mixed_byte(self) -> Bool {
+  any address: Int { mixes_data_and_code(@ranges + [@stack], address) }
+}
+
+pub spec fn Task.has_ragged_edge(self, edge: Int) -> Bool {
+  edge % 32 != 0 and @rights_at(edge - 1) != @rights_at(edge)
+}
+
+// Whether this many blocks, chosen in any way at all, can allow exactly the task's bytes, each with
+// exactly its rights.
 pub spec fn Task.fits_in(self, count: Int) -> Bool {
   opaque
 
   any blocks: List<Block> { blocks.size <= count and @is_covered_by(blocks) }
 }
 
-// Whether this many blocks can allow all of its stack, and nothing that it didn't declare.
+// Whether this many blocks can allow all of its stack, and no byte with other rights than its own.
 pub spec fn Task.stack_fits_in(self, count: Int) -> Bool {
   opaque
 
   any blocks: List<Block> { blocks.size <= count and @has_stack_in(blocks) }
 }
 
+// Whether each of the blocks has exactly the rights of every byte that it allows.
+pub spec fn Task.agrees_with(self, blocks: [Block]) -> Bool {
+  every block in blocks {
+    every address: Int {
+      if block.allows(address) { @rights_at(address) == block.rights() }
+    }
+  }
+}
+
 spec fn Task.is_covered_by(self, blocks: [Block]) -> Bool {
-  every address: Int { in_blocks(blocks, address) == @declares(address) }
+  @agrees_with(blocks) and every address: Int {
+    if @declares(address) { in_blocks(blocks, address) }
+  }
 }
 
 spec fn Task.has_stack_in(self, blocks: [Block]) -> Bool {
-  every address: Int {
-    if in_blocks(blocks, address) {
-      @declares(address)
-    } else {
-      not @stack.start <= address < @stack.end
-    }
-  }
+  @agrees_with(blocks) and every address in @stack.start..@stack.end { in_blocks(blocks, address) }
 }
 
 // An instruction's fetch and its access can each straddle two blocks, and it would fault forever if
@@ -96,9 +140,7 @@ pub type Plan {
   pub readonly task: ProofOnly<Task>,
 } where pinned.size <= slot_count
   claim every address: Int { in_blocks(@cover.blocks, address) == @task.declares(address) }
-  claim every address: Int {
-    if in_blocks(@pinned, address) { @task.declares(address) }
-  }
+  claim @task.agrees_with(@cover.blocks) and @task.agrees_with(@pinned)
   claim every address in @task.stack.start..@task.stack.end { in_blocks(@pinned, address) }
   claim @pinned == @cover.blocks or not @task.is_urgent and @pinned.size <= 4
   claim if @task.fits_in(8) { @pinned == @cover.blocks }
@@ -110,9 +152,7 @@ pub fn Plan.new(task: Task) -> Plan fails Uncoverable | TooManyBlocks {
   claim if succeeds { identical(result.task, task) }
   claim succeeds == task.is_admissible()
 
-  prove every address: Int {
-    in_ranges(task.ranges + [task.stack], address) == task.declares(address)
-  }
+  if not task.stack.rights.can_write { fail Uncoverable.invalid_range(task.stack) }
 
   spans = to_spans(task.ranges + [task.stack])
   cover = Cover(spans)

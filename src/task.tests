@@ -64,3 +64,25 @@ test "a ragged stack is refused, unless other ranges complete its granules" {
 test "an empty stack pins nothing" {
   expect Plan(Task { stack: Range(7, 7), ranges: first_islands(9) }).pinned.is_empty()
 }
+
+test "a stack that isn't data or open is an invalid range" {
+  stack = Range(0x1000, each(0x1000, 0x1400), each(Rights.code, Rights.read_only))
+  ranges = [Range(0x1000, 0x1400, :data)]
+  expect Plan(Task { stack, ranges }) fails Uncoverable.invalid_range(stack)
+  expect "{Uncoverable.invalid_range(Range(0, 32, :read_only))}"
+    == "the stack 0x00000000..0x00000020 is read-only, and has to be data or open"
+}
+
+test "code on a data stack is refused" {
+  task = Task { stack: Range(0x1000, 0x1400, :data), ranges: [Range(0x13e0, 0x1800, :code)] }
+  expect Plan(task) fails Uncoverable.writable_and_executable(0x13e0)
+}
+
+test "a stack's pinned blocks have the rights of their bytes" {
+  ranges = first_islands(8) + [Range(0x1400, 0x1800), Range(0, 0x2000, :read_only)]
+  expect Plan(Task { stack: Range(0x1000, 0x1800, :data), ranges }).pinned.map(block => "{block}")
+    == [
+      "8192 bytes at 0x00000000, eighths 00010000, data",
+      "8192 bytes at 0x00000000, eighths 00100000",
+    ]
+}
