@@ -37,7 +37,7 @@ pub CannotRun is Shown {
 }
 
 pub type FaultOutcome =
-  | retry            // The address is allowed now, so the task can repeat its access.
+  | retry            // A slot allows the address now, so the task can repeat its access.
   | stopped(TaskId)  // The access was a stray one. No task is running until the next switch.
   | no_task          // No task was running, so the fault is the kernel's own.
 
@@ -138,11 +138,23 @@ pub fn Switcher.switch_to(edit self, id: TaskId) fails CannotRun uses Mpu {
   @running = id
 }
 
-// Takes the address of the byte that the unit refused. If the running task declared it, its block
-// is brought in, and otherwise the task is stopped for good.
-pub fn Switcher.handle_fault(edit self, address: u32) -> FaultOutcome uses Mpu {
+// Takes the address of the byte that the unit refused, and the kind of access if that's known. A
+// stray access stops the running task for good, and otherwise the byte's block is brought in.
+//
+// A fault that has no kind must be reported only once. If a slot allows its byte, the unit is taken
+// to have refused it for lack of a right.
+pub fn Switcher.handle_fault(edit self, address: u32, kind: AccessKind? = none) -> FaultOutcome
+    uses Mpu {
   claim if old @running is some(id) and (old self).declared(id) is some(declared) {
-    if declared.declares(address) {
+    is_retried = if kind is some(known) {
+      declared.permits(address, known)
+    } else if (old self).allows(address) {
+      declared.permits(address, :write) and declared.permits(address, :fetch)
+    } else {
+      declared.declares(address)
+    }
+
+    if is_retried {
       result == :retry and @running == id and @allows(address)
     } else {
       result == :stopped(id) and @running is none
@@ -182,20 +194,27 @@ pub fn Switcher.handle_fault(edit self, address: u32) -> FaultOutcome uses Mpu {
 
   id = @running else return :no_task
   edit task = @tasks[Int(id)]
-  block = task.plan.cover.block_at(address) else {
+  is_held = task.resident.any(held => held.allows(address))
+  found = task.plan.cover.block_at(address)
+  if found is not some(block) or not may_retry(block.rights(), kind, is_held) {
     task.is_stopped = true
     @running = none
     return :stopped(id)
   }
 
   // A fault that's reported twice mustn't evict anything, least of all if every slot is pinned.
-  if task.resident.any(held => held.allows(address)) { return :retry }
+  if is_held { return :retry }
 
   victim = task.next_victim
   task.next_victim = if victim > task.plan.pinned.size { victim - 1 } else { slot_count - 1 }
   task.resident[victim] = block
   @slots.put(victim, block)
   :retry
+}
+
+// Whether a fault on a byte with these rights can have come from an access that they permit.
+fn may_retry(rights: Rights, kind: AccessKind?, is_held: Bool) -> Bool {
+  if kind is some(known) { rights.permits(known) } else { not is_held or rights == :open }
 }
 
 // The task that was admitted under this id.
@@ -235,7 +254,7 @@ pub spec fn Switcher.matches(self, unit: [Block; slot_count]) -> Bool {
 }
 
 // The running task can touch nothing that it didn't declare, and can always touch its stack. If
-// it's urgent, or its blocks all fit, it can touch all that it declared, with no fault.
+// it's urgent, or its blocks all fit, the slots allow all that it declared.
 pub proof fn running_task_is_protected(switcher: Switcher, address: Int) {
   claim if switcher.running is some(id) {
     switcher.declared(id) is some(task)
@@ -245,5 +264,19 @@ pub proof fn running_task_is_protected(switcher: Switcher, address: Int) {
       and (if (task.is_urgent or task.fits_in(8)) and task.declares(address) {
         switcher.allows(address)
       })
+  }
+}
+
+// Whichever slot decides about a byte, it lets through just what the running task's ranges permit.
+// None lets a byte be both written and executed, unless the task declared it open.
+pub proof fn every_slot_has_the_bytes_rights(switcher: Switcher, slot: Slot, address: Int) {
+  spec block = switcher.block_in(slot)
+  claim if switcher.running is some(id)
+      and switcher.declared(id) is some(task)
+      and block.allows(address) {
+    (every kind: AccessKind { block.rights().permits(kind) == task.permits(address, kind) })
+      and if block.rights().permits(:write) and block.rights().permits(:fetch) {
+        any range in task.ranges + [task.stack] { range.has(address) and range.rights == :open }
+      }
   }
 }

@@ -1,7 +1,7 @@
 import ./mpu { Mpu, SimulatedMpu }
 import ./src/samples {
-  devices, firmware, first_islands, five_block_stack, four_block_stack, island, islands,
-  six_block_stack, small_stack,
+  all_open, app, data_stack, devices, firmware, first_islands, five_block_stack, four_block_stack,
+  island, islands, six_block_stack, small_stack,
 }
 
 with Mpu = SimulatedMpu()
@@ -215,4 +215,79 @@ test "a fault before the first switch is the kernel's" {
   _ = switcher.admit(Task { stack: each(small_stack, Range(0, 0)) })
   expect switcher.handle_fault(0) == :no_task
   expect switcher.running is none
+}
+
+test "ranges whose rights differ take a slot each" {
+  (task, writes) = each((app(), 3), (all_open(app()), 2))
+  var switcher = Switcher()
+  expect switcher.writes_to_switch(switcher.admit(task)) == writes
+}
+
+test "an urgent task's limit counts blocks that each have one set of rights" {
+  var switcher = Switcher()
+  expect switcher.admit(Task { ..app(5), is_urgent: true }) succeeds
+
+  larger = Task { ..app(6), is_urgent: true }
+  expect switcher.admit(larger) fails TooManyBlocks.urgent_task(9)
+  expect "{TooManyBlocks.urgent_task(9)}" == "an urgent task needs 9 slots, and there are only 8"
+  expect switcher.admit(all_open(larger)) succeeds
+}
+
+test "a stack's blocks can only take in bytes that have its rights" {
+  var switcher = Switcher()
+  stack = Range(0x2000_0020, 0x2000_7fe0, :data)
+  in_data = Task { stack, ranges: devices(8, :data) + [Range(0x2000_0000, 0x2000_8000, :data)] }
+  expect switcher.writes_to_switch(switcher.admit(in_data)) == 1
+
+  ranges = devices(8, :data) + [Range(0x2000_0000, 0x2000_8000, :read_only)]
+  expect switcher.admit(Task { stack, ranges }) fails TooManyBlocks.stack(6)
+  expect "{TooManyBlocks.stack(6)}" == "the stack needs 6 slots, and faults leave it only 4"
+}
+
+test "data and code may only overlap where a range is open" {
+  var switcher = Switcher()
+  both = [Range(0x2001_0000, 0x2001_0800, :data), Range(0x2001_0400, 0x2001_0c00, :code)]
+  mixed = Task { stack: data_stack, ranges: both }
+  expect switcher.admit(mixed) fails Uncoverable.writable_and_executable(0x2001_0400)
+  expect "{Uncoverable.writable_and_executable(0x2001_0400)}"
+    == "the byte at 0x20010400 would be both writable and executable"
+
+  half_open = Task { ..mixed, ranges: both + [Range(0x2001_0400, 0x2001_0600)] }
+  expect switcher.admit(half_open) fails Uncoverable.writable_and_executable(0x2001_0600)
+
+  open = Task { ..mixed, ranges: both + [Range(0x2001_0400, 0x2001_0800)] }
+  expect switcher.writes_to_switch(switcher.admit(open)) == 4
+}
+
+test "a fault for a right that the byte lacks stops the task, and writes no slot" {
+  var switcher = running_alone(app(each(0, 6)))
+  (address, kind) = each(
+    (u32(0x0800_0100), AccessKind.write),
+    (u32(0x0800_6000), AccessKind.write),
+    (u32(0x0800_6000), AccessKind.fetch),
+    (u32(0x2000_0100), AccessKind.fetch),
+    (u32(0x0800_8000), AccessKind.read),
+  )
+
+  writes = Mpu.writes
+  expect switcher.handle_fault(address, kind) == :stopped(TaskId(0))
+  expect Mpu.writes == writes and switcher.running is none
+}
+
+test "an address alone brings its block in, and stops the task once a slot allows it" {
+  var switcher = running_alone(app(6))
+  writes = Mpu.writes
+  expect switcher.handle_fault(0x0800_0100) == :retry
+  expect Mpu.writes == writes + 1
+  expect switcher.handle_fault(0x0800_0100, :fetch) == :retry
+  expect Mpu.writes == writes + 1
+  expect switcher.handle_fault(0x0800_0100) == :stopped(TaskId(0))
+  expect Mpu.writes == writes + 1
+}
+
+test "an address alone in a pinned block only gives a retry if the byte is open" {
+  var switcher =
+    running_alone(Task { ..app(6), ranges: app(6).ranges + [Range(0x2000_0000, 0x2000_0100)] })
+  expect switcher.handle_fault(0x2000_00ff) == :retry
+  expect switcher.handle_fault(0x2000_0100) == :stopped(TaskId(0))
 }

@@ -2,7 +2,7 @@
 // keep a unit equal to that, whatever the unit held at first, and then that no instruction faults
 // forever. They're only here for their proofs.
 
-import ./eightslots { FaultOutcome, Switcher, Task, TaskId }
+import ./eightslots { AccessKind, FaultOutcome, Switcher, Task, TaskId }
 import ./mpu { Block, Mpu, SimulatedMpu }
 import ./src/block { blocks_split_no_granule }
 
@@ -30,11 +30,12 @@ pub fn handle_fault(
   edit switcher: Switcher,
   edit unit: SimulatedMpu,
   address: u32,
+  kind: AccessKind? = none,
 ) -> FaultOutcome {
   claim if (old switcher).matches(old unit.slots) { switcher.matches(unit.slots) }
   claim never allocates
 
-  with Mpu = edit unit { switcher.handle_fault(address) }
+  with Mpu = edit unit { switcher.handle_fault(address, kind) }
 }
 
 pub type Call = admit(Task) | switch_to(TaskId) | fault(u32)

@@ -1,6 +1,8 @@
 // Ranges for the tests to build tasks from.
 
 import ./range { Range }
+import ./rights { Rights }
+import ./task { Task }
 
 pub const small_stack = Range(0x2000_0000, 0x2000_0400)
 pub const four_block_stack = Range(0x2000_0020, 0x2000_0fe0)
@@ -17,11 +19,32 @@ pub fn islands(numbers: [Int]) -> List<Range> {
 
 pub fn first_islands(count: Size) -> List<Range> { islands(List.filled_by(count, n => n)) }
 
-pub fn devices(count: Size) -> List<Range> {
-  List.filled_by(count, n => Range(0x4000_0000 + n * 0x1_0000, 0x4000_0400 + n * 0x1_0000))
+pub fn devices(count: Size, rights: Rights = :open) -> List<Range> {
+  List.filled_by(count, n => Range(0x4000_0000 + n * 0x1_0000, 0x4000_0400 + n * 0x1_0000, rights))
 }
 
 // Its code takes two blocks, which meet at 0x0801_0000, and its data two that meet at 0x2001_2000.
 pub fn firmware() -> List<Range> {
   [Range(0x0800_0000, 0x0801_0400), Range(0x2001_0000, 0x2001_2020)] + devices(4)
+}
+
+pub const data_stack = Range(0x2000_0000, 0x2000_0400, :data)
+pub const app_code = Range(0x0800_0000, 0x0800_6000, :code)
+
+// It takes three blocks, and one more for each device.
+pub fn app(device_count: Size = 0) -> Task {
+  constants = Range(0x0800_6000, 0x0800_8000, :read_only)
+  variables = Range(0x2000_0400, 0x2000_0800, :data)
+  Task {
+    stack: data_stack,
+    ranges: [app_code, constants, variables] + devices(device_count, :data),
+  }
+}
+
+pub fn all_open(task: Task) -> Task {
+  Task {
+    ..task,
+    stack: Range(task.stack.start, task.stack.end),
+    ranges: task.ranges.map(range => Range(range.start, range.end)),
+  }
 }

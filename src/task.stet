@@ -140,6 +140,7 @@ pub type Plan {
   pub readonly task: ProofOnly<Task>,
 } where pinned.size <= slot_count
   claim every address: Int { in_blocks(@cover.blocks, address) == @task.declares(address) }
+  claim not @task.has_mixed_byte()
   claim @task.agrees_with(@cover.blocks) and @task.agrees_with(@pinned)
   claim every address in @task.stack.start..@task.stack.end { in_blocks(@pinned, address) }
   claim @pinned == @cover.blocks or not @task.is_urgent and @pinned.size <= 4
