@@ -32,6 +32,11 @@ pub fn SimulatedMpu.allows(self, address: Int) -> Bool {
   @slots.any(block => block.allows(address))
 }
 
+// As on the real unit, the highest-numbered slot that allows the byte decides.
+pub fn SimulatedMpu.permits(self, address: Int, kind: AccessKind) -> Bool {
+  @slots.last_where(block => block.allows(address)) is some(block) and block.rights().permits(kind)
+}
+
 pub SimulatedMpu is Mpu {
   fn write(edit self, slot: Slot, block: Block) {
     @slots[slot] = block

@@ -3,18 +3,26 @@
 
 pub module
 
-import ./eightslots { CannotRun, Switcher, Task, TaskId, TooManyBlocks, Uncoverable }
+import ./eightslots { AccessKind, CannotRun, Switcher, Task, TaskId, TooManyBlocks, Uncoverable }
 import ./mpu { Mpu, SimulatedMpu }
-import ./src/block { blocks_split_no_granule, in_blocks }
+import ./src/block { blocks_split_no_granule }
 import ./src/range { granule }
 
-// The bytes in one load or store. That's at most a granule, so it needs at most two blocks.
+// The bytes in one read, write or fetch. That's at most a granule, so it needs at most two blocks.
 pub type AccessSize = u8 where 1 <= it <= granule
 
-pub type Step = switch_to(TaskId) | access(u32, AccessSize)
+pub type Step =
+  | switch_to(TaskId)
+  | read(u32, AccessSize)
+  | write(u32, AccessSize)
+  | fetch(u32, AccessSize)
+  | access(u32, AccessSize)  // This counts as a read.
 
-// The address is the access's first undeclared byte, and steps are numbered from 0 in each run.
-pub data Stop { task: TaskId, address: u32, step: Size }
+data Access { kind: AccessKind, address: u32, size: AccessSize }
+
+// The address is the access's first byte that lacks the right, and steps are numbered from 0 in
+// each run.
+pub data Stop { task: TaskId, address: u32, step: Size, kind: AccessKind = :read }
 
 pub data Report {
   switch_writes: Int = 0,
@@ -114,7 +122,10 @@ pub fn Simulation.run(edit self, steps: [Step]) -> Report fails CannotRun {
 
     match step {
       :switch_to(id) => @switch_to(id, edit report)
-      :access(address, size) => @access(address, size, number, edit report)
+      :read(address, size) | :access(address, size) =>
+        @access(Access { kind: :read, address, size }, number, edit report)
+      :write(address, size) => @access(Access { kind: :write, address, size }, number, edit report)
+      :fetch(address, size) => @access(Access { kind: :fetch, address, size }, number, edit report)
     }
   }
 
@@ -149,19 +160,21 @@ fn Simulation.switch_to(edit self, id: TaskId, edit report: Report) {
 }
 
 // Like a processor, this repeats the whole access after each fault.
-fn Simulation.access(edit self, address: u32, size: AccessSize, step: Size, edit report: Report) {
+fn Simulation.access(edit self, access: Access, step: Size, edit report: Report) {
   claim (old report.stops).is_prefix_of(report.stops)
   claim if old @running is some(id) and (old @switcher).declared(id) is some(declared) {
-    if is_stray(declared, address, size) {
+    if is_stray(declared, access) {
       @running is none
         and report.stops.size == old report.stops.size + 1
         and report.stops.last() is some(stop)
         and stop.task == id
         and stop.step == step
-        and is_first_stray(declared, address, size, stop.address)
+        and is_first_stray(declared, access, stop)
     } else {
-      // An access to declared bytes gets through, even if it straddles two blocks.
-      @running == id and report.stops == old report.stops and lets_through(@unit, address, size)
+      // An access that's permitted gets through, even if it straddles two blocks.
+      @running == id
+        and report.stops == old report.stops
+        and lets_through(@unit, access, access.size)
     }
   } else {
     identical(self, old self)
@@ -191,9 +204,10 @@ fn Simulation.access(edit self, address: u32, size: AccessSize, step: Size, edit
     return
   }
 
+  spec address = access.address
   spec next = next_granule(address)
   spec var retries = 0
-  while first_refused(@unit, address, size) is some(refused) {
+  while first_refused(@unit, access) is some(refused) {
     decreases 2 - retries
     invariant @switcher.matches(@unit.slots) and @switcher.running == task
     invariant @unit.writes == old @unit.writes + retries
@@ -207,14 +221,14 @@ fn Simulation.access(edit self, address: u32, size: AccessSize, step: Size, edit
 
     writes = @unit.writes
     spec before = @switcher
-    outcome = with Mpu = edit @unit { @switcher.handle_fault(refused) }
+    outcome = with Mpu = edit @unit { @switcher.handle_fault(refused, access.kind) }
     report.fault_writes += @unit.writes - writes
     report.faults_by_task[Int(task)] += 1
     if outcome is :stopped(_) {
       // The refused byte is one of the access's own, so the access is a stray one.
       prove byte_at(address, distance(address, refused)) == refused
-      prove @switcher.declared(task) is some(declared) and is_stray(declared, address, size)
-      report.stops.push(Stop { task, address: refused, step })
+      prove @switcher.declared(task) is some(declared) and is_stray(declared, access)
+      report.stops.push(Stop { task, address: refused, step, kind: access.kind })
       @running = none
       return
     }
@@ -233,32 +247,56 @@ fn Simulation.access(edit self, address: u32, size: AccessSize, step: Size, edit
 
 // A block allows all of a granule or none of it, so this tries one byte of each. Addresses wrap
 // around at the top of memory, as a processor's do.
-fn first_refused(unit: SimulatedMpu, address: u32, size: AccessSize) -> u32? {
+fn first_refused(unit: SimulatedMpu, access: Access) -> u32? {
   claim if result is some(byte) {
-    (byte == address or byte == next_granule(address))
-      and not in_blocks(unit.slots, byte)
-      and distance(address, byte) < size
-      and lets_through(unit, address, distance(address, byte))
+    (byte == access.address or byte == next_granule(access.address))
+      and not unit.permits(byte, access.kind)
+      and distance(access.address, byte) < access.size
+      and lets_through(unit, access, distance(access.address, byte))
   } else {
-    lets_through(unit, address, size)
+    lets_through(unit, access, access.size)
   }
 
-  if not unit.allows(address) { return address }
+  Access { kind, address, size } = access
+  if not unit.permits(address, kind) { return address }
   left_in_granule = granule - address % granule
   next = address +% left_in_granule
   prove every offset in 0..32 {
-    if offset < left_in_granule or in_blocks(unit.slots, next) {
-      in_blocks(unit.slots, byte_at(address, offset))
+    if offset < left_in_granule or unit.permits(next, kind) {
+      unit.permits(byte_at(address, offset), kind)
     }
   } by {
-    blocks_split_no_granule(
-      unit.slots,
+    unit_splits_no_granule(
+      unit,
       if offset < left_in_granule { address } else { next },
       byte_at(address, offset),
+      kind,
     )
   }
 
-  if size > left_in_granule and not unit.allows(next) { next } else { none }
+  if size > left_in_granule and not unit.permits(next, kind) { next } else { none }
+}
+
+proof fn unit_splits_no_granule(unit: SimulatedMpu, address: u32, other: Int, kind: AccessKind) {
+  require 0 <= other < 1 << 32
+
+  claim if other / 32 == address / 32 { unit.permits(other, kind) == unit.permits(address, kind) }
+
+  prove every block in unit.slots {
+    if other / 32 == address / 32 { block.allows(other) == block.allows(address) }
+  } by {
+    blocks_split_no_granule([block], address, other)
+    blocks_split_no_granule([block], u32(other), address)
+  }
+}
+
+spec fn access_in(step: Step) -> Access? {
+  match step {
+    :switch_to(_) => none
+    :read(address, size) | :access(address, size) => Access { kind: :read, address, size }
+    :write(address, size) => Access { kind: :write, address, size }
+    :fetch(address, size) => Access { kind: :fetch, address, size }
+  }
 }
 
 // Whose turn it is after these steps, even if that task has been stopped.
@@ -267,25 +305,26 @@ spec fn turn_after(first: TaskId?, steps: [Step]) -> TaskId? {
   if last is :switch_to(id) { id } else { turn_after(first, steps[..steps.size - 1]) }
 }
 
-// Each stop names an access in its task's turn, and the first byte of it that the task didn't
-// declare.
+// Each stop names an access in its task's turn, its kind, and the first byte of it that lacks the
+// right.
 spec fn stops_are_true(stops: [Stop], start: Simulation, steps: [Step]) -> Bool {
   every stop in stops {
-    steps.get(stop.step) is some(:access(address, size))
+    steps.get(stop.step) is some(step)
+      and access_in(step) is some(access)
       and turn_after(start.running, steps[..stop.step]) == stop.task
       and not start.switcher.is_stopped(stop.task)
       and start.switcher.declared(stop.task) is some(task)
-      and is_first_stray(task, address, size, stop.address)
+      and is_first_stray(task, access, stop)
   }
 }
 
 // Each stray access gives a stop, unless its task had already been stopped.
 spec fn stops_are_complete(stops: [Stop], start: Simulation, steps: [Step]) -> Bool {
   every number, step in steps {
-    if step is :access(address, size)
+    if access_in(step) is some(access)
         and turn_after(start.running, steps[..number]) is some(id)
         and start.switcher.declared(id) is some(task)
-        and is_stray(task, address, size) {
+        and is_stray(task, access) {
       start.switcher.is_stopped(id) or any stop in stops { stop.task == id and stop.step <= number }
     }
   }
@@ -340,15 +379,21 @@ spec fn distance(from: u32, to: u32) -> Int { (Int(to) - from).floor_mod(1 << 32
 
 spec fn next_granule(address: u32) -> Int { byte_at(address, 32 - address % 32) }
 
-spec fn is_stray(task: Task, address: u32, size: Int) -> Bool {
-  any offset in 0..size { not task.declares(byte_at(address, offset)) }
+// Whether the task has the right to the access's first so many bytes.
+spec fn is_permitted(task: Task, access: Access, size: Int) -> Bool {
+  every offset in 0..size { task.permits(byte_at(access.address, offset), access.kind) }
 }
 
-spec fn is_first_stray(task: Task, address: u32, size: Int, byte: u32) -> Bool {
-  offset = distance(address, byte)
-  offset < size and not task.declares(byte) and not is_stray(task, address, offset)
+spec fn is_stray(task: Task, access: Access) -> Bool { not is_permitted(task, access, access.size) }
+
+spec fn is_first_stray(task: Task, access: Access, stop: Stop) -> Bool {
+  offset = distance(access.address, stop.address)
+  stop.kind == access.kind
+    and offset < access.size
+    and not task.permits(stop.address, access.kind)
+    and is_permitted(task, access, offset)
 }
 
-spec fn lets_through(unit: SimulatedMpu, address: u32, size: Int) -> Bool {
-  every offset in 0..size { in_blocks(unit.slots, byte_at(address, offset)) }
+spec fn lets_through(unit: SimulatedMpu, access: Access, size: Int) -> Bool {
+  every offset in 0..size { unit.permits(byte_at(access.address, offset), access.kind) }
 }

@@ -1,8 +1,9 @@
 import random
-import ./eightslots { Range }
+import ./eightslots { Range, Rights }
 import ./src/plain { PlainBlock, PlainTask, Refusal, allowed_ranges, is_all_in }
 import ./src/samples {
-  first_islands, four_block_stack, island, islands, six_block_stack, small_stack,
+  app, app_code, data_stack, first_islands, four_block_stack, island, islands, six_block_stack,
+  small_stack,
 }
 
 fn touch(island_number: Int) -> Step { :access(island(island_number), 4) }
@@ -101,6 +102,78 @@ test "a refusal names the range that's invalid, or the edge that's ragged" {
     stack: small_stack,
     ranges: [Range(64, 100)],
   }) fails Uncoverable.ragged_edge(100)
+}
+
+// Runs one step of a task's, in a simulation of its own.
+fn run_alone(task: Task, step: Step) -> Report {
+  var simulation = Simulation()
+  _ = simulation.run([:switch_to(simulation.admit(task))])
+  simulation.run([step])
+}
+
+fn stopped_at(address: u32, kind: AccessKind) -> Report {
+  Report { faults_by_task: [1], stops: [Stop { task: TaskId(0), address, step: 0, kind }] }
+}
+
+test "accesses that a task's rights permit don't fault" {
+  var simulation = Simulation()
+  report = simulation.run([
+    :switch_to(simulation.admit(app())),
+    :fetch(0x0800_0100, 4),
+    :read(0x0800_5ffe, 4),
+    :write(0x2000_03fe, 4),
+    :access(0x0800_5ffe, 4),
+  ])
+
+  expect report == Report { switch_writes: 3, faults_by_task: [0] }
+}
+
+test "a stop gives the kind of access, and its first byte that lacks the right" {
+  expect run_alone(app(), :write(0x0800_0100, 4)) == stopped_at(0x0800_0100, :write)
+  expect run_alone(app(), :fetch(0x2000_0100, 4)) == stopped_at(0x2000_0100, :fetch)
+  expect run_alone(app(), :fetch(0x0800_5ffe, 4)) == stopped_at(0x0800_6000, :fetch)
+  expect run_alone(app(), :access(0x0800_7ffe, 4)) == stopped_at(0x0800_8000, :read)
+}
+
+test "a forbidden access brings in the block of its permitted bytes, and no other" {
+  expect run_alone(app(6), :write(0x0800_0100, 4)) == stopped_at(0x0800_0100, :write)
+  expect run_alone(app(6), :fetch(0x0800_5ffe, 4))
+    == Report { ..stopped_at(0x0800_6000, :fetch), fault_writes: 1, faults_by_task: [2] }
+}
+
+test "a switch writes a block that differs only in its rights" {
+  mailbox = Range(0x2001_0000, 0x2001_0400, :data)
+  (rights, writes) = each((Rights.read_only, 2), (Rights.data, 1))
+  var simulation = Simulation()
+  first = simulation.admit(Task { stack: data_stack, ranges: [app_code, mailbox] })
+  second = simulation.admit(Task {
+    stack: Range(0x2000_8000, 0x2000_8400, :data),
+    ranges: [app_code, Range { ..mailbox, rights }],
+  })
+
+  _ = simulation.run([:switch_to(first)])
+  expect simulation.run([:switch_to(second), :read(0x2001_0000, 4)])
+    == Report { switch_writes: writes, faults_by_task: [0, 0] }
+
+  stop = Stop { task: second, address: 0x2001_0000, step: 0, kind: :write }
+  expect simulation.run([:write(0x2001_0000, 4)]).stops == if rights == :data { [] } else { [stop] }
+}
+
+fn nested(outer: Rights, inner: Rights, inner_end: Int) -> Task {
+  ranges = [Range(0x2001_0000, 0x2001_1000, outer), Range(0x2001_0400, inner_end, inner)]
+  Task { stack: data_stack, ranges }
+}
+
+test "a range inside another adds rights, and takes none away" {
+  got_through = Report { faults_by_task: [0] }
+  task = nested(:read_only, :data, 0x2001_0600)
+  expect run_alone(task, :write(0x2001_05fc, 4)) == got_through
+  expect run_alone(task, :write(0x2001_05fe, 4)) == stopped_at(0x2001_0600, :write)
+
+  var simulation = Simulation()
+  ragged = nested(:read_only, :data, 0x2001_0610)
+  expect simulation.admit(ragged) fails Uncoverable.ragged_edge(0x2001_0610)
+  expect run_alone(nested(:data, :read_only, 0x2001_0610), :write(0x2001_0400, 4)) == got_through
 }
 
 // Generated tasks share a few areas of memory, so that their ranges often meet and overlap. An area
@@ -251,7 +324,10 @@ fn PlainSimulation.take_step(edit self, id: TaskId, step: Step, number: Size, ed
       kept = wanted.count(block => @slots.has(block))
       report.switch_writes += max(wanted.size, @slots.size) - kept
     }
-    :access(address, size) => {
+    :access(address, size)
+        | :read(address, size)
+        | :write(address, size)
+        | :fetch(address, size) => {
       (stray, brought_in) = task.access(address, size)
       report.fault_writes += brought_in
       report.faults_by_task[Int(id)] += brought_in + Int(stray is not none)
