@@ -1,6 +1,8 @@
 import random
 import ./eightslots { Range, Rights }
-import ./src/plain { PlainBlock, PlainTask, Refusal, allowed_ranges, is_all_in }
+import ./src/plain {
+  PlainBlock, PlainTask, Refusal, allowed_ranges, edges_in, is_all_in, kinds_at, kinds_of,
+}
 import ./src/samples {
   app, app_code, data_stack, first_islands, four_block_stack, island, islands, six_block_stack,
   small_stack,
@@ -177,15 +179,17 @@ test "a range inside another adds rights, and takes none away" {
 }
 
 // Generated tasks share a few areas of memory, so that their ranges often meet and overlap. An area
-// has 1,024 cells, so it may be anything from 32 KiB to the whole address space.
-data Area { start: Int, cell_size: Int }
+// has 1,024 cells, so it may be anything from 32 KiB to the whole address space. Its ranges have
+// any of its rights.
+data Area { start: Int, cell_size: Int, rights: List<Rights> }
 
-fn any_areas(edit rng: random.Rng) -> List<Area> {
+fn any_areas(has_rights: Bool, edit rng: random.Rng) -> List<Area> {
   List.filled_by(1 + rng.below(3), _ => {
     cell_size = if rng.chance(0.5) { 32 } else { 32 << rng.below(18) }
     highest = (1 << 32) - 1024 * cell_size
     starts = [0, highest, 32 * rng.below(highest / 32 + 1)]
-    Area { start: starts[rng.below(3)], cell_size }
+    rights = if has_rights { rng.sample(Rights.all, 1 + rng.below(4)) } else { [Rights.open] }
+    Area { start: starts[rng.below(3)], cell_size, rights }
   })
 }
 
@@ -194,7 +198,8 @@ fn any_range(areas: [Area], max_cells: Int, edit rng: random.Rng) -> Range {
   area = areas[rng.below(areas.size)]
   cells = 1 + rng.below(max_cells)
   first = (rng.below(1024 - cells + 512) - 256).clamp(0, 1024 - cells)
-  Range(area.start + first * area.cell_size, area.start + (first + cells) * area.cell_size)
+  start = area.start + first * area.cell_size
+  Range(start, start + cells * area.cell_size, area.rights[rng.below(area.rights.size)])
 }
 
 fn any_ranges(areas: [Area], count: Size, edit rng: random.Rng) -> List<Range> {
@@ -206,14 +211,15 @@ fn any_task(areas: [Area], common: [Range], edit rng: random.Rng) -> Task {
   var ranges = any_ranges(areas, rng.below(1 + rng.below(20)), edit rng)
   ranges.append(rng.sample(common, rng.below(4)))
 
-  whole = any_range(areas, 1 << rng.below(11), edit rng)
-  ragged = Range(whole.start + rng.below(16), whole.end - rng.below(16))
+  var whole = any_range(areas, 1 << rng.below(11), edit rng)
+  if whole.rights is :read_only | :code and rng.chance(0.9) { whole.rights = :data }
+  ragged = Range(whole.start + rng.below(16), whole.end - rng.below(16), whole.rights)
   stack = match rng.below(10) {
-    0 => Range(ragged.start, ragged.start)
-    1 => Range(whole.end, whole.start)
+    0 => Range { ..ragged, end: ragged.start }
+    1 => Range(whole.end, whole.start, whole.rights)
     2 => ragged
     3 | 4 => {
-      ranges.extend([Range(whole.start, ragged.start), Range(ragged.end, whole.end)])
+      ranges.extend([Range { ..whole, end: ragged.start }, Range { ..whole, start: ragged.end }])
       ragged
     }
     else => whole
@@ -250,8 +256,8 @@ fn admit_any_task(
   }
 }
 
-// Nearly every access is in a range of its task. A few cross that range's edge, or the top of
-// memory, and a few go anywhere at all.
+// Nearly every access is in a range of its task, which permits it. A few are of any kind, a few
+// cross that range's edge or the top of memory, and a few go anywhere at all.
 fn any_trace(tasks: [Task], turns: Size, edit rng: random.Rng) -> List<Step> {
   var steps = List<Step>()
   for _ in 0..turns {
@@ -269,16 +275,24 @@ fn any_trace(tasks: [Task], turns: Size, edit rng: random.Rng) -> List<Step> {
         else => range.start + rng.below(range.end - range.start - size + 1)
       }
 
-      steps.push(:access(u32.wrap(address), u8(size)))
+      kinds = kinds_of(if rng.chance(0.02) { :open } else { range.rights })
+      steps.push(match kinds[rng.below(kinds.size)] {
+        :read if rng.chance(0.5) => :access(u32.wrap(address), u8(size))
+        :read => :read(u32.wrap(address), u8(size))
+        :write => :write(u32.wrap(address), u8(size))
+        :fetch => :fetch(u32.wrap(address), u8(size))
+      })
     }
   }
 
   steps
 }
 
-test "after every step, the unit allows the stack and nothing undeclared" (seed: u64) {
+test "after every step, the unit allows the stack, and each slot has its bytes' rights" (
+  seed: u64,
+) {
   var rng = random.new(seed), simulation = Simulation()
-  areas = any_areas(edit rng)
+  areas = any_areas(each(false, true), edit rng)
   common = any_ranges(areas, 4, edit rng)
   tasks = List.filled_by(4, _ => admit_any_task(edit simulation, areas, common, edit rng))
   for step in any_trace(tasks, 12, edit rng) {
@@ -286,12 +300,16 @@ test "after every step, the unit allows the stack and nothing undeclared" (seed:
     id = simulation.running else continue
     task = tasks[Int(id)]
     if task.is_urgent { expect report.faults() == 0 }
-    if step is :access(_, _) and report.slot_writes() == 0 { continue }
+    if step is not :switch_to(_) and report.slot_writes() == 0 { continue }
 
     allowed = simulation.unit.slots.flat_map(block => allowed_ranges(block))
     declared = task.ranges + [task.stack]
     expect allowed.all(range => is_all_in(declared, range))
     expect is_all_in(allowed, task.stack)
+    for range in allowed {
+      expect edges_in(declared, range)
+        .all(byte => kinds_at(declared, byte) == kinds_of(range.rights))
+    }
   }
 }
 
@@ -328,11 +346,17 @@ fn PlainSimulation.take_step(edit self, id: TaskId, step: Step, number: Size, ed
         | :read(address, size)
         | :write(address, size)
         | :fetch(address, size) => {
-      (stray, brought_in) = task.access(address, size)
+      kind: AccessKind = match step {
+        :write(_, _) => :write
+        :fetch(_, _) => :fetch
+        else => :read
+      }
+
+      (stray, brought_in) = task.access(kind, address, size)
       report.fault_writes += brought_in
       report.faults_by_task[Int(id)] += brought_in + Int(stray is not none)
       if stray is some(byte) {
-        report.stops.push(Stop { task: id, address: u32(byte), step: number })
+        report.stops.push(Stop { task: id, address: u32(byte), step: number, kind })
         @stopped.push(id)
       }
     }
@@ -344,7 +368,7 @@ fn PlainSimulation.take_step(edit self, id: TaskId, step: Step, number: Size, ed
 // Tasks are admitted between runs, and a run may end in the middle of a turn.
 test "each run's report matches the plain version's" (seed: u64) {
   var rng = random.new(seed), simulation = Simulation(), model = PlainSimulation {}
-  areas = any_areas(edit rng)
+  areas = any_areas(each(false, true), edit rng)
   common = any_ranges(areas, 4, edit rng)
   var tasks = List<Task>()
   for turns in [1, 2, 3, 12] {
@@ -356,5 +380,44 @@ test "each run's report matches the plain version's" (seed: u64) {
     cut = rng.below(steps.size + 1)
     expect simulation.run(steps[..cut]) == model.run(steps[..cut])
     expect simulation.run(steps[cut..]) == model.run(steps[cut..])
+  }
+}
+
+// Starts an access again after each fault, and gives the switcher only the address. It returns the
+// byte that stopped the task, if one did.
+fn Simulation.access_by_address(edit self, access: Access) -> u32? {
+  for _ in 0..=2 {
+    refused = try first_refused(@unit, access)
+    outcome = with Mpu = edit @unit { @switcher.handle_fault(refused) }
+    if outcome != :retry { return refused }
+  }
+
+  panic("an access of two blocks was retried three times")
+}
+
+test "addresses alone stop just the stray accesses, at their first byte that lacks the right" (
+  seed: u64,
+) {
+  var rng = random.new(seed), simulation = Simulation()
+  areas = any_areas(true, edit rng)
+  common = any_ranges(areas, 4, edit rng)
+  tasks = List.filled_by(4, _ => admit_any_task(edit simulation, areas, common, edit rng))
+  for step in any_trace(tasks, 12, edit rng) {
+    access = match step {
+      :switch_to(_) => {
+        _ = simulation.run([step])
+        continue
+      }
+      :read(address, size) | :access(address, size) => Access { kind: :read, address, size }
+      :write(address, size) => Access { kind: :write, address, size }
+      :fetch(address, size) => Access { kind: :fetch, address, size }
+    }
+
+    task = tasks[Int(simulation.running else continue)]
+    declared = task.ranges + [task.stack]
+    bytes = List.filled_by(access.size, offset => access.address +% u32(offset))
+    stray = bytes.first_where(byte => not kinds_at(declared, byte).has(access.kind))
+    expect simulation.access_by_address(access) == stray
+    if stray is not none { simulation.running = none }
   }
 }

@@ -3,6 +3,7 @@
 
 import ./block { Block }
 import ./range { Range }
+import ./rights { AccessKind, Rights }
 import ./task { Task }
 
 fn is_in(ranges: [Range], address: Int) -> Bool {
@@ -15,22 +16,52 @@ pub fn is_all_in(ranges: [Range], bytes: Range) -> Bool {
   suspects.all(address => is_in(ranges, address) or not is_in([bytes], address))
 }
 
-// Halves this part of memory until each part is all in the ranges, or all outside them.
-fn aligned_pieces(ranges: [Range], start: Int, size: Int) -> List<Range> {
-  whole = Range { start, end: start + size }
-  if is_all_in(ranges, whole) { return [whole] }
-  if ranges.all(range => max(range.start, start) >= min(range.end, whole.end)) { return [] }
-  aligned_pieces(ranges, start, size / 2) + aligned_pieces(ranges, start + size / 2, size / 2)
+pub table kinds_of(rights: Rights) -> List<AccessKind> {
+  :read_only => [:read]
+  :data      => [:read, :write]
+  :code      => [:read, :fetch]
+  :open      => [:read, :write, :fetch]
+}
+
+// A byte has every right that any range gives it.
+pub fn kinds_at(ranges: [Range], address: Int) -> List<AccessKind> {
+  given = ranges.filter(range => is_in([range], address)).flat_map(range => kinds_of(range.rights))
+  AccessKind.all.filter(kind => given.has(kind))
+}
+
+// The first of these bytes, and each other at which the ranges could give different rights.
+pub fn edges_in(ranges: [Range], bytes: Range) -> List<Int> {
+  edges = ranges.flat_map(range => [range.start, range.end])
+  [bytes.start] + edges.filter(edge => bytes.start < edge < bytes.end)
+}
+
+// Halves this part of memory until all of each part's bytes have the same rights, or have none.
+fn aligned_pieces(all: [Range], start: Int, size: Int) -> List<Range> {
+  end = start + size
+  ranges = all.filter(range => max(range.start, start) < min(range.end, end))
+  kinds = kinds_at(ranges, start)
+  if edges_in(ranges, Range { start, end }).any(edge => kinds_at(ranges, edge) != kinds) {
+    half = size / 2
+    return aligned_pieces(ranges, start, half) + aligned_pieces(ranges, start + half, half)
+  }
+
+  Rights.all.filter(rights => kinds_of(rights) == kinds).map(rights => Range { start, end, rights })
 }
 
 pub data PlainBlock { size: Int, pieces: List<Range> }
+
+fn PlainBlock.permitting(self, kind: AccessKind) -> List<Range> {
+  @pieces.filter(piece => kinds_of(piece.rights).has(kind))
+}
 
 // Puts the largest block that it can around the smallest piece, until no piece is left.
 fn plain_cover(take left: List<Range>) -> List<PlainBlock> {
   var blocks = List<PlainBlock>()
   while left.min_by(piece => piece.end - piece.start) is some(smallest) {
     size = min(8 * (smallest.end - smallest.start), 1 << 32)
-    pieces = left.filter(piece => piece.start / size == smallest.start / size)
+    pieces = left.filter(
+      piece => piece.start / size == smallest.start / size and piece.rights == smallest.rights
+    )
     left.retain(piece => not pieces.has(piece))
     blocks.push(PlainBlock { size, pieces })
   }
@@ -55,6 +86,14 @@ pub type PlainTask {
 pub fn PlainTask.new(task: Task) -> PlainTask fails Refusal {
   ranges = task.ranges + [task.stack]
   if not ranges.all(range => 0 <= range.start <= range.end <= 1 << 32) { fail :invalid_range }
+  if task.stack.rights is :read_only | :code { fail :invalid_range }
+
+  mixed = edges_in(ranges, Range { start: 0, end: 1 << 32 }).filter(byte => {
+    given = ranges.filter(range => is_in([range], byte)).map(range => range.rights)
+    given.has(:data) and given.has(:code) and not given.has(:open)
+  })
+
+  if mixed.min() is some(byte) { fail :writable_and_executable(byte) }
 
   pieces = aligned_pieces(ranges, 0, 1 << 32)
   cover = plain_cover(pieces)
@@ -72,14 +111,14 @@ pub fn PlainTask.new(task: Task) -> PlainTask fails Refusal {
 pub fn PlainTask.loaded(self) -> List<PlainBlock> { @pinned + @queue }
 
 // Returns the first stray byte, if there is one, and how many blocks were brought in.
-pub fn PlainTask.access(edit self, address: u32, size: u8) -> (Int?, Int) {
+pub fn PlainTask.access(edit self, kind: AccessKind, address: u32, size: u8) -> (Int?, Int) {
   bytes = List.filled_by(size, offset => (Int(address) + offset) % (1 << 32))
   var brought_in = 0
   loop {
-    allowed = @loaded().flat_map(block => block.pieces)
+    allowed = @loaded().flat_map(block => block.permitting(kind))
     missing = bytes.first_where(byte => not is_in(allowed, byte)) else return (none, brought_in)
-    needed =
-      @cover.first_where(block => is_in(block.pieces, missing)) else return (missing, brought_in)
+    needed = @cover.first_where(block => is_in(block.permitting(kind), missing))
+      else return (missing, brought_in)
 
     if @loaded().size == 8 { _ = @queue.remove(0) }
     @queue.push(needed)
@@ -87,7 +126,7 @@ pub fn PlainTask.access(edit self, address: u32, size: u8) -> (Int?, Int) {
   }
 }
 
-// What the hardware would make of a block's three numbers.
+// What the hardware would make of a block's fields.
 pub fn allowed_ranges(block: Block) -> List<Range> {
   size = Int(2).pow(block.order())
   expect Int(block.base()) % size == 0
@@ -95,7 +134,9 @@ pub fn allowed_ranges(block: Block) -> List<Range> {
   var ranges = List<Range>()
   for n in 0..8 {
     start = Int(block.base()) + n * size / 8
-    if (block.eighths() >> n) & 1 == 1 { ranges.push(Range(start, start + size / 8)) }
+    if (block.eighths() >> n) & 1 == 1 {
+      ranges.push(Range(start, start + size / 8, block.rights()))
+    }
   }
 
   ranges
