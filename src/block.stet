@@ -57,8 +57,9 @@ pub fn Block.rights(self) -> Rights { Rights.all[Int((@word >> 32) & 3)] }
 pub fn Block.eighths(self) -> u8 { u8(@word & 0xff) }
 
 pub fn Block.allows(self, address: Int) -> Bool {
-  if address < @base() or address >= memory_size { return false }
-  is_on(@eighths(), (address - Int(@base())) >> (@order() - 3))
+  if address < 0 or address >= memory_size { return false }
+  eighth = (address - Int(@base())) >> (@order() - 3)
+  0 <= eighth < 8 and is_on(@eighths(), eighth)
 }
 
 // Every other claim is in terms of `allows`, so this ties it to how hardware reads a block.

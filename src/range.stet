@@ -136,6 +136,7 @@ pub fn to_spans(ranges: [Range]) -> List<Span> fails Uncoverable {
 
   var spans = List<Span>()
   joined = merged(ranges)
+  spans.reserve(joined.size)
   for at, range in joined {
     invariant spans.size == at
 
@@ -175,6 +176,7 @@ fn merged(ranges: [Range]) -> List<Range> fails Uncoverable {
 
   sorted = ranges.sorted_by(range => range.start)
   var joined = List<Range>(), ends: Ends = [0; 4]
+  joined.reserve(sorted.size)
   for at, range in sorted {
     ends[Int(range.rights)] = max(ends[Int(range.rights)], range.end)
 
