@@ -5,7 +5,7 @@
 
 pub module
 
-import ./mpu { Block, Mpu, Slot, slot_count }
+import ./mpu { Block, Mpu, SimulatedMpu, Slot, slot_count }
 import ./src/block { in_blocks }
 import ./src/range as ranges
 import ./src/rights
@@ -278,5 +278,23 @@ pub proof fn every_slot_has_the_bytes_rights(switcher: Switcher, slot: Slot, add
       and if block.rights().permits(:write) and block.rights().permits(:fetch) {
         any range in task.ranges + [task.stack] { range.has(address) and range.rights == :open }
       }
+  }
+}
+
+// So a unit only refuses what the task's rights permit if no slot allows the byte.
+pub proof fn unit_enforces_the_rights(
+  switcher: Switcher,
+  unit: SimulatedMpu,
+  address: Int,
+  kind: AccessKind,
+) {
+  require switcher.matches(unit.slots)
+
+  claim if switcher.running is some(id) and switcher.declared(id) is some(task) {
+    unit.permits(address, kind) == (switcher.allows(address) and task.permits(address, kind))
+  }
+
+  if unit.slots.find_last_where(block => block.allows(address)) is some(slot) {
+    every_slot_has_the_bytes_rights(switcher, slot, address)
   }
 }

@@ -2,7 +2,7 @@
 // keep a unit equal to that, whatever the unit held at first, and then that no instruction faults
 // forever. They're only here for their proofs.
 
-import ./eightslots { AccessKind, FaultOutcome, Switcher, Task, TaskId }
+import ./eightslots { AccessKind, FaultOutcome, Switcher, Task, TaskId, unit_enforces_the_rights }
 import ./mpu { Block, Mpu, SimulatedMpu }
 import ./src/block { blocks_split_no_granule }
 
@@ -38,28 +38,45 @@ pub fn handle_fault(
   with Mpu = edit unit { switcher.handle_fault(address, kind) }
 }
 
-pub type Call = admit(Task) | switch_to(TaskId) | fault(u32)
+// An access to one byte, and whether the kernel can tell the switcher its kind.
+pub data Fault { address: u32, kind: AccessKind, is_kind_known: Bool }
 
-// Makes any calls at all while one task is held up at an instruction, and counts that task's
-// faults. Each is on a byte that the unit refuses, in one of the four blocks that the instruction
-// needs. There's never a fifth, and the task isn't stopped, so the instruction gets through.
+pub type Call = admit(Task) | switch_to(TaskId) | fault(Fault)
+
+pub data Tally { retries: Int, stopped_for: Fault? = none }
+
+fn Fault.known_kind(self) -> AccessKind? {
+  if @is_kind_known { @kind } else { none }
+}
+
+// Makes any calls at all while one task is held up at an instruction, and follows that task's
+// faults. Each is an access that the unit refuses, in one of the four blocks that the instruction
+// needs. There's never a fifth retry, and the task is only stopped for an access that it has no
+// right to. So a permitted instruction gets through, and a forbidden one ends in a stop.
 pub fn faults_on_one_instruction(
   edit switcher: Switcher,
   edit unit: SimulatedMpu,
   id: TaskId,
   needed: [Block; 4],
   calls: [Call],
-) -> Int {
+) -> Tally {
   proved require switcher.matches(unit.slots)
   proved require every block in needed { switcher.blocks_of(id).has(block) }
 
-  claim succeeds and result <= 4
-  claim switcher.is_stopped(id) == (old switcher).is_stopped(id)
+  claim succeeds and result.retries <= 4
+  claim if result.stopped_for is some(fault) {
+    switcher.is_stopped(id)
+      and (old switcher).declared(id) is some(task)
+      and not task.permits(fault.address, fault.kind)
+  } else {
+    switcher.is_stopped(id) == (old switcher).is_stopped(id)
+  }
 
   var faults = 0, is_brought_in = [false; 4]
   for call in calls {
     invariant switcher.matches(unit.slots)
     invariant switcher.blocks_of(id) == (old switcher).blocks_of(id)
+    invariant identical(switcher.declared(id), (old switcher).declared(id))
     invariant switcher.is_stopped(id) == (old switcher).is_stopped(id)
 
     // Each fault brought in a different block, which is sure to stay until the fourth is handled.
@@ -75,18 +92,23 @@ pub fn faults_on_one_instruction(
     match call {
       :admit(task) => _ = admit(edit switcher, unit, task) catch _ {}
       :switch_to(next) => switch_to(edit switcher, edit unit, next) catch _ {}
-      :fault(address) if switcher.running != id =>
-        _ = handle_fault(edit switcher, edit unit, address)
-      :fault(address) => {
+      :fault(fault) if switcher.running != id =>
+        _ = handle_fault(edit switcher, edit unit, fault.address, fault.known_kind())
+      :fault(fault) => {
+        address = fault.address
         at = needed.find_where(block => block.allows(address)) else continue
-        if unit.allows(address) { continue }
+        if unit.permits(address, fault.kind) { continue }
+
+        proof unit_enforces_the_rights(switcher, unit, address, fault.kind)
+        spec before = switcher
+        if handle_fault(edit switcher, edit unit, address, fault.known_kind()) != :retry {
+          return Tally { retries: faults, stopped_for: fault }
+        }
 
         // The blocks that were brought in are all still there, so this is another of the four.
-        prove not switcher.allows(address)
+        prove not before.allows(address)
         prove not is_brought_in[at]
         prove 0 <= faults <= 3
-        spec before = switcher
-        _ = handle_fault(edit switcher, edit unit, address)
 
         // It will outlast the faults that are left, and so will they.
         prove switcher.running == id
@@ -104,7 +126,7 @@ pub fn faults_on_one_instruction(
     }
   }
 
-  faults
+  Tally { retries: faults }
 }
 
 // A declared run of 32 aligned bytes is all in one block, so an instruction that touches four such

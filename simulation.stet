@@ -3,7 +3,10 @@
 
 pub module
 
-import ./eightslots { AccessKind, CannotRun, Switcher, Task, TaskId, TooManyBlocks, Uncoverable }
+import ./eightslots {
+  AccessKind, CannotRun, Switcher, Task, TaskId, TooManyBlocks, Uncoverable,
+  unit_enforces_the_rights,
+}
 import ./mpu { Mpu, SimulatedMpu }
 import ./src/block { blocks_split_no_granule }
 import ./src/range { granule }
@@ -219,6 +222,10 @@ fn Simulation.access(edit self, access: Access, step: Size, edit report: Report)
       else => retries == 2 and @switcher.allows(address) and @switcher.allows(next)
     }
 
+    // The unit only lets permitted bytes through, and only refuses one that no slot allows.
+    proof lets_through_what_is_permitted(@switcher, @unit, access, distance(address, refused))
+    proof unit_enforces_the_rights(@switcher, @unit, refused, access.kind)
+
     writes = @unit.writes
     spec before = @switcher
     outcome = with Mpu = edit @unit { @switcher.handle_fault(refused, access.kind) }
@@ -233,6 +240,8 @@ fn Simulation.access(edit self, access: Access, step: Size, edit report: Report)
       return
     }
 
+    prove not before.allows(refused)
+
     // This block outlasts the next fault, and the one before has outlasted this one.
     prove @switcher.outlasts(task, refused, 1)
     prove every byte: Int {
@@ -243,6 +252,8 @@ fn Simulation.access(edit self, access: Access, step: Size, edit report: Report)
 
     spec retries += 1
   }
+
+  proof lets_through_what_is_permitted(@switcher, @unit, access, access.size)
 }
 
 // A block allows all of a granule or none of it, so this tries one byte of each. Addresses wrap
@@ -275,6 +286,27 @@ fn first_refused(unit: SimulatedMpu, access: Access) -> u32? {
   }
 
   if size > left_in_granule and not unit.permits(next, kind) { next } else { none }
+}
+
+proof fn lets_through_what_is_permitted(
+  switcher: Switcher,
+  unit: SimulatedMpu,
+  access: Access,
+  size: Int,
+) {
+  require switcher.matches(unit.slots), lets_through(unit, access, size)
+
+  claim if switcher.running is some(id) and switcher.declared(id) is some(task) {
+    is_permitted(task, access, size)
+  }
+
+  if switcher.running is some(id) and switcher.declared(id) is some(task) {
+    prove every offset in 0..size {
+      task.permits(byte_at(access.address, offset), access.kind)
+    } by {
+      unit_enforces_the_rights(switcher, unit, byte_at(access.address, offset), access.kind)
+    }
+  }
 }
 
 proof fn unit_splits_no_granule(unit: SimulatedMpu, address: u32, other: Int, kind: AccessKind) {

@@ -74,10 +74,9 @@ pub fn Cover.new(spans: [Span], wanted: Range = all_memory) -> Cover {
     each_seed_takes_a_block(seeds, spans, wanted, others)
   }
 
-  prove every address: Int {
-    every rights: Rights {
-      in_blocks_as(blocks, address, rights) == in_pieces(pieces, address, rights)
-    }
+  prove every block in blocks { stays_within(block, spans) }
+  prove every piece in pieces {
+    any block in blocks { holds(block, piece) }
   }
 
   Cover { blocks, pieces, owners }

@@ -169,7 +169,7 @@ fn merged(ranges: [Range]) -> List<Range> fails Uncoverable {
   proved require every range in ranges { range.is_in_memory() }
 
   claim if succeeds {
-    are_apart(result, memory_size) and is_merged_below(memory_size, result, ranges)
+    is_merged_below(memory_size, result, ranges)
   } else {
     fails :writable_and_executable(byte) and is_first_mixed(ranges, byte)
   }
@@ -178,26 +178,44 @@ fn merged(ranges: [Range]) -> List<Range> fails Uncoverable {
   var joined = List<Range>(), ends: Ends = [0; 4]
   joined.reserve(sorted.size)
   for at, range in sorted {
+    invariant is_merged_below(start_of(sorted, at), joined, ranges)
+    invariant are_ends_of(ends, sorted[..at], start_of(sorted, at), memory_size)
+
     ends[Int(range.rights)] = max(ends[Int(range.rights)], range.end)
 
     // Until the next range starts, rights only change where one of those so far ends.
     limit = if sorted.get(at + 1) is some(next) { next.start } else { memory_size }
+    prove are_ends_of(ends, sorted[..at + 1], range.start, memory_size)
+    prove are_ends_of(ends, sorted, range.start, limit)
+    prove are_ends_of(ends, ranges, range.start, limit)
+
     var start = range.start
     while start < limit {
       decreases limit - start
+      invariant range.start <= start <= limit and is_merged_below(start, joined, ranges)
 
       rights = rights_at(ends, start) else break
       end = min(ends[Int(rights)], limit)
+      prove every address in start..end {
+        rights_in(ranges, address) == rights and not mixes_data_and_code(ranges, address)
+      }
+
       join(edit joined, Range { start, end, rights })
       start = end
     }
+
+    prove every address in start..limit { rights_in(ranges, address) is none }
   }
 
   joined
 }
 
+spec fn start_of(sorted: [Range], at: Size) -> Int {
+  if at < sorted.size { sorted[at].start } else { memory_size }
+}
+
 spec fn is_merged_below(limit: Int, joined: [Range], ranges: [Range]) -> Bool {
-  every address: Int {
+  are_apart(joined, limit) and every address: Int {
     if address < limit {
       not mixes_data_and_code(ranges, address) and every rights: Rights {
         in_ranges_as(joined, address, rights) == (rights_in(ranges, address) == rights)
@@ -208,6 +226,15 @@ spec fn is_merged_below(limit: Int, joined: [Range], ranges: [Range]) -> Bool {
 
 // For each of the four rights, the furthest end of the ranges that give it and have started.
 type Ends = [Int; 4]
+
+// Whether the ends say which of the ranges' rights reach each byte between these two addresses.
+spec fn are_ends_of(ends: Ends, ranges: [Range], from: Int, to: Int) -> Bool {
+  every address in from..to {
+    every rights: Rights {
+      in_ranges_as(ranges, address, rights) == (address < ends[Int(rights)])
+    }
+  }
+}
 
 // The rights of a byte, given the ends of all the ranges that start at or before it.
 fn rights_at(ends: Ends, byte: Int) -> Rights? fails Uncoverable {
@@ -223,6 +250,16 @@ fn rights_at(ends: Ends, byte: Int) -> Rights? fails Uncoverable {
 
 // Adds a run, or lengthens the last one if this carries on from it.
 fn join(edit runs: List<Range>, run: Range) {
+  proved require are_apart(runs, run.start), 0 <= run.start < run.end
+
+  claim are_apart(runs, run.end)
+  claim every address: Int {
+    every rights: Rights {
+      in_ranges_as(runs, address, rights)
+        == (in_ranges_as(old runs, address, rights) or run.has(address) and run.rights == rights)
+    }
+  }
+
   last = runs.size - 1
   if last >= 0 and runs[last].end == run.start and runs[last].rights == run.rights {
     runs[last].end = run.end

@@ -1,11 +1,11 @@
 // What a task declares, whether it's admitted, and which of its blocks are pinned.
 
 import ../mpu { slot_count }
-import ./block { Block, in_blocks }
-import ./cover { Cover }
+import ./block { Block, in_blocks, in_blocks_as }
+import ./cover { Cover, covers }
 import ./range {
-  Range, Uncoverable, in_ranges, is_first_mixed, mixes_data_and_code, ranges_permit, rights_in,
-  to_spans,
+  Range, Span, Uncoverable, all_memory, in_ranges, in_spans, is_first_mixed, mixes_data_and_code,
+  ranges_permit, rights_in, to_spans,
 }
 import ./rights { AccessKind, Rights }
 
@@ -19,6 +19,8 @@ pub spec fn Task.declares(self, address: Int) -> Bool {
 
 // A byte has every right that the stack or any other range gives it.
 pub spec fn Task.permits(self, address: Int, kind: AccessKind) -> Bool {
+  opaque
+
   ranges_permit(@ranges + [@stack], address, kind)
 }
 
@@ -157,9 +159,16 @@ pub fn Plan.new(task: Task) -> Plan fails Uncoverable | TooManyBlocks {
 
   spans = to_spans(task.ranges + [task.stack])
   cover = Cover(spans)
+  prove task.has_rights_of(spans)
 
   // These are the blocks that show how many the task fits in.
-  prove task.is_covered_by(cover.blocks)
+  prove task.is_covered_by(cover.blocks) by { covers_the_task(task, spans, cover.blocks) }
+
+  prove every blocks: List<Block> {
+    task.is_covered_by(blocks) == covers(blocks, spans, all_memory)
+  } by {
+    covers_the_task(task, spans, blocks)
+  }
 
   // No cover has fewer blocks, so counting this one's settles whether the task fits.
   prove every count: Int { task.fits_in(count) == (cover.blocks.size <= count) }
@@ -171,7 +180,40 @@ pub fn Plan.new(task: Task) -> Plan fails Uncoverable | TooManyBlocks {
 
   // The whole cover may spread the stack over more blocks than it needs.
   pinned = Cover(spans, wanted: task.stack).blocks
+  prove every blocks: List<Block> {
+    task.has_stack_in(blocks) == covers(blocks, spans, task.stack)
+  } by {
+    covers_the_task(task, spans, blocks)
+  }
+
+  prove task.has_stack_in(pinned)
   prove every count: Int { task.stack_fits_in(count) == (pinned.size <= count) }
   if pinned.size > max_stack_blocks { fail TooManyBlocks.stack(pinned.size) }
   Plan { pinned, cover, task: proof_only(task) }
+}
+
+spec fn Task.has_rights_of(self, spans: [Span]) -> Bool {
+  every address: Int {
+    every rights: Rights {
+      in_spans(spans, address, rights) == (@rights_at(address) == rights)
+    }
+  }
+}
+
+// A cover of the task's spans is a cover of the task, and the other way around.
+proof fn covers_the_task(task: Task, spans: [Span], blocks: [Block]) {
+  require task.has_rights_of(spans)
+
+  claim task.is_covered_by(blocks) == covers(blocks, spans, all_memory)
+  claim task.has_stack_in(blocks) == covers(blocks, spans, task.stack)
+
+  prove every block in blocks {
+    every address: Int {
+      if block.allows(address) { in_blocks_as(blocks, address, block.rights()) }
+    }
+  }
+
+  prove every address: Int {
+    if task.rights_at(address) is some(rights) { in_spans(spans, address, rights) }
+  }
 }
