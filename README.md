@@ -2,7 +2,7 @@
 
 A task switcher for a small processor with no paging and eight memory protection slots. Each slot guards an aligned power-of-two block, whose eighths can be switched off.
 
-You give it each task's byte ranges. It covers them exactly with the fewest blocks, and at a switch it writes only the slots that differ. If a task's blocks all fit, they're all pinned, and it never faults on its own bytes. An urgent task is admitted only then. Any other task has its stack pinned, and its other blocks are brought in on faults.
+You give it each task's byte ranges, and its rights to read, write and execute them. It covers them exactly with the fewest blocks, and at a switch it writes only the slots that differ. If a task's blocks all fit, they're all pinned, and it never faults on an access that its rights permit. An urgent task is admitted only then. Any other task has its stack pinned, and its other blocks are brought in on faults.
 
 Add it to a program with `stet add DIR terminal/eightslots`, where DIR is this folder.
 
@@ -14,24 +14,50 @@ import terminal/eightslots/simulation { Simulation }
 
 fn main() {
   var board = Simulation()
-  keypad = Range(0x4001_0000, 0x4001_0400)  // A range leaves out its end.
-  pin_pad = board.admit(Task { stack: Range(0x1000, 0x1400), ranges: [keypad], is_urgent: true })
-  coupons = board.admit(Task { stack: Range(0x2000, 0x2600) })
+  code = Range(0x8000, 0xc000, :code)  // A range leaves out its end.
+  keypad = Range(0x4001_0000, 0x4001_0400, :data)
+  pin_pad = board.admit(Task {
+    stack: Range(0x1000, 0x1400, :data),
+    ranges: [code, keypad],
+    is_urgent: true,
+  })
+
+  coupons = board.admit(Task { stack: Range(0x2000, 0x2600, :data), ranges: [code] })
 
   report = board.run([
     :switch_to(pin_pad),
-    :access(0x4001_0000, 4),  // An address, and a size in bytes.
+    :fetch(0x8000, 4),  // An address, and a size in bytes.
+    :read(0x4001_0000, 4),
     :switch_to(coupons),
-    :access(0x4001_0000, 4),
+    :write(0x8000, 4),
   ])
 
-  // This prints "writes: 4, faults: 1", and then "task 1 stopped at step 3".
+  // This prints "writes: 5, faults: 1", and then "task 1 stopped for a write at step 4".
   Console.print("writes: {report.slot_writes()}, faults: {report.faults()}")
-  for stop in report.stops { Console.print("task {Int(stop.task)} stopped at step {stop.step}") }
+  for stop in report.stops {
+    Console.print("task {Int(stop.task)} stopped for a {stop.kind.name} at step {stop.step}")
+  }
 }
 ```
 
+The step `:access` counts as a read. A stop's `address` is the access's first byte that lacks the right.
+
 demo/main.stet is a larger example, which `stet run demo/main.stet` runs.
+
+## Rights
+
+| A range that's | can be read | written | executed |
+|-|-|-|-|
+| `:read_only` | yes | | |
+| `:data` | yes | yes | |
+| `:code` | yes | | yes |
+| `:open` | yes | yes | yes |
+
+A range that gives no rights is open. A stack has to be data or open.
+
+Where a task's ranges overlap, its stack included, a byte has every right that any of them gives. So a read-only range inside a data range protects nothing. Other tasks make no difference, so one task can write a mailbox that another can only read. A byte is never both writable and executable unless it's in an open range, since a task whose data and code overlap anywhere else is refused.
+
+A block's rights are exactly those of every byte that it allows. So bytes whose rights differ take separate blocks, and a task can need more slots than it would if it were all open. An access that lacks its right is a stray one, and stops the task.
 
 ## Drive a protection unit
 
@@ -46,17 +72,22 @@ type Registers {}
 Registers is Mpu {
   fn write(self, slot: Slot, block: Block) {
     fields = "ADDR={block.base().hex(8)} SIZE={block.order() - 1} SRD={(~block.eighths()).hex(2)}"
-    Console.print("slot {slot}: {if block.eighths() == 0 { "disabled" } else { fields }}")
+
+    // With AP=010, the task can only read, and the kernel can still write.
+    rights = block.rights()
+    access = "AP={if rights.can_write { "011" } else { "010" }} XN={Int(not rights.can_execute)}"
+    setting = if block.eighths() == 0 { "disabled" } else { "{fields} {access}" }
+    Console.print("slot {slot}: {setting}")
   }
 }
 
 fn main() {
   with Mpu = Registers {} {
     var switcher = Switcher()  // This disables all eight slots.
-    task = switcher.admit(Task { stack: Range(0x2000_0000, 0x2000_0600) })
+    task = switcher.admit(Task { stack: Range(0x2000_0000, 0x2000_0600, :data) })
     switcher.switch_to(task)
 
-    match switcher.handle_fault(0x2000_0600) {
+    match switcher.handle_fault(0x2000_0100, :fetch) {
       :retry => Console.print("resume the task, and let it repeat the access")
       :stopped(id) => Console.print("task {Int(id)} strayed, so switch to another")
       :no_task => Console.print("the kernel itself faulted")
@@ -65,17 +96,24 @@ fn main() {
 }
 ```
 
-| Call | It fails with | When |
+`handle_fault` takes the address of the byte that the unit refused, and whether that was for a `:read`, a `:write` or a `:fetch`. If the byte lacks that right, the task is stopped and no slot is written. Otherwise the byte's block is brought in, unless a slot already allows it, and the task retries.
+
+ARMv7-M doesn't tell a load from a store, so you can give the address alone. Then an undeclared byte stops the task, and a declared byte that no slot allows is brought in. A byte that a slot already allows gives a retry if it has all three rights, and otherwise stops the task.
+
+**Report a fault only once if you give its address alone.** A second report finds the byte's block in a slot, and stops a task that may have done nothing wrong. For the same reason, give the byte that was refused. If an access straddles two blocks, that may not be its first.
+
+| Call | It fails with | When, in the order that they're reported |
 |-|-|-|
-| `admit` | `Uncoverable.ragged_edge` | The task's bytes, taken together, start or end off a multiple of 32. |
-| | `Uncoverable.invalid_range` | A range runs backward, or leaves the 32-bit address space. |
+| `admit` | `Uncoverable.invalid_range` | A range runs backward or leaves the 32-bit address space, or the stack is read-only or code. |
+| | `Uncoverable.writable_and_executable` | A byte is in both data and code, and in nothing open. It names the lowest. |
+| | `Uncoverable.ragged_edge` | The bytes on the two sides of an address have different rights, and it isn't a multiple of 32. An undeclared byte has none. |
 | | `TooManyBlocks.urgent_task` | An urgent task needs more than eight blocks. |
 | | `TooManyBlocks.stack` | A task that isn't urgent needs more than eight blocks, and its stack more than four. |
 | `switch_to` | `CannotRun` | The task is unknown, or was stopped. |
 
 One instruction can need four blocks at once, two for its fetch and two for its access. So in a task of more than eight blocks, the stack may take only four of the slots. An instruction that needs more than four blocks isn't provided for, and `handle_fault` may say `:retry` to it forever.
 
-If a task is refused with `TooManyBlocks.stack`, align its stack. A stack of up to 16 KiB that starts and ends on multiples of 256 never needs more than four blocks. A larger one needs just one block if its size is a power of two, and it's aligned to that size.
+If a task is refused with `TooManyBlocks.stack`, align its stack. A stack of up to 16 KiB that starts and ends on multiples of 256 never needs more than four blocks. A larger one needs just one block if its size is a power of two, and it's aligned to that size. Both hold only if all of the stack's bytes have the same rights, so don't put an open range over part of a data stack.
 
 A call that fails changes nothing. Choosing the next task, and saving its registers, are the kernel's jobs. Stet has no 32-bit target yet, so the package has only run against a simulated unit.
 
@@ -89,20 +127,22 @@ These hold for any tasks, and after any sequence of calls. They assume that the 
 
 **Protection**
 - The slots allow the running task no byte outside its declared ranges.
+- Every slot that allows a byte has exactly the rights that the task's ranges give that byte, so it doesn't matter which slot decides. None lets a byte be both written and executed unless it's in an open range.
 - They always allow all of its stack. If it's urgent, or eight blocks can cover it, they allow every byte that it declared.
-- After a fault on a declared byte, the slots allow that byte. A fault on any other byte stops the task, and nothing else does. A stopped task can't be switched to again.
+- A fault that's given with its kind stops the task just when the byte lacks that right. An address alone stops it just when the byte is undeclared, or a slot allows it and it lacks one of the three rights. After any other fault, the slots allow the byte.
+- Nothing but a fault stops a task, and a stopped task can't be switched to again.
 - A switch is refused just when its task is unknown or stopped, and says which. That changes nothing, and nor does a fault while no task is running.
 
 **Faults**
 - The block that a fault brings in outlasts its task's next three faults.
-- An instruction whose bytes are in four of its task's blocks, or fewer, gets through after at most four faults. That's so whatever the task faulted on before, and even if other tasks are admitted, run or fault in between.
+- An instruction whose bytes are in four of its task's blocks, or fewer, is retried at most four times, and its task is stopped only for an access that it has no right to. So a permitted instruction gets through after at most four faults, and a forbidden one ends in a stop. That's so whether or not its faults are given with their kinds, if each is reported once, whatever the task faulted on before, and even if other tasks are admitted, run or fault in between.
 - Declared bytes in one aligned run of 32 are all in one block, so that covers any instruction that touches only declared bytes, in at most four such runs.
 
 **Admission**
-- An admitted task's blocks cover exactly its bytes, no byte is in two of them, and no exact cover has fewer.
-- A task is refused if one of the four reasons in the table holds, and is admitted otherwise. The blocks that it "needs" are the fewest in any exact cover, and for a stack, the fewest that allow all of it and nothing undeclared.
+- An admitted task's blocks cover exactly its bytes with exactly their rights, no byte is in two of them, and no such cover has fewer.
+- A task is refused if one of the five reasons in the table holds, and is admitted otherwise. The blocks that it "needs" are the fewest in any such cover, and for a stack, the fewest that allow all of it, and give each byte that they allow exactly its rights.
 - A task of more than eight blocks has no more pinned than its stack needs.
-- A refusal's reason is true as the table gives it, from a switcher and from a simulation alike. It names a range of the task's that really is invalid, an edge that really is ragged, or the number of blocks that really are needed.
+- A refusal's reason is true as the table gives it, from a switcher and from a simulation alike. It names a range of the task's that really is invalid, the lowest byte that's in data and code and nothing open, an edge that really is ragged, or the number of blocks that really are needed. No reason that's higher in the table holds.
 - Admitting a task leaves the others' ranges and stops alone, and a refusal changes nothing.
 
 **Writes**
@@ -111,8 +151,8 @@ These hold for any tasks, and after any sequence of calls. They assume that the 
 
 **Simulated runs**
 - Every run ends, and it fails just when its trace names an unknown task. The failure names such a task.
-- An access to declared bytes gets through, even if it straddles two blocks or wraps around memory.
-- Each stop names an access that its task made, and the first byte of it that the task didn't declare.
+- An access that the task's rights permit gets through, even if it straddles two blocks or wraps around memory.
+- Each stop names an access that its task made, its kind, and the first byte of it that lacks the right.
 - Each stray access gives a stop, unless its task was already stopped. The stops are in order, and no task has two.
 - An urgent task has one fault if the run stopped it, and otherwise none.
 - The report's writes add up to those that the unit was given. Its faults add up to its fault writes plus its stops.
@@ -120,15 +160,16 @@ These hold for any tasks, and after any sequence of calls. They assume that the 
 **Ending**
 - A switcher's `admit`, `switch_to` and `handle_fault` always end and never panic, and the last two never allocate, if the same is true of the port's provider.
 
-The proofs take it that hardware reads a block as `allows_just_its_eighths` in src/block.stet says. That the unit holds what the switcher remembers is proved on the simulated unit, for each of today's calls, in proved.stet. A new call would need a few lines there.
+The proofs take it that hardware reads a block as `allows_just_its_eighths` in src/block.stet says, and that the provider gives it the block's rights. That the unit holds what the switcher remembers is proved on the simulated unit, for each of today's calls, in proved.stet. A new call would need a few lines there.
 
 ## What's only tested
 
 - That a fault evicts the oldest unpinned block, and that a task keeps its blocks from one turn to the next.
 - That an instruction of more than four blocks gets through if the stack leaves a slot for each.
-- That a stack of up to 16 KiB on multiples of 256 needs at most four blocks, and an aligned power of two needs one.
+- That a stack of up to 16 KiB on multiples of 256 needs at most four blocks, and an aligned power of two needs one, if its bytes have the same rights.
+- That the ragged edge which a refusal names is the lowest, and that the simulated unit lets the highest-numbered slot decide.
 - That a task of more than eight blocks starts with only its stack's blocks, and that unused slots are switched off.
 - A run's exact counts of writes, of each ordinary task's faults, and of skipped steps, and the report's three methods that read them.
 - That a run doesn't panic. Its counts are checked for overflow at run time.
 
-Generated runs are compared with a plain version that shares no logic with the package. They have ranges at any scale and at both ends of memory, stacks that are empty, ragged or too large, and tasks that are admitted between runs.
+Generated runs are compared with a plain version that shares no logic with the package. They have ranges with any rights, at any scale and at both ends of memory, stacks that are empty, ragged or too large, and tasks that are admitted between runs.

@@ -33,9 +33,10 @@ test "a stack has to leave four slots, but only if the task can fault" {
 
 // No block of such a stack is over 128 KiB, so these are all the ways that it can lie among them.
 test "a stack of up to 16 KiB on multiples of 256 never needs more than four slots" {
+  (rights, around) = each((Rights.open, Range(0, 0)), (Rights.data, Range(0, 1 << 30, :read_only)))
   for start in 0x2000_0000..0x2002_0000 by 256 {
     for size in 0..=16 * 1024 by 256 {
-      task = Task { stack: Range(start, start + size), ranges: first_islands(9) }
+      task = Task { stack: Range(start, start + size, rights), ranges: first_islands(9) + [around] }
       expect Plan(task).pinned.size <= 4
     }
   }
@@ -85,4 +86,10 @@ test "a stack's pinned blocks have the rights of their bytes" {
       "8192 bytes at 0x00000000, eighths 00010000, data",
       "8192 bytes at 0x00000000, eighths 00100000",
     ]
+}
+
+test "an aligned data stack can need more than four slots, if parts of it are open" {
+  ranges = first_islands(8) + [Range(0x2000_0020, 0x2000_0040), Range(0x2000_3000, 0x2000_3020)]
+  task = Task { stack: Range(0x2000_0000, 0x2000_4000, :data), ranges }
+  expect Plan(task) fails TooManyBlocks.stack(7)
 }
