@@ -38,10 +38,13 @@ pub spec fn Task.rights_at(self, address: Int) -> Rights? {
 
 // The rule for admission. It's written with numbers of its own, and not the code's constants.
 pub spec fn Task.is_admissible(self) -> Bool {
+  @is_coverable() and (@fits_in(8) or not @is_urgent and @stack_fits_in(4))
+}
+
+spec fn Task.is_coverable(self) -> Bool {
   not @has_invalid_range()
     and not @has_mixed_byte()
     and not any edge in 1..1 << 32 { @has_ragged_edge(edge) }
-    and (@fits_in(8) or not @is_urgent and @stack_fits_in(4))
 }
 
 // Whether this reason for refusing the task is true of it, and none that comes before it is.
@@ -58,7 +61,7 @@ pub spec fn Task.is_uncoverable(self, reason: Uncoverable) -> Bool {
 
 // The same, for a reason that gives a number of blocks.
 pub spec fn Task.has_too_many_blocks(self, reason: TooManyBlocks) -> Bool {
-  not @has_invalid_range() and not @has_mixed_byte() and not @fits_in(8) and match reason {
+  @is_coverable() and not @fits_in(8) and match reason {
     :urgent_task(count) => @is_urgent and count > 8 and @fits_in(count) and not @fits_in(count - 1)
     :stack(count) =>
       not @is_urgent and count > 4 and @stack_fits_in(count) and not @stack_fits_in(count - 1)
