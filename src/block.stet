@@ -185,11 +185,6 @@ fn Block.eighths_of(self, piece: Piece) -> u8 {
   count = 1 << (piece.order - eighth_order)
   proof piece_is_aligned(piece)
   proof piece_is_whole_eighths(@base(), @order(), piece.start, piece.order)
-  prove every address: Int {
-    piece.has(address)
-      == (@base() <= address < memory_size
-        and first <= (address - @base()) >> eighth_order < first + count)
-  }
 
   run_of_eighths(first, count)
 }

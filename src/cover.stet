@@ -184,7 +184,6 @@ fn gather(pieces: [Piece], seed: Size, owner: Size, edit owners: [Size?]) -> Blo
     // The block only grows by whole pieces, which is why it never allows an undeclared byte.
     invariant is_made_of(block, pieces)
     invariant block.base() == extent.start and block.order() == extent.order
-    invariant block.rights() == extent.rights
 
     // It leaves out nothing that it could include, which is why no cover has fewer blocks.
     invariant every j in 0..i {

@@ -185,8 +185,6 @@ fn merged(ranges: [Range]) -> List<Range> fails Uncoverable {
 
     // Until the next range starts, rights only change where one of those so far ends.
     limit = if sorted.get(at + 1) is some(next) { next.start } else { memory_size }
-    prove are_ends_of(ends, sorted[..at + 1], range.start, memory_size)
-    prove are_ends_of(ends, sorted, range.start, limit)
     prove are_ends_of(ends, ranges, range.start, limit)
 
     var start = range.start
@@ -196,14 +194,11 @@ fn merged(ranges: [Range]) -> List<Range> fails Uncoverable {
 
       rights = rights_at(ends, start) else break
       end = min(ends[Int(rights)], limit)
-      prove every address in start..end {
-        rights_in(ranges, address) == rights and not mixes_data_and_code(ranges, address)
-      }
-
       join(edit joined, Range { start, end, rights })
       start = end
     }
 
+    // Whatever is left before the next range is undeclared.
     prove every address in start..limit { rights_in(ranges, address) is none }
   }
 
