@@ -119,7 +119,7 @@ A call that fails changes nothing. Choosing the next task, and saving its regist
 
 ## Speed
 
-On a desktop-class processor, a simulated switch between tasks of eight blocks takes about 50 ns, and so does a fault in a task of 64 blocks. Admission takes about 0.4 µs a range. A task of a million ranges is admitted in half a second, and a fault among a million blocks takes 1.3 µs. To time them, build the benchmark with `stet build bench/main.stet -o tmp/bench`.
+On a desktop-class processor, a simulated switch between tasks of eight blocks takes about 50 ns, and a fault in a task of 64 blocks about 35 ns. Admission takes about 0.4 µs a range. A task of a million ranges is admitted in half a second, and a fault among a million blocks takes 1.3 µs. To time them, build the benchmark with `stet build bench/main.stet -o tmp/bench`.
 
 ## What's proved
 
