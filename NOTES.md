@@ -1,7 +1,7 @@
 # Notes
 
 ## Open questions about the spec
-- The ticket says that a stack is data or open, but not what happens to one that's declared read-only or code. It's refused as an invalid range, even if it's empty or other ranges make its bytes writable. Is that what's wanted?
+- The ticket on hot ranges says to pin as many hot blocks as can be, but gives no number. A task of more than eight blocks gets at most four pinned, its stack's included, since a fifth would break rule 10. So hot ranges do nothing for a task whose stack takes four. Is that what's wanted?
 
 ## Rules that must always hold
 1. A task can never read, write or execute a byte without that right, whichever of the slots that allow the byte decides. It has no right to a byte outside its declared ranges.
@@ -17,17 +17,22 @@
 11. The reason that's given for a refusal is true, from a switcher and from a simulation alike.
 12. No byte is both writable and executable unless it was declared open.
 13. A block's rights are exactly those of every byte that it allows, pinned blocks included, so overlapping slots never disagree.
+14. A task never faults on a permitted access to bytes that are said to be pinned for it.
+15. Marking a range hot changes no byte's rights, and neither whether a task is admitted nor why it's refused.
 
 ## Other rules that a user would notice
 - The unit follows ARMv7-M, so addresses have 32 bits and the smallest eighth is 32 bytes. An eighth that's switched off doesn't forbid what another slot allows.
-- A range is read-only, data (read and write), code (read and execute) or open (all three), and it's open if it gives no rights. A stack is data or open.
+- A range is read-only, data (read and write), code (read and execute) or open (all three), and it's open if it gives no rights. A stack is data or open. Any other is refused as an invalid range, even if it's empty or other ranges make its bytes writable.
 - A byte has every right that any of its task's ranges gives it, the stack included. Other tasks make no difference.
 - An address that isn't a multiple of 32 is a ragged edge if the bytes on its two sides have different rights.
 - Refusals come in this order: an invalid range, the lowest byte that's in data and code and nothing open, the lowest ragged edge, and too many blocks.
-- A task's blocks are pinned only while it runs, since other tasks could otherwise touch them.
+- A task's pinned blocks are in the slots only while it runs, since other tasks could otherwise touch them. An address that one of them allows is said to be pinned for it whether it's running, waiting or stopped. Nothing is pinned for an unknown task.
 - A task's stack counts as one of its ranges. Ranges may overlap, within a task or between tasks. An empty range declares nothing, and an empty stack pins nothing.
 - A block that two tasks both have stays in its slot at a switch between them. It has to be the same block, with the same eighths on and the same rights.
-- A task with more than eight blocks starts with only its stack's blocks in the slots, which may allow some of its other bytes too. It keeps what it has faulted in from one turn to the next.
+- A task with more than eight blocks starts with only its pinned blocks in the slots, which may allow more than its stack and its hot bytes. It keeps what it has faulted in from one turn to the next.
+- Such a task has its stack's blocks pinned. Then, until four are pinned, each hot byte that no pinned block allows adds the block that a fault on it would bring in. Earlier ranges in the task's list go first, and within a range, lower bytes. A range is only hot if it says so.
+- A hot block never replaces one of the stack's, even if it allows the stack's bytes too.
+- A refusal for an invalid range gives that range as it was declared, with its hot mark. Its text doesn't show the mark.
 - A fault that's given as a read, a write or a fetch stops the task if the byte lacks that right, even if no slot allows the byte yet.
 - A fault on a byte that the slots already allow writes nothing. If it's given by its address alone, the task retries if the byte is open, and is stopped otherwise.
 - Stopping a task writes no slot. Its blocks go at the next switch.
