@@ -84,6 +84,12 @@ pub fn Switcher.is_stopped(self, id: TaskId) -> Bool {
   @tasks.get(Int(id)) is some(task) and task.is_stopped
 }
 
+// Whether one of the task's pinned blocks allows this address. That's settled when it's admitted,
+// so it doesn't matter whether the task is running, waiting or stopped.
+pub fn Switcher.is_pinned(self, id: TaskId, address: Int) -> Bool {
+  @tasks.get(Int(id)) is some(task) and task.plan.pinned.any(block => block.allows(address))
+}
+
 // Works out a task's blocks. It doesn't touch the unit, so a task can be added while another runs.
 pub fn Switcher.admit(edit self, task: Task) -> TaskId fails Uncoverable | TooManyBlocks {
   claim if succeeds {

@@ -1,7 +1,7 @@
 import ./mpu { Mpu, SimulatedMpu }
 import ./src/samples {
   all_open, app, data_stack, devices, firmware, first_islands, five_block_stack, four_block_stack,
-  island, islands, six_block_stack, small_stack,
+  island, islands, page, screen, six_block_stack, small_stack,
 }
 
 with Mpu = SimulatedMpu()
@@ -290,4 +290,28 @@ test "an address alone in a pinned block only gives a retry if the byte is open"
     running_alone(Task { ..app(6), ranges: app(6).ranges + [Range(0x2000_0000, 0x2000_0100)] })
   expect switcher.handle_fault(0x2000_00ff) == :retry
   expect switcher.handle_fault(0x2000_0100) == :stopped(TaskId(0))
+}
+
+test "what's pinned is the same whether a task is waiting, running or stopped" {
+  (address, is_pinned) = each(
+    (data_stack.start, true),
+    (data_stack.end - 1, true),
+    (data_stack.end, false),
+    (page(0).start, false),
+    (data_stack.start + (1 << 32), false),
+    (-1, false),
+  )
+
+  var switcher = Switcher()
+  task = switcher.admit(screen())
+  expect switcher.is_pinned(task, address) == is_pinned
+
+  // A block that a fault brought in is in the slots, but isn't pinned.
+  switcher.switch_to(task)
+  expect switcher.handle_fault(u32(page(0).start), :read) == :retry
+  writes = Mpu.writes
+  expect switcher.is_pinned(task, address) == is_pinned and Mpu.writes == writes
+
+  expect switcher.handle_fault(0) == :stopped(task)
+  expect switcher.is_pinned(task, address) == is_pinned
 }

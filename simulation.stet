@@ -83,6 +83,11 @@ pub fn Simulation.admit(edit self, task: Task) -> TaskId fails Uncoverable | Too
   @switcher.admit(task)
 }
 
+// Whether one of the task's pinned blocks allows this address.
+pub fn Simulation.is_pinned(self, id: TaskId, address: Int) -> Bool {
+  @switcher.is_pinned(id, address)
+}
+
 // Reports on these steps alone. It carries on from where the last run ended, so a long trace can be
 // given in parts. If a step names an unknown task, none of them is taken.
 pub fn Simulation.run(edit self, steps: [Step]) -> Report fails CannotRun {

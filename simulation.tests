@@ -4,8 +4,8 @@ import ./src/plain {
   PlainBlock, PlainTask, Refusal, allowed_ranges, edges_in, is_all_in, kinds_at, kinds_of,
 }
 import ./src/samples {
-  app, app_code, data_stack, first_islands, four_block_stack, island, islands, six_block_stack,
-  small_stack,
+  app, app_code, data_stack, first_islands, four_block_stack, island, islands, page, screen,
+  six_block_stack, small_stack,
 }
 
 fn touch(island_number: Int) -> Step { :access(island(island_number), 4) }
@@ -176,6 +176,16 @@ test "a range inside another adds rights, and takes none away" {
   ragged = nested(:read_only, :data, 0x2001_0610)
   expect simulation.admit(ragged) fails Uncoverable.ragged_edge(0x2001_0610)
   expect run_alone(nested(:data, :read_only, 0x2001_0610), :write(0x2001_0400, 4)) == got_through
+}
+
+test "a simulation says what's pinned, and nothing is for an unknown task" {
+  var simulation = Simulation()
+  expect not simulation.is_pinned(TaskId(0), data_stack.start)
+  small = simulation.admit(screen(6))
+  large = simulation.admit(screen())
+  expect simulation.is_pinned(small, page(5).start) and simulation.is_pinned(large, 0x2000_03ff)
+  expect not simulation.is_pinned(large, page(5).start)
+  expect not simulation.is_pinned(TaskId(each(-1, 2)), data_stack.start)
 }
 
 // Generated tasks share a few areas of memory, so that their ranges often meet and overlap. An area

@@ -41,6 +41,15 @@ pub fn app(device_count: Size = 0) -> Task {
   }
 }
 
+pub fn page(number: Int) -> Range {
+  Range(0x9000_0000 + number * 0x1_0000, 0x9000_0400 + number * 0x1_0000, :read_only)
+}
+
+// Its stack, its code and each page take a block. The code is the first range in its list.
+pub fn screen(page_count: Size = 12) -> Task {
+  Task { stack: data_stack, ranges: [app_code] + List.filled_by(page_count, n => page(n)) }
+}
+
 pub fn all_open(task: Task) -> Task {
   Task {
     ..task,
