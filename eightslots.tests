@@ -1,7 +1,7 @@
 import ./mpu { Mpu, SimulatedMpu }
 import ./src/samples {
   all_open, app, data_stack, devices, firmware, first_islands, five_block_stack, four_block_stack,
-  island, islands, page, screen, six_block_stack, small_stack,
+  hot, island, islands, page, screen, six_block_stack, small_stack, with_hot,
 }
 
 with Mpu = SimulatedMpu()
@@ -314,4 +314,19 @@ test "what's pinned is the same whether a task is waiting, running or stopped" {
 
   expect switcher.handle_fault(0) == :stopped(task)
   expect switcher.is_pinned(task, address) == is_pinned
+}
+
+test "no fault evicts a hot block, and the others go oldest first" {
+  var switcher = running_alone(with_hot(2, Task { stack: small_stack, ranges: first_islands(20) }))
+  expect reachable_islands() == [0, 1]
+  for n in 2..20 {
+    expect switcher.handle_fault(island(n)) == :retry
+    expect reachable_islands() == [0, 1] + List.filled_by(min(n - 1, 5), i => n - i).reversed()
+  }
+}
+
+test "hot ranges leave room for a fetch and a load that both straddle" {
+  ranges = (devices(5) + firmware()).map(range => hot(range))
+  var switcher = running_alone(Task { stack: each(Range(0, 0), small_stack), ranges })
+  expect switcher.faults_to_run(load_instruction(0x0800_fffe, 0x2001_1ffe)) == 4
 }

@@ -4,8 +4,8 @@ import ./src/plain {
   PlainBlock, PlainTask, Refusal, allowed_ranges, edges_in, is_all_in, kinds_at, kinds_of,
 }
 import ./src/samples {
-  app, app_code, data_stack, first_islands, four_block_stack, island, islands, page, screen,
-  six_block_stack, small_stack,
+  app, app_code, data_stack, first_islands, four_block_stack, hot, island, islands, page, screen,
+  six_block_stack, small_stack, with_hot,
 }
 
 fn touch(island_number: Int) -> Step { :access(island(island_number), 4) }
@@ -186,6 +186,87 @@ test "a simulation says what's pinned, and nothing is for an unknown task" {
   expect simulation.is_pinned(small, page(5).start) and simulation.is_pinned(large, 0x2000_03ff)
   expect not simulation.is_pinned(large, page(5).start)
   expect not simulation.is_pinned(TaskId(each(-1, 2)), data_stack.start)
+}
+
+fn hundred_rounds() -> List<Step> {
+  var steps = List<Step>()
+  for _ in 0..100 {
+    for n in 0..12 {
+      steps.extend([:fetch(0x0800_0100, 4), :read(u32(page(n).start), 4)])
+    }
+  }
+
+  steps
+}
+
+fn first_switch_writes(task: Task) -> Int {
+  var simulation = Simulation()
+  simulation.run([:switch_to(simulation.admit(task))]).slot_writes()
+}
+
+test "hot ranges are loaded at the first switch, and take no faults" {
+  (hot_count, switch_writes, faults) = each((0, 1, 1372), (1, 2, 1200), (3, 4, 1000))
+  var simulation = Simulation()
+  task = simulation.admit(with_hot(hot_count, screen()))
+  expect simulation.run([:switch_to(task)] + hundred_rounds())
+    == Report { switch_writes, fault_writes: faults, faults_by_task: [faults] }
+}
+
+test "the stack and the hot ranges are pinned, before a run and after it" {
+  var simulation = Simulation()
+  task = simulation.admit(with_hot(3, screen()))
+  if each(false, true) { _ = simulation.run([:switch_to(task)] + hundred_rounds()) }
+  for address in [0x2000_0000, 0x0800_5fff, 0x9001_03ff] {
+    expect simulation.is_pinned(task, address) and not simulation.is_pinned(TaskId(1), address)
+  }
+
+  for address in [0x0800_6000, 0x900b_0000] { expect not simulation.is_pinned(task, address) }
+}
+
+test "a few hot bytes pin their whole block, and pinned ones add nothing" {
+  handler = Range(0x0800_0100, 0x0800_0110, :code, is_hot: true)
+  in_stack = Range(0x2000_0100, 0x2000_0200, :data, is_hot: true)
+  task = Task { ..screen(), ranges: screen().ranges + [handler, handler, in_stack] }
+  expect first_switch_writes(task) == 2
+  expect run_alone(task, :fetch(0x0800_5ffc, 4)) == Report { faults_by_task: [0] }
+}
+
+test "a hot range of two blocks has both pinned" {
+  var task = with_hot(1, screen())
+  task.ranges[0].end = 0x0800_6020
+  expect first_switch_writes(task) == 3
+  expect run_alone(task, :fetch(0x0800_5ffe, 4)) == Report { faults_by_task: [0] }
+}
+
+test "a hot block that two tasks share stays in its slot" {
+  var simulation = Simulation()
+  task = with_hot(1, screen())
+  first = simulation.admit(task)
+  second = simulation.admit(Task { ..task, stack: Range(0x2000_8000, 0x2000_8400, :data) })
+  _ = simulation.run([:switch_to(first)])
+  expect simulation.run([:switch_to(second)]).slot_writes() == 1
+}
+
+test "a write to hot code stops its task, and the code is still said to be pinned" {
+  var simulation = Simulation()
+  task = simulation.admit(with_hot(1, screen()))
+  _ = simulation.run([:switch_to(task)])
+  expect simulation.run([:write(0x0800_0100, 4)]) == stopped_at(0x0800_0100, :write)
+  expect simulation.is_pinned(task, 0x0800_0100)
+}
+
+test "a hot range changes nothing for a task whose blocks all fit" {
+  var simulation = Simulation()
+  task = simulation.admit(with_hot(each(0, 1), screen(6)))
+  expect simulation.run([:switch_to(task)]).slot_writes() == 8
+  expect simulation.is_pinned(task, 0x9005_0000)
+}
+
+test "a hot range doesn't get a large urgent task admitted" {
+  var simulation = Simulation()
+  urgent = Task { ..with_hot(1, screen()), is_urgent: true }
+  expect simulation.admit(urgent) fails TooManyBlocks.urgent_task(14)
+  expect "{TooManyBlocks.urgent_task(14)}" == "an urgent task needs 14 slots, and there are only 8"
 }
 
 // Generated tasks share a few areas of memory, so that their ranges often meet and overlap. An area

@@ -92,7 +92,7 @@ internal spec fn Block.extent(self) -> Piece {
 }
 
 // The eighth through which the block allows this address.
-internal spec fn Block.eighth_at(self, address: u32) -> Piece {
+internal fn Block.eighth_at(self, address: u32) -> Piece {
   require @allows(address)
 
   claim result.has(address) and result.order == @order() - 3 and result.rights == @rights()

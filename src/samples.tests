@@ -50,6 +50,13 @@ pub fn screen(page_count: Size = 12) -> Task {
   Task { stack: data_stack, ranges: [app_code] + List.filled_by(page_count, n => page(n)) }
 }
 
+pub fn hot(range: Range) -> Range { Range { ..range, is_hot: true } }
+
+// The same task, with its first so many ranges hot.
+pub fn with_hot(count: Size, task: Task) -> Task {
+  Task { ..task, ranges: task.ranges[..count].map(range => hot(range)) + task.ranges[count..] }
+}
+
 pub fn all_open(task: Task) -> Task {
   Task {
     ..task,

@@ -121,8 +121,8 @@ spec fn Task.has_stack_in(self, blocks: [Block]) -> Bool {
 }
 
 // An instruction's fetch and its access can each straddle two blocks, and it would fault forever if
-// those four had to share fewer slots.
-const max_stack_blocks = slot_count - 4
+// those four had to share fewer slots. So a task that can fault has only this many blocks pinned.
+const max_pinned = slot_count - 4
 
 // Why a task's blocks can't be given slots. Each case has the number that would have to be pinned.
 pub type TooManyBlocks = urgent_task(Int) | stack(Int)
@@ -131,8 +131,7 @@ pub TooManyBlocks is Shown {
   fn text(self) -> Text {
     match self {
       :urgent_task(blocks) => "an urgent task needs {blocks} slots, and there are only {slot_count}"
-      :stack(blocks) =>
-        "the stack needs {blocks} slots, and faults leave it only {max_stack_blocks}"
+      :stack(blocks) => "the stack needs {blocks} slots, and faults leave it only {max_pinned}"
     }
   }
 }
@@ -182,7 +181,7 @@ pub fn Plan.new(task: Task) -> Plan fails Uncoverable | TooManyBlocks {
   if task.is_urgent { fail TooManyBlocks.urgent_task(cover.blocks.size) }
 
   // The whole cover may spread the stack over more blocks than it needs.
-  pinned = Cover(spans, wanted: task.stack).blocks
+  var pinned = Cover(spans, wanted: task.stack).blocks
   prove every blocks: List<Block> {
     task.has_stack_in(blocks) == covers(blocks, spans, task.stack)
   } by {
@@ -191,8 +190,35 @@ pub fn Plan.new(task: Task) -> Plan fails Uncoverable | TooManyBlocks {
 
   prove task.has_stack_in(pinned)
   prove every count: Int { task.stack_fits_in(count) == (pinned.size <= count) }
-  if pinned.size > max_stack_blocks { fail TooManyBlocks.stack(pinned.size) }
+  if pinned.size > max_pinned { fail TooManyBlocks.stack(pinned.size) }
+
+  while pinned.size < max_pinned and next_hot_byte(task.ranges, pinned) is some(byte) {
+    pinned.push(cover.block_at(u32(byte)) else panic("a hot byte is a declared one"))
+  }
+
   Plan { pinned, cover, task: proof_only(task) }
+}
+
+// The lowest byte that no pinned block allows, in the first hot range that has one.
+fn next_hot_byte(ranges: [Range], pinned: [Block]) -> Int? {
+  for range in ranges {
+    if range.is_hot and first_left_out(range, pinned) is some(byte) { return byte }
+  }
+
+  none
+}
+
+// This skips an eighth at a time, so the range's size makes no difference to how long it takes.
+fn first_left_out(range: Range, blocks: [Block]) -> Int? {
+  var byte = range.start
+  while byte < range.end {
+    decreases range.end - byte
+
+    block = blocks.first_where(block => block.allows(byte)) else return byte
+    byte = block.eighth_at(u32(byte)).end()
+  }
+
+  none
 }
 
 spec fn Task.has_rights_of(self, spans: [Span]) -> Bool {

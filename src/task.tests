@@ -1,5 +1,6 @@
 import ./samples {
-  first_islands, five_block_stack, four_block_stack, seven_block_stack, small_stack,
+  first_islands, five_block_stack, four_block_stack, hot, island, islands, seven_block_stack,
+  small_stack, with_hot,
 }
 
 test "a task whose blocks all fit has them all pinned" {
@@ -92,4 +93,60 @@ test "an aligned data stack can need more than four slots, if parts of it are op
   ranges = first_islands(8) + [Range(0x2000_0020, 0x2000_0040), Range(0x2000_3000, 0x2000_3020)]
   task = Task { stack: Range(0x2000_0000, 0x2000_4000, :data), ranges }
   expect Plan(task) fails TooManyBlocks.stack(7)
+}
+
+fn Plan.pins(self, address: Int) -> Bool { @pinned.any(block => block.allows(address)) }
+
+test "earlier hot ranges go first, until four blocks are pinned" {
+  (stack, expected) = each<(Range, List<Int>)>(
+    (Range(0, 0), [0, 3, 5, 8]),
+    (small_stack, [0, 5, 8]),
+    (four_block_stack, []),
+  )
+  plan = Plan(with_hot(9, Task { stack, ranges: islands([8, 0, 5, 3, 1, 2, 4, 6, 7]) }))
+  expect plan.pinned.size == 4
+  expect List.filled_by(9, n => n).filter(n => plan.pins(island(n))) == expected
+}
+
+test "a hot range that can't all be pinned has its lower bytes pinned" {
+  awkward = Range(0x1000_0020, 0x1000_ffe0, is_hot: true)
+  plan = Plan(Task { stack: small_stack, ranges: first_islands(8) + [awkward] })
+  expect plan.pinned.size == 4
+  for address in 0x1000_0000..0x1001_0000 by 32 {
+    expect plan.pins(address) == (0x1000_0020 <= address < 0x1000_4000)
+  }
+}
+
+test "marking the stack, an empty range or the same bytes again adds nothing" {
+  task = with_hot(1, Task { stack: small_stack, ranges: first_islands(9) })
+  extra =
+    each(small_stack, Range(island(5) + 7, island(5) + 7), Range(1 << 32, 1 << 32), task.ranges[0])
+  marked = Task { stack: hot(small_stack), ranges: [hot(extra)] + task.ranges }
+  expect Plan(marked).pinned == Plan(task).pinned
+}
+
+test "a hot block is pinned beside the stack's, even if it allows the stack too" {
+  ranges = first_islands(8) + [Range(0x2000_0800, 0x2000_0c00, is_hot: true)]
+  expect Plan(Task { stack: small_stack, ranges }).pinned.map(block => "{block}")
+    == ["8192 bytes at 0x20000000, eighths 00000001", "8192 bytes at 0x20000000, eighths 00000101"]
+}
+
+test "a hot range's blocks have the rights of their bytes, and not just the range's" {
+  ranges = first_islands(8)
+    + [Range(0x1000, 0x1800, :read_only, is_hot: true), Range(0x1400, 0x1800, :code)]
+  plan = Plan(Task { stack: small_stack, ranges })
+  expect plan.pinned.map(block => block.rights()) == [:open, :read_only, :code]
+}
+
+test "a hot range can end at the top of memory" {
+  ranges = first_islands(8) + [Range(0x8000_0000, 1 << 32, is_hot: true)]
+  plan = Plan(Task { stack: small_stack, ranges })
+  expect plan.pinned.size == 2 and plan.pins(0xffff_ffff)
+}
+
+test "a hot range that's invalid is refused in the same words" {
+  invalid = each(Range(64, 32), Range(-32, 32), Range(0, (1 << 32) + 32))
+  task = Task { stack: small_stack, ranges: first_islands(8) + [hot(invalid)] }
+  expect Plan(task) fails Uncoverable.invalid_range(hot(invalid))
+  expect "{Uncoverable.invalid_range(hot(invalid))}" == "{Uncoverable.invalid_range(invalid)}"
 }
