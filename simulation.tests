@@ -316,7 +316,22 @@ fn any_task(areas: [Area], common: [Range], edit rng: random.Rng) -> Task {
     else => whole
   }
 
-  Task { stack, ranges, is_urgent: rng.chance(0.4) }
+  task = Task { stack, ranges, is_urgent: rng.chance(0.4) }
+  if rng.chance(0.5) { task } else { with_any_marks(task, edit rng) }
+}
+
+// Marks anything from none of a task's ranges to all of them, and adds a hot part of one, which may
+// be ragged or empty.
+fn with_any_marks(task: Task, edit rng: random.Rng) -> Task {
+  share = rng.float()
+  var ranges = task.ranges.map(range => Range { ..range, is_hot: rng.chance(share) })
+  if rng.choice(task.ranges) is some(whole) {
+    start = whole.start + rng.below(whole.end - whole.start + 1)
+    part = Range(start, start + rng.below(whole.end - start + 1), whole.rights, is_hot: true)
+    ranges.insert(rng.below(ranges.size + 1), part)
+  }
+
+  Task { ..task, stack: Range { ..task.stack, is_hot: rng.chance(share) }, ranges }
 }
 
 // Offers tasks until one is admitted. The plain version has to refuse the others for the same
@@ -472,6 +487,60 @@ test "each run's report matches the plain version's" (seed: u64) {
     expect simulation.run(steps[..cut]) == model.run(steps[..cut])
     expect simulation.run(steps[cut..]) == model.run(steps[cut..])
   }
+
+  for number, task in tasks {
+    for edge in edges_in(task.ranges + [task.stack], Range(0, (1 << 32) + 1)) {
+      for byte in [edge - 1, edge] {
+        expect simulation.is_pinned(TaskId(number), byte) == model.tasks[number].is_pinned(byte)
+      }
+    }
+  }
+}
+
+test "an access to pinned bytes only faults if it lacks the right" (seed: u64) {
+  var rng = random.new(seed), simulation = Simulation()
+  areas = any_areas(each(false, true), edit rng)
+  common = any_ranges(areas, 4, edit rng)
+  tasks = List.filled_by(4, _ => admit_any_task(edit simulation, areas, common, edit rng))
+  for step in any_trace(tasks, 12, edit rng) {
+    report = simulation.run([step])
+    id = simulation.running else continue
+    (:read(at, size) | :write(at, size) | :fetch(at, size) | :access(at, size)) = step else continue
+    if simulation.is_pinned(id, at) and simulation.is_pinned(id, at +% u32(size - 1)) {
+      expect report.faults() == 0
+    }
+  }
+}
+
+// What becomes of each task that's offered, and the stops in a run of those that are admitted.
+fn outcome_of(tasks: [Task], seed: u64) -> (List<Text>, List<Stop>) {
+  var rng = random.new(seed), simulation = Simulation()
+  var refusals = List<Text>(), admitted = List<Task>()
+  for number, task in tasks {
+    _ = simulation.admit(task) catch reason {
+      refusals.push("{number}: {reason}")
+      continue
+    }
+
+    admitted.push(task)
+  }
+
+  if admitted.is_empty() { return (refusals, []) }
+  (refusals, simulation.run(any_trace(admitted, 12, edit rng)).stops)
+}
+
+test "hot marks change no refusal and no stop" (seed: u64) {
+  var rng = random.new(seed)
+  areas = any_areas(each(false, true), edit rng)
+  common = any_ranges(areas, 4, edit rng)
+  tasks = List.filled_by(8, _ => any_task(areas, common, edit rng))
+  unmarked = tasks.map(task => Task {
+    ..task,
+    stack: Range { ..task.stack, is_hot: false },
+    ranges: task.ranges.map(range => Range { ..range, is_hot: false }),
+  })
+
+  expect outcome_of(tasks, seed) == outcome_of(unmarked, seed)
 }
 
 // Starts an access again after each fault, and gives the switcher only the address. It returns the

@@ -10,6 +10,8 @@ fn is_in(ranges: [Range], address: Int) -> Bool {
   ranges.any(range => range.start <= address < range.end)
 }
 
+fn overlap(a: Range, b: Range) -> Bool { max(a.start, b.start) < min(a.end, b.end) }
+
 // The first byte that's left out could only be the first of all, or the end of a range.
 pub fn is_all_in(ranges: [Range], bytes: Range) -> Bool {
   suspects = ranges.map(range => range.end) + [bytes.start]
@@ -100,12 +102,29 @@ pub fn PlainTask.new(task: Task) -> PlainTask fails Refusal {
   if cover.any(block => block.size < 256) { fail :ragged_edge }
   if cover.size <= 8 { return PlainTask { cover, pinned: cover } }
   if task.is_urgent { fail :urgent_task(cover.size) }
-  if task.stack.start == task.stack.end { return PlainTask { cover, pinned: [] } }
 
-  stack = task.stack
-  pinned = plain_cover(pieces.filter(piece => piece.start < stack.end and stack.start < piece.end))
+  pinned = plain_cover(pieces.filter(piece => overlap(piece, task.stack)))
   if pinned.size > 4 { fail :stack(pinned.size) }
-  PlainTask { cover, pinned }
+  PlainTask { cover, pinned: with_hot_blocks(pinned, cover, ranges) }
+}
+
+// Goes through the pieces of each hot range from the lowest, and keeps four slots for faults.
+fn with_hot_blocks(stack: [PlainBlock], cover: [PlainBlock], ranges: [Range]) -> List<PlainBlock> {
+  pieces = cover.flat_map(block => block.pieces).sorted_by(piece => piece.start)
+  var pinned = copy stack
+  for range in ranges.filter(range => range.is_hot) {
+    for piece in pieces.filter(piece => overlap(piece, range)) {
+      if pinned.any(block => block.pieces.has(piece)) { continue }
+      pinned.append(cover.filter(block => block.pieces.has(piece)))
+    }
+  }
+
+  pinned.truncate(4)
+  pinned
+}
+
+pub fn PlainTask.is_pinned(self, address: Int) -> Bool {
+  @pinned.any(block => is_in(block.pieces, address))
 }
 
 pub fn PlainTask.loaded(self) -> List<PlainBlock> { @pinned + @queue }
