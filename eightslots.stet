@@ -70,6 +70,17 @@ pub unique type Switcher { tasks: List<Admitted>, slots: Slots, pub readonly run
     }
   }
 
+  // So what's said to be pinned for a task never changes.
+  claim every method {
+    every id: TaskId {
+      every address: Int {
+        if (old self).declared(id) is not none {
+          @is_pinned(id, address) == (old self).is_pinned(id, address)
+        }
+      }
+    }
+  }
+
 // Takes over the unit, and switches all of its slots off.
 pub fn Switcher.new() -> Switcher uses Mpu {
   claim result.task_count() == 0 and result.running is none
@@ -87,6 +98,15 @@ pub fn Switcher.is_stopped(self, id: TaskId) -> Bool {
 // Whether one of the task's pinned blocks allows this address. That's settled when it's admitted,
 // so it doesn't matter whether the task is running, waiting or stopped.
 pub fn Switcher.is_pinned(self, id: TaskId, address: Int) -> Bool {
+  claim if @declared(id) is some(task) {
+    (if result { task.declares(address) })
+      and if task.stack.has(address) or task.fits_in(8) and task.declares(address) { result }
+  } else {
+    not result
+  }
+
+  claim if result and @running == id { @allows(address) }
+
   @tasks.get(Int(id)) is some(task) and task.plan.pinned.any(block => block.allows(address))
 }
 
@@ -271,6 +291,11 @@ pub proof fn running_task_is_protected(switcher: Switcher, address: Int) {
         switcher.allows(address)
       })
   }
+
+  // Each byte that has to be allowed is a pinned one.
+  if switcher.running is some(id) {
+    prove if switcher.is_pinned(id, address) { switcher.allows(address) }
+  }
 }
 
 // Whichever slot decides about a byte, it lets through just what the running task's ranges permit.
@@ -303,4 +328,22 @@ pub proof fn unit_enforces_the_rights(
   if unit.slots.find_last_where(block => block.allows(address)) is some(slot) {
     every_slot_has_the_bytes_rights(switcher, slot, address)
   }
+}
+
+// A task never faults on a permitted access to a byte that's said to be pinned for it.
+pub proof fn pinned_bytes_never_fault(
+  switcher: Switcher,
+  unit: SimulatedMpu,
+  address: Int,
+  kind: AccessKind,
+) {
+  require switcher.matches(unit.slots)
+
+  claim if switcher.running is some(id)
+      and switcher.declared(id) is some(task)
+      and switcher.is_pinned(id, address) {
+    unit.permits(address, kind) == task.permits(address, kind)
+  }
+
+  unit_enforces_the_rights(switcher, unit, address, kind)
 }

@@ -5,7 +5,7 @@ pub module
 
 import ./eightslots {
   AccessKind, CannotRun, Switcher, Task, TaskId, TooManyBlocks, Uncoverable,
-  unit_enforces_the_rights,
+  running_task_is_protected, unit_enforces_the_rights,
 }
 import ./mpu { Mpu, SimulatedMpu }
 import ./src/block { blocks_split_no_granule }
@@ -230,6 +230,9 @@ fn Simulation.access(edit self, access: Access, step: Size, edit report: Report)
     // The unit only lets permitted bytes through, and only refuses one that no slot allows.
     proof lets_through_what_is_permitted(@switcher, @unit, access, distance(address, refused))
     proof unit_enforces_the_rights(@switcher, @unit, refused, access.kind)
+
+    // So an urgent task's fault never brings a block in.
+    proof running_task_is_protected(@switcher, refused)
 
     writes = @unit.writes
     spec before = @switcher

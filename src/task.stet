@@ -4,10 +4,12 @@ import ../mpu { slot_count }
 import ./block { Block, in_blocks, in_blocks_as }
 import ./cover { Cover, covers }
 import ./range {
-  Range, Span, Uncoverable, all_memory, in_ranges, in_spans, is_first_mixed, mixes_data_and_code,
-  ranges_permit, rights_in, to_spans,
+  Range, Span, Uncoverable, all_memory, in_ranges, in_ranges_as, in_spans, is_first_mixed,
+  mixes_data_and_code, ranges_permit, rights_in, to_spans,
 }
 import ./rights { AccessKind, Rights }
+
+part proofs/marks
 
 // A task may touch its stack and its other ranges. They can be in any order, and can overlap each
 // other and those of other tasks. The stack has to be data or open.
@@ -120,6 +122,45 @@ spec fn Task.has_stack_in(self, blocks: [Block]) -> Bool {
   @agrees_with(blocks) and every address in @stack.start..@stack.end { in_blocks(blocks, address) }
 }
 
+// Whether the first so many pinned blocks are the fewest for the stack, and the rest are just those
+// that faults would bring in for the hot bytes that are left out, in order.
+spec fn Task.pins_stack_then_hot(self, pinned: [Block], count: Size, cover: [Block]) -> Bool {
+  opaque
+
+  count <= pinned.size
+    and @has_stack_in(pinned[..count])
+    and not @stack_fits_in(count - 1)
+    and every at in count..pinned.size {
+      is_next_hot_block(pinned[at], pinned[..at], cover, @ranges)
+    }
+}
+
+spec fn is_next_hot_block(block: Block, pinned: [Block], cover: [Block], ranges: [Range]) -> Bool {
+  opaque
+
+  cover.has(block) and any byte: Int {
+    block.allows(byte) and is_next_hot_byte(byte, pinned, ranges)
+  }
+}
+
+// Whether this is the first hot byte that the blocks leave out, by range and then by address.
+spec fn is_next_hot_byte(byte: Int, blocks: [Block], ranges: [Range]) -> Bool {
+  not in_blocks(blocks, byte) and any at, range in ranges {
+    range.is_hot
+      and range.start <= byte < range.end
+      and has_hot_bytes(blocks, ranges[..at])
+      and every lower in range.start..byte { in_blocks(blocks, lower) }
+  }
+}
+
+spec fn has_hot_bytes(blocks: [Block], ranges: [Range]) -> Bool {
+  every range in ranges {
+    every byte in range.start..range.end {
+      if range.is_hot { in_blocks(blocks, byte) }
+    }
+  }
+}
+
 // An instruction's fetch and its access can each straddle two blocks, and it would fault forever if
 // those four had to share fewer slots. So a task that can fault has only this many blocks pinned.
 const max_pinned = slot_count - 4
@@ -150,8 +191,13 @@ pub type Plan {
   claim @pinned == @cover.blocks or not @task.is_urgent and @pinned.size <= 4
   claim if @task.fits_in(8) { @pinned == @cover.blocks }
 
-  // A task that can fault has as many slots left for that as its stack could leave it.
-  claim @task.fits_in(8) or not @task.stack_fits_in(@pinned.size - 1)
+  // A task that can fault has as many slots left for that as its stack and hot ranges could leave
+  // it.
+  claim @task.fits_in(8)
+    or any count: Size { @task.pins_stack_then_hot(@pinned, count, @cover.blocks) }
+
+  // A hot byte is only left to a fault if there's no room for another block.
+  claim @pinned.size == 4 or has_hot_bytes(@pinned, @task.ranges)
 
 pub fn Plan.new(task: Task) -> Plan fails Uncoverable | TooManyBlocks {
   claim if succeeds { identical(result.task, task) }
@@ -192,16 +238,44 @@ pub fn Plan.new(task: Task) -> Plan fails Uncoverable | TooManyBlocks {
   prove every count: Int { task.stack_fits_in(count) == (pinned.size <= count) }
   if pinned.size > max_pinned { fail TooManyBlocks.stack(pinned.size) }
 
-  while pinned.size < max_pinned and next_hot_byte(task.ranges, pinned) is some(byte) {
-    pinned.push(cover.block_at(u32(byte)) else panic("a hot byte is a declared one"))
+  spec stack_blocks = pinned
+  add_hot_blocks(edit pinned, task.ranges, cover)
+  prove task.pins_stack_then_hot(pinned, stack_blocks.size, cover.blocks)
+  Plan { pinned, cover, task: proof_only(task) }
+}
+
+// Adds the blocks that faults on hot bytes would bring in, for as long as there's room.
+fn add_hot_blocks(edit pinned: List<Block>, ranges: [Range], cover: Cover) {
+  proved require pinned.size <= max_pinned
+  proved require every byte: Int {
+    if in_ranges(ranges, byte) { in_blocks(cover.blocks, byte) }
   }
 
-  Plan { pinned, cover, task: proof_only(task) }
+  claim (old pinned).is_prefix_of(pinned)
+  claim pinned.size == 4 or pinned.size < 4 and has_hot_bytes(pinned, ranges)
+  claim every at in old pinned.size..pinned.size {
+    cover.blocks.has(pinned[at])
+      and is_next_hot_block(pinned[at], pinned[..at], cover.blocks, ranges)
+  }
+
+  while pinned.size < max_pinned and next_hot_byte(ranges, pinned) is some(byte) {
+    decreases max_pinned - pinned.size
+
+    pinned.push(cover.block_at(u32(byte)) else panic("a hot byte is a declared one"))
+  }
 }
 
 // The lowest byte that no pinned block allows, in the first hot range that has one.
 fn next_hot_byte(ranges: [Range], pinned: [Block]) -> Int? {
-  for range in ranges {
+  claim if result is some(byte) {
+    is_next_hot_byte(byte, pinned, ranges)
+  } else {
+    has_hot_bytes(pinned, ranges)
+  }
+
+  for at, range in ranges {
+    invariant has_hot_bytes(pinned, ranges[..at])
+
     if range.is_hot and first_left_out(range, pinned) is some(byte) { return byte }
   }
 
@@ -210,6 +284,9 @@ fn next_hot_byte(ranges: [Range], pinned: [Block]) -> Int? {
 
 // This skips an eighth at a time, so the range's size makes no difference to how long it takes.
 fn first_left_out(range: Range, blocks: [Block]) -> Int? {
+  claim if result is some(byte) { range.has(byte) and not in_blocks(blocks, byte) }
+  claim every lower in range.start..(result else range.end) { in_blocks(blocks, lower) }
+
   var byte = range.start
   while byte < range.end {
     decreases range.end - byte
