@@ -179,6 +179,7 @@ fn merged(ranges: [Range]) -> List<Range> fails Uncoverable {
   var joined = List<Range>(), ends: Ends = [0; 4]
   joined.reserve(sorted.size)
   for at, range in sorted {
+    // Every byte before this range's start is settled.
     invariant is_merged_below(start_of(sorted, at), joined, ranges)
     invariant are_ends_of(ends, sorted[..at], start_of(sorted, at), memory_size)
 

@@ -207,6 +207,8 @@ pub fn Plan.new(task: Task) -> Plan fails Uncoverable | TooManyBlocks {
 
   spans = to_spans(task.ranges + [task.stack])
   cover = Cover(spans)
+
+  // This is why a cover of the spans can stand for one of the task.
   prove task.has_rights_of(spans)
 
   // These are the blocks that show how many the task fits in.
@@ -231,6 +233,7 @@ pub fn Plan.new(task: Task) -> Plan fails Uncoverable | TooManyBlocks {
   prove every blocks: List<Block> {
     task.has_stack_in(blocks) == covers(blocks, spans, task.stack)
   } by {
+    // That holds for the stack alone, as it did for the whole task.
     covers_the_task(task, spans, blocks)
   }
 

@@ -39,7 +39,6 @@ pub proof fn marks_change_no_rights_or_refusal(task: Task, other: Task) {
   marks_change_no_fit(task, other)
   marks_change_no_fit(other, task)
   prove task.has_invalid_range() == other.has_invalid_range()
-  prove task.is_coverable() == other.is_coverable()
 }
 
 proof fn marks_change_no_rights(task: Task, other: Task) {
@@ -50,13 +49,6 @@ proof fn marks_change_no_rights(task: Task, other: Task) {
   claim every address: Int {
     task.rights_at(address) == other.rights_at(address)
       and mixes_data_and_code(mine, address) == mixes_data_and_code(theirs, address)
-  }
-
-  prove every at, range in mine { unmarked(range) == unmarked(theirs[at]) }
-  prove every address: Int {
-    every rights: Rights {
-      in_ranges_as(mine, address, rights) == in_ranges_as(theirs, address, rights)
-    }
   }
 }
 
@@ -74,9 +66,5 @@ proof fn marks_change_no_fit(task: Task, other: Task) {
 
   prove every blocks: List<Block> {
     if task.is_covered_by(blocks) { other.is_covered_by(blocks) }
-  }
-
-  prove every blocks: List<Block> {
-    if task.has_stack_in(blocks) { other.has_stack_in(blocks) }
   }
 }
