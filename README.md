@@ -2,7 +2,7 @@
 
 A task switcher for a small processor with no paging and eight memory protection slots. Each slot guards an aligned power-of-two block, whose eighths can be switched off.
 
-You give it each task's byte ranges, and its rights to read, write and execute them. It covers them exactly with the fewest blocks, and at a switch it writes only the slots that differ. If a task's blocks all fit, they're all pinned, and it never faults on an access that its rights permit. An urgent task is admitted only then. Any other task has its stack pinned, and its other blocks are brought in on faults.
+You give it each task's byte ranges, and its rights to read, write and execute them. It covers them exactly with the fewest blocks, and at a switch it writes only the slots that differ. If a task's blocks all fit, they're all pinned, and it never faults on an access that its rights permit. An urgent task is admitted only then. Any other task has its stack pinned, with as many blocks of its hot ranges as there's room for, and its other blocks are brought in on faults.
 
 Add it to a program with `stet add DIR terminal/eightslots`, where DIR is this folder.
 
@@ -59,6 +59,32 @@ Where a task's ranges overlap, its stack included, a byte has every right that a
 
 A block's rights are exactly those of every byte that it allows. So bytes whose rights differ take separate blocks, and a task can need more slots than it would if it were all open. An access that lacks its right is a stray one, and stops the task.
 
+## Hot ranges
+
+A task of more than eight blocks loses its oldest block to a fault, even if that's the code that it's running. Mark a range hot to keep it in the slots. The blocks that faults on its bytes would bring in are then pinned along with the stack's, so they're there from the task's first switch, and no fault evicts them. The other blocks take turns in the remaining slots.
+
+```stet
+import terminal/eightslots { Range, Task }
+import terminal/eightslots/simulation { Simulation }
+
+fn main() {
+  var board = Simulation()
+  code = Range(0x8000, 0xc000, :code, is_hot: true)
+  pages = List.filled_by(12, n => Range(0x10_0000 + n * 0x1_0000, 0x10_0400 + n * 0x1_0000, :data))
+  screen = board.admit(Task { stack: Range(0x1000, 0x1400, :data), ranges: [code] + pages })
+
+  // This prints "code: true, page: false".
+  is_code_pinned = board.is_pinned(screen, code.start)
+  Console.print("code: {is_code_pinned}, page: {board.is_pinned(screen, pages[0].start)}")
+}
+```
+
+**Such a task has at most four blocks pinned, its stack's included,** since one instruction can need the other four slots. Hot ranges that come earlier in the task's list go first, and within a range, its lower bytes. Those that are left over are brought in on faults, and no error says so.
+
+A hot byte that a pinned block already allows needs no other, so marking the stack, an empty range or the same bytes twice adds nothing. The mark changes no byte's rights, never gets a task refused, and changes nothing for a task whose blocks all fit.
+
+To find out what was pinned, call `is_pinned(task, address)` on a switcher or a simulation. It says whether one of the task's pinned blocks allows the address, and the task never faults on a permitted access to such bytes. Asking changes nothing, and the answer is the same whether the task is running, waiting or stopped. For an unknown task it's false. It's about one byte, and a range can be pinned in part, so ask about one byte in each aligned run of 32 that matters.
+
 ## Drive a protection unit
 
 A kernel provides the `Mpu` port, which has one operation. This provider prints what an ARMv7-M unit's registers would be given.
@@ -111,7 +137,7 @@ ARMv7-M doesn't tell a load from a store, so you can give the address alone. The
 | | `TooManyBlocks.stack` | A task that isn't urgent needs more than eight blocks, and its stack more than four. |
 | `switch_to` | `CannotRun` | The task is unknown, or was stopped. |
 
-One instruction can need four blocks at once, two for its fetch and two for its access. So in a task of more than eight blocks, the stack may take only four of the slots. An instruction that needs more than four blocks isn't provided for, and `handle_fault` may say `:retry` to it forever.
+One instruction can need four blocks at once, two for its fetch and two for its access. So in a task of more than eight blocks, the stack and the hot ranges may take only four of the slots between them. An instruction that needs more than four blocks isn't provided for, and `handle_fault` may say `:retry` to it forever.
 
 If a task is refused with `TooManyBlocks.stack`, align its stack. A stack of up to 16 KiB that starts and ends on multiples of 256 never needs more than four blocks. A larger one needs just one block if its size is a power of two, and it's aligned to that size. Both hold only if all of the stack's bytes have the same rights, so don't put an open range over part of a data stack.
 
@@ -141,9 +167,14 @@ These hold for any tasks, and after any sequence of calls. They assume that the 
 **Admission**
 - An admitted task's blocks cover exactly its bytes with exactly their rights, no byte is in two of them, and no such cover has fewer.
 - A task is refused if one of the five reasons in the table holds, and is admitted otherwise. The blocks that it "needs" are the fewest in any such cover, and for a stack, the fewest that allow all of it, and give each byte that they allow exactly its rights.
-- A task of more than eight blocks has no more pinned than its stack needs.
 - A refusal's reason is true as the table gives it, from a switcher and from a simulation alike. It names a range of the task's that really is invalid, the lowest byte that's in data and code and nothing open, an edge that really is ragged, or the number of blocks that really are needed. No reason that's higher in the table holds.
 - Admitting a task leaves the others' ranges and stops alone, and a refusal changes nothing.
+
+**Pinned bytes**
+- A task of more than eight blocks has at most four pinned. They're as few as its stack needs, and then, one at a time, the block that a fault would bring in for the first hot byte that's still left out, by range and then by address. A hot byte is only left out if four are pinned.
+- The unit lets through each permitted access that the running task makes to a byte that a switcher says is pinned for it.
+- That answer is yes for a task's stack, and for all of its bytes if its blocks all fit. It's no for an undeclared byte or an unknown task, and no call changes it for a task that has been admitted.
+- Hot marks change no byte's rights, nor whether a task is admitted, nor which of the table's reasons can be given for refusing it.
 
 **Writes**
 - A switch writes each slot that ends up different once, and writes no other. It never takes a block out of one slot to write it to another.
@@ -165,11 +196,13 @@ The proofs take it that hardware reads a block as `allows_just_its_eighths` in s
 ## What's only tested
 
 - That a fault evicts the oldest unpinned block, and that a task keeps its blocks from one turn to the next.
-- That an instruction of more than four blocks gets through if the stack leaves a slot for each.
+- That an instruction of more than four blocks gets through if the pinned blocks leave a slot for each.
 - That a stack of up to 16 KiB on multiples of 256 needs at most four blocks, and an aligned power of two needs one, if its bytes have the same rights.
 - That the ragged edge which a refusal names is the lowest, and that the simulated unit lets the highest-numbered slot decide.
-- That a task of more than eight blocks starts with only its stack's blocks, and that unused slots are switched off.
+- That a task of more than eight blocks starts with only its pinned blocks, and that unused slots are switched off.
+- That `is_pinned` says yes for just the bytes of such a task's pinned blocks, hot ones included, and that a simulation gives its switcher's answer.
+- That where one reason is true of several ranges or edges, hot marks don't change which is named.
 - A run's exact counts of writes, of each ordinary task's faults, and of skipped steps, and the report's three methods that read them.
 - That a run doesn't panic. Its counts are checked for overflow at run time.
 
-Generated runs are compared with a plain version that shares no logic with the package. They have ranges with any rights, at any scale and at both ends of memory, stacks that are empty, ragged or too large, and tasks that are admitted between runs.
+Generated runs are compared with a plain version that shares no logic with the package. They have ranges with any rights, hot or not, at any scale and at both ends of memory, stacks that are empty, ragged or too large, and tasks that are admitted between runs.
