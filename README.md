@@ -149,35 +149,38 @@ On a desktop-class processor, a simulated switch between tasks of eight blocks t
 
 ## What's proved
 
-These hold for any tasks, and after any sequence of calls. They assume that the unit stores what it's written, that nothing else writes to it, and that the kernel runs only the task that `running` names, and only between calls.
+These hold for any tasks, and after any sequence of calls. They assume that:
+- The unit stores each block that it's given, with its rights, and reads it as `allows_just_its_eighths` in src/block.stet says. Nothing else writes to the unit.
+- The kernel runs only the task that `running` names, and only between calls.
 
 **Protection**
 - The slots allow the running task no byte outside its declared ranges.
 - Every slot that allows a byte has exactly the rights that the task's ranges give that byte, so it doesn't matter which slot decides. None lets a byte be both written and executed unless it's in an open range.
-- They always allow all of its stack. If it's urgent, or eight blocks can cover it, they allow every byte that it declared.
-- A fault that's given with its kind stops the task just when the byte lacks that right. An address alone stops it just when the byte is undeclared, or a slot allows it and it lacks one of the three rights. After any other fault, the slots allow the byte.
+- The slots always allow all of the running task's stack. If the task is urgent, or eight blocks can cover it, they allow every byte that it declared.
+- A fault that's given with its kind stops the task just when the byte lacks that right. One that's given by its address alone stops the task just when the byte is undeclared, or is already in a slot and isn't open. After any other fault, the slots allow the byte.
 - Nothing but a fault stops a task, and a stopped task can't be switched to again.
-- A switch is refused just when its task is unknown or stopped, and says which. That changes nothing, and nor does a fault while no task is running.
+- A switch is refused just when its task is unknown or stopped, and says which. A refused switch changes nothing, and nor does a fault while no task is running.
 
 **Faults**
 - The block that a fault brings in outlasts its task's next three faults.
-- An instruction whose bytes are in four of its task's blocks, or fewer, is retried at most four times, and its task is stopped only for an access that it has no right to. So a permitted instruction gets through after at most four faults, and a forbidden one ends in a stop. That's so whether or not its faults are given with their kinds, if each is reported once, whatever the task faulted on before, and even if other tasks are admitted, run or fault in between.
-- Declared bytes in one aligned run of 32 are all in one block, so that covers any instruction that touches only declared bytes, in at most four such runs.
+- An instruction that needs at most four of its task's blocks is retried at most four times. Then it gets through if it's permitted, and stops its task if it isn't. It makes no difference whether faults are given with their kinds, what the task faulted on before, or what other tasks do in between.
+- That needs the kernel to report each fault once, at the byte that was refused. If it gives a straddling access's first byte instead, a permitted instruction can be retried forever, or stop its task.
+- An aligned run of 32 declared bytes is all in one block. So an instruction that touches only four such runs needs at most four blocks.
 
 **Admission**
-- An admitted task's blocks cover exactly its bytes with exactly their rights, no byte is in two of them, and no such cover has fewer.
-- A task is refused if one of the five reasons in the table holds, and is admitted otherwise. The blocks that it "needs" are the fewest in any such cover, and for a stack, the fewest that allow all of it, and give each byte that they allow exactly its rights.
-- A refusal's reason is true as the table gives it, from a switcher and from a simulation alike. It names a range of the task's that really is invalid, the lowest byte that's in data and code and nothing open, an edge that really is ragged, or the number of blocks that really are needed. No reason that's higher in the table holds.
+- An admitted task's cover allows exactly its bytes with exactly their rights, and no such cover has fewer blocks. No byte is in two of the cover's blocks. Slots can still overlap, since a task of more than eight blocks has its stack's blocks worked out separately.
+- A task is refused if one of the five reasons in the table of failures holds, and is admitted otherwise. It's only refused for too many blocks if no other choice of blocks with exact rights would do.
+- A refusal gives the first reason in that table that holds, from a switcher and from a simulation alike. The range, byte, edge or number of blocks that it names is true too.
 - Admitting a task leaves the others' ranges and stops alone, and a refusal changes nothing.
 
 **Pinned bytes**
-- A task of more than eight blocks has at most four pinned. They're as few as its stack needs, and then, one at a time, the block that a fault would bring in for the first hot byte that's still left out, by range and then by address. A hot byte is only left out if four are pinned.
-- The unit lets through each permitted access that the running task makes to a byte that a switcher says is pinned for it.
-- That answer is yes for a task's stack, and for all of its bytes if its blocks all fit. It's no for an undeclared byte or an unknown task, and no call changes it for a task that has been admitted.
-- Hot marks change no byte's rights, nor whether a task is admitted, nor which of the table's reasons can be given for refusing it.
+- A task of more than eight blocks has at most four pinned, and they're in the slots whenever it runs. Its stack takes as few as it can. The rest are the blocks that faults on its hot bytes would bring in, earlier ranges first, and then lower bytes. A hot byte is only left out if four blocks are pinned.
+- If a switcher's `is_pinned` says yes for a byte, the task never faults on that byte in an access that its rights permit.
+- A switcher's `is_pinned` says yes for a task's stack, and for all of its bytes if its blocks all fit. It says no for an undeclared byte or an unknown task, and its answers for an admitted task never change. That it says yes for a larger task's pinned hot bytes is only tested.
+- Hot marks change no byte's rights, nor whether a task is admitted, nor which of the five reasons it's refused for.
 
 **Writes**
-- A switch writes each slot that ends up different once, and writes no other. It never takes a block out of one slot to write it to another.
+- A switch writes only the slots that end up different, and each of them once. It never takes a block out of one slot to write it to another.
 - A fault writes one slot if it brings a block in, and otherwise none.
 
 **Simulated runs**
@@ -189,9 +192,9 @@ These hold for any tasks, and after any sequence of calls. They assume that the 
 - The report's writes add up to those that the unit was given. Its faults add up to its fault writes plus its stops.
 
 **Ending**
-- A switcher's `admit`, `switch_to` and `handle_fault` always end and never panic, and the last two never allocate, if the same is true of the port's provider.
+- A switcher's `admit`, `switch_to` and `handle_fault` always end and never panic, and the last two never allocate. That assumes the same of your `Mpu` provider.
 
-The proofs take it that hardware reads a block as `allows_just_its_eighths` in src/block.stet says, and that the provider gives it the block's rights. That the unit holds what the switcher remembers is proved on the simulated unit, for each of today's calls, in proved.stet. A new call would need a few lines there.
+The switcher keeps a record of the slots, which most of these proofs are about. proved.stet shows, on the simulated unit, that each of today's calls keeps the unit equal to that record. A new call would need a few lines there.
 
 ## What's only tested
 
@@ -200,7 +203,7 @@ The proofs take it that hardware reads a block as `allows_just_its_eighths` in s
 - That a stack of up to 16 KiB on multiples of 256 needs at most four blocks, and an aligned power of two needs one, if its bytes have the same rights.
 - That the ragged edge which a refusal names is the lowest, and that the simulated unit lets the highest-numbered slot decide.
 - That a task of more than eight blocks starts with only its pinned blocks, and that unused slots are switched off.
-- That `is_pinned` says yes for just the bytes of such a task's pinned blocks, hot ones included, and that a simulation gives its switcher's answer.
+- That `is_pinned` says yes for just the bytes of a task's pinned blocks, and that a simulation gives its switcher's answer.
 - That where one reason is true of several ranges or edges, hot marks don't change which is named.
 - A run's exact counts of writes, of each ordinary task's faults, and of skipped steps, and the report's three methods that read them.
 - That a run doesn't panic. Its counts are checked for overflow at run time.
