@@ -2,6 +2,7 @@
 
 pub module
 
+import ./src/access { slots_permit }
 import ./src/block
 import ./src/rights
 
@@ -34,7 +35,7 @@ pub fn SimulatedMpu.allows(self, address: Int) -> Bool {
 
 // As on the real unit, the highest-numbered slot that allows the byte decides.
 pub fn SimulatedMpu.permits(self, address: Int, kind: AccessKind) -> Bool {
-  @slots.last_where(block => block.allows(address)) is some(block) and block.rights().permits(kind)
+  slots_permit(@slots, address, kind)
 }
 
 pub SimulatedMpu is Mpu {

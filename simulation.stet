@@ -8,11 +8,11 @@ import ./eightslots {
   running_task_is_protected, unit_enforces_the_rights,
 }
 import ./mpu { Mpu, SimulatedMpu }
-import ./src/block { blocks_split_no_granule }
-import ./src/range { granule }
+import ./src/access as accesses {
+  Access, byte_at, distance, first_refused, lets_through, next_granule,
+}
 
-// The bytes in one read, write or fetch. That's at most a granule, so it needs at most two blocks.
-pub type AccessSize = u8 where 1 <= it <= granule
+pub type AccessSize = accesses.AccessSize
 
 pub type Step =
   | switch_to(TaskId)
@@ -20,8 +20,6 @@ pub type Step =
   | write(u32, AccessSize)
   | fetch(u32, AccessSize)
   | access(u32, AccessSize)  // This counts as a read.
-
-data Access { kind: AccessKind, address: u32, size: AccessSize }
 
 // The address is the access's first byte that lacks the right, and steps are numbered from 0 in
 // each run.
@@ -182,7 +180,7 @@ fn Simulation.access(edit self, access: Access, step: Size, edit report: Report)
       // An access that's permitted gets through, even if it straddles two blocks.
       @running == id
         and report.stops == old report.stops
-        and lets_through(@unit, access, access.size)
+        and lets_through(@unit.slots, access, access.size)
     }
   } else {
     identical(self, old self)
@@ -215,7 +213,7 @@ fn Simulation.access(edit self, access: Access, step: Size, edit report: Report)
   spec address = access.address
   spec next = next_granule(address)
   spec var retries = 0
-  while first_refused(@unit, access) is some(refused) {
+  while first_refused(@unit.slots, access) is some(refused) {
     decreases 2 - retries
     invariant @switcher.matches(@unit.slots) and @switcher.running == task
     invariant @unit.writes == old @unit.writes + retries
@@ -264,45 +262,13 @@ fn Simulation.access(edit self, access: Access, step: Size, edit report: Report)
   proof lets_through_what_is_permitted(@switcher, @unit, access, access.size)
 }
 
-// A block allows all of a granule or none of it, so this tries one byte of each. Addresses wrap
-// around at the top of memory, as a processor's do.
-fn first_refused(unit: SimulatedMpu, access: Access) -> u32? {
-  claim if result is some(byte) {
-    (byte == access.address or byte == next_granule(access.address))
-      and not unit.permits(byte, access.kind)
-      and distance(access.address, byte) < access.size
-      and lets_through(unit, access, distance(access.address, byte))
-  } else {
-    lets_through(unit, access, access.size)
-  }
-
-  Access { kind, address, size } = access
-  if not unit.permits(address, kind) { return address }
-  left_in_granule = granule - address % granule
-  next = address +% left_in_granule
-  prove every offset in 0..32 {
-    if offset < left_in_granule or unit.permits(next, kind) {
-      unit.permits(byte_at(address, offset), kind)
-    }
-  } by {
-    unit_splits_no_granule(
-      unit,
-      if offset < left_in_granule { address } else { next },
-      byte_at(address, offset),
-      kind,
-    )
-  }
-
-  if size > left_in_granule and not unit.permits(next, kind) { next } else { none }
-}
-
 proof fn lets_through_what_is_permitted(
   switcher: Switcher,
   unit: SimulatedMpu,
   access: Access,
   size: Int,
 ) {
-  require switcher.matches(unit.slots), lets_through(unit, access, size)
+  require switcher.matches(unit.slots), lets_through(unit.slots, access, size)
 
   claim if switcher.running is some(id) and switcher.declared(id) is some(task) {
     is_permitted(task, access, size)
@@ -314,19 +280,6 @@ proof fn lets_through_what_is_permitted(
     } by {
       unit_enforces_the_rights(switcher, unit, byte_at(access.address, offset), access.kind)
     }
-  }
-}
-
-proof fn unit_splits_no_granule(unit: SimulatedMpu, address: u32, other: Int, kind: AccessKind) {
-  require 0 <= other < 1 << 32
-
-  claim if other / 32 == address / 32 { unit.permits(other, kind) == unit.permits(address, kind) }
-
-  prove every block in unit.slots {
-    if other / 32 == address / 32 { block.allows(other) == block.allows(address) }
-  } by {
-    blocks_split_no_granule([block], address, other)
-    blocks_split_no_granule([block], u32(other), address)
   }
 }
 
@@ -413,12 +366,6 @@ spec fn adds_faults(earlier: [Int], later: [Int], id: TaskId, count: Int) -> Boo
     }
 }
 
-spec fn byte_at(address: u32, offset: Int) -> Int { (address + offset) % (1 << 32) }
-
-spec fn distance(from: u32, to: u32) -> Int { (Int(to) - from).floor_mod(1 << 32) }
-
-spec fn next_granule(address: u32) -> Int { byte_at(address, 32 - address % 32) }
-
 // Whether the task has the right to the access's first so many bytes.
 spec fn is_permitted(task: Task, access: Access, size: Int) -> Bool {
   every offset in 0..size { task.permits(byte_at(access.address, offset), access.kind) }
@@ -432,8 +379,4 @@ spec fn is_first_stray(task: Task, access: Access, stop: Stop) -> Bool {
     and offset < access.size
     and not task.permits(stop.address, access.kind)
     and is_permitted(task, access, offset)
-}
-
-spec fn lets_through(unit: SimulatedMpu, access: Access, size: Int) -> Bool {
-  every offset in 0..size { unit.permits(byte_at(access.address, offset), access.kind) }
 }

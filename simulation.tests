@@ -547,7 +547,7 @@ test "hot marks change no refusal and no stop" (seed: u64) {
 // byte that stopped the task, if one did.
 fn Simulation.access_by_address(edit self, access: Access) -> u32? {
   for _ in 0..=2 {
-    refused = try first_refused(@unit, access)
+    refused = try first_refused(@unit.slots, access)
     outcome = with Mpu = edit @unit { @switcher.handle_fault(refused) }
     if outcome != :retry { return refused }
   }
