@@ -1,7 +1,7 @@
 import ./mpu { Mpu, SimulatedMpu }
 import ./src/samples {
   all_open, app, data_stack, devices, firmware, first_islands, five_block_stack, four_block_stack,
-  hot, island, islands, page, screen, six_block_stack, small_stack, with_hot,
+  hot, island, islands, page, pages, screen, six_block_stack, small_stack, with_hot,
 }
 
 with Mpu = SimulatedMpu()
@@ -329,4 +329,39 @@ test "hot ranges leave room for a fetch and a load that both straddle" {
   ranges = (devices(5) + firmware()).map(range => hot(range))
   var switcher = running_alone(Task { stack: each(Range(0, 0), small_stack), ranges })
   expect switcher.faults_to_run(load_instruction(0x0800_fffe, 0x2001_1ffe)) == 4
+}
+
+// Reports a fault as a kernel does if it only has the access's first byte, such as the program
+// counter. It returns the outcome, and how many slots were written.
+fn Switcher.report(edit self, address: u32, kind: AccessKind) -> (FaultOutcome, Int) {
+  before = Mpu.writes
+  outcome = @handle_fault(address, kind)
+  (outcome, Mpu.writes - before)
+}
+
+test "an access across two blocks has both brought in, and then writes nothing" {
+  (ranges, address, kind) = each<(List<Range>, u32, AccessKind)>(
+    ([Range(0x0800_0000, 0x0800_6020, :code)], 0x0800_5ffe, :fetch),
+    ([Range(0xffff_ffe0, 1 << 32, :read_only), Range(0, 0x20, :read_only)], 0xffff_fffe, :read),
+  )
+
+  var switcher = running_alone(Task { stack: data_stack, ranges: ranges + pages() })
+  expect switcher.report(address, kind) == (:retry, 1)
+  expect switcher.report(address, kind) == (:retry, 1)
+  for offset in 0..4 { expect Mpu.permits(address +% u32(offset), kind) }
+  expect switcher.report(address, kind) == (:retry, 0)
+}
+
+test "a fetch that runs off the end of the code stops its task, once its first block is in" {
+  var switcher = running_alone(screen())
+  expect switcher.report(0x0800_5ffe, :fetch) == (:retry, 1)
+
+  // So a last instruction of 2 bytes gets through, even though the kernel said 4.
+  expect Mpu.permits(0x0800_5ffe, :fetch) and Mpu.permits(0x0800_5fff, :fetch)
+  expect switcher.report(0x0800_5ffe, :fetch) == (:stopped(TaskId(0)), 0)
+}
+
+test "an urgent task that runs off the end of its code is stopped at once" {
+  var switcher = running_alone(Task { ..screen(0), is_urgent: true })
+  expect switcher.report(0x0800_5ffe, :fetch) == (:stopped(TaskId(0)), 0)
 }

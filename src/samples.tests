@@ -45,9 +45,11 @@ pub fn page(number: Int) -> Range {
   Range(0x9000_0000 + number * 0x1_0000, 0x9000_0400 + number * 0x1_0000, :read_only)
 }
 
+pub fn pages(count: Size = 12) -> List<Range> { List.filled_by(count, n => page(n)) }
+
 // Its stack, its code and each page take a block. The code is the first range in its list.
 pub fn screen(page_count: Size = 12) -> Task {
-  Task { stack: data_stack, ranges: [app_code] + List.filled_by(page_count, n => page(n)) }
+  Task { stack: data_stack, ranges: [app_code] + pages(page_count) }
 }
 
 pub fn hot(range: Range) -> Range { Range { ..range, is_hot: true } }
