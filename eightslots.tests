@@ -1,4 +1,6 @@
 import ./mpu { Mpu, SimulatedMpu }
+import ./src/access { Access, AccessSize }
+import ./src/plain { kinds_at }
 import ./src/samples {
   all_open, app, data_stack, devices, firmware, first_islands, five_block_stack, four_block_stack,
   hot, island, islands, page, pages, screen, six_block_stack, small_stack, with_hot,
@@ -364,4 +366,59 @@ test "a fetch that runs off the end of the code stops its task, once its first b
 test "an urgent task that runs off the end of its code is stopped at once" {
   var switcher = running_alone(Task { ..screen(0), is_urgent: true })
   expect switcher.report(0x0800_5ffe, :fetch) == (:stopped(TaskId(0)), 0)
+}
+
+// Each run of 32 bytes is a block of its own, and the runs meet at the top of memory too.
+fn striped_task(hot_count: Size) -> Task {
+  stripes = [
+    Range(0xffff_ffc0, 0xffff_ffe0, :read_only),
+    Range(0xffff_ffe0, 1 << 32, :code),
+    Range(0, 0x20, :open),
+    Range(0x20, 0x40, :data),
+  ]
+
+  with_hot(hot_count, Task { stack: data_stack, ranges: pages() + stripes })
+}
+
+// These are in the stripes, or just outside them.
+type NearZero = Int where -0x48 <= it < 0x48
+type PageNumber = Int where 0 <= it < 12
+
+fn Access.bytes(self) -> List<u32> { List.filled_by(@size, offset => @address +% u32(offset)) }
+
+fn Access.is_let_through(self) -> Bool { @bytes().all(byte => Mpu.permits(byte, @kind)) }
+
+test "an instruction whose faults are given as accesses gets through or stops, within four retries" (
+  earlier_faults: List<PageNumber>,
+  counter: NearZero,
+  operand: NearZero,
+  operand_size: AccessSize,
+) {
+  task = striped_task(each(0, 3))
+  var switcher = running_alone(task)
+  for n in earlier_faults {
+    expect switcher.handle_fault(u32(page(n).start), :read) == :retry
+  }
+
+  fetch = Access { kind: :fetch, address: u32.wrap(counter & ~1), size: each(2, 4) }
+  accesses = [
+    fetch,
+    Access {
+      kind: each(AccessKind.read, AccessKind.write),
+      address: u32.wrap(operand),
+      size: operand_size,
+    },
+  ]
+
+  var retries = 0
+  while accesses.first_where(access => not access.is_let_through()) is some(refused) {
+    if switcher.report(refused.address, refused.kind).0 != :retry { break }
+    retries += 1
+    expect retries <= 4
+  }
+
+  is_permitted =
+    accesses.all(access => access.bytes().all(byte => kinds_at(task.ranges, byte).has(access.kind)))
+
+  expect switcher.is_stopped(TaskId(0)) != is_permitted
 }

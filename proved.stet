@@ -4,6 +4,7 @@
 
 import ./eightslots { AccessKind, FaultOutcome, Switcher, Task, TaskId, unit_enforces_the_rights }
 import ./mpu { Block, Mpu, SimulatedMpu }
+import ./src/access { Access, AccessSize, first_refused }
 import ./src/block { blocks_split_no_granule }
 
 pub fn start(edit unit: SimulatedMpu) -> Switcher {
@@ -29,24 +30,36 @@ pub fn switch_to(edit switcher: Switcher, edit unit: SimulatedMpu, id: TaskId) {
 pub fn handle_fault(
   edit switcher: Switcher,
   edit unit: SimulatedMpu,
-  address: u32,
-  kind: AccessKind? = none,
+  fault: Fault,
 ) -> FaultOutcome {
   claim if (old switcher).matches(old unit.slots) { switcher.matches(unit.slots) }
   claim never allocates
 
-  with Mpu = edit unit { switcher.handle_fault(address, kind) }
+  with Mpu = edit unit {
+    match fault.given_as {
+      :address_alone => switcher.handle_fault(fault.address)
+      :address_and_kind => switcher.handle_fault(fault.address, fault.kind)
+      :access(start, _) => switcher.handle_fault(start, fault.kind)
+    }
+  }
 }
 
-// An access to one byte, and whether the kernel can tell the switcher its kind.
-pub data Fault { address: u32, kind: AccessKind, is_kind_known: Bool }
+// A byte that the unit refuses, and what the kernel can tell the switcher about it.
+pub data Fault { address: u32, kind: AccessKind, given_as: GivenAs }
+
+// An access is given by its first byte and a size, which may be more than the task asked for.
+pub type GivenAs = address_alone | address_and_kind | access(u32, AccessSize)
 
 pub type Call = admit(Task) | switch_to(TaskId) | fault(Fault)
 
 pub data Tally { retries: Int, stopped_for: Fault? = none }
 
-fn Fault.known_kind(self) -> AccessKind? {
-  if @is_kind_known { @kind } else { none }
+fn Fault.is_raised_by(self, unit: SimulatedMpu) -> Bool {
+  if @given_as is :access(start, size) {
+    first_refused(unit.slots, Access { kind: @kind, address: start, size }) == @address
+  } else {
+    not unit.permits(@address, @kind)
+  }
 }
 
 // Makes any calls at all while one task is held up at an instruction, and follows that task's
@@ -92,16 +105,15 @@ pub fn faults_on_one_instruction(
     match call {
       :admit(task) => _ = admit(edit switcher, unit, task) catch _ {}
       :switch_to(next) => switch_to(edit switcher, edit unit, next) catch _ {}
-      :fault(fault) if switcher.running != id =>
-        _ = handle_fault(edit switcher, edit unit, fault.address, fault.known_kind())
+      :fault(fault) if switcher.running != id => _ = handle_fault(edit switcher, edit unit, fault)
       :fault(fault) => {
         address = fault.address
         at = needed.find_where(block => block.allows(address)) else continue
-        if unit.permits(address, fault.kind) { continue }
+        if not fault.is_raised_by(unit) { continue }
 
         proof unit_enforces_the_rights(switcher, unit, address, fault.kind)
         spec before = switcher
-        if handle_fault(edit switcher, edit unit, address, fault.known_kind()) != :retry {
+        if handle_fault(edit switcher, edit unit, fault) != :retry {
           return Tally { retries: faults, stopped_for: fault }
         }
 
