@@ -5,7 +5,7 @@
 
 ## Rules that must always hold
 1. A task can never read, write or execute a byte without that right, whichever of the slots that allow the byte decides. It has no right to a byte outside its declared ranges.
-2. A task is never stopped for an access that its rights permit. Any other access is a stray one, and ends in a stop, never in endless retries. A fault that's given by its address alone has to be reported only once.
+2. A task is never stopped for an access that its rights permit. Any other access is a stray one, and ends in a stop, never in endless retries. A fault that's given by its address alone, or with a larger size than the access had, has to be reported only once.
 3. Ranges that can't be covered exactly are refused. They're never rounded.
 4. A running task's stack is always in the slots.
 5. An urgent task is admitted only if all its blocks fit in the slots together, and it never faults on an access that its rights permit.
@@ -19,6 +19,7 @@
 13. A block's rights are exactly those of every byte that it allows, pinned blocks included, so overlapping slots never disagree.
 14. A task never faults on a permitted access to bytes that are said to be pinned for it.
 15. Marking a range hot changes no byte's rights, and neither whether a task is admitted nor why it's refused.
+16. An instruction of four blocks or fewer whose faults are given as accesses is retried at most four times. Then it gets through if it's permitted, and stops its task if it isn't.
 
 ## Other rules that a user would notice
 - The unit follows ARMv7-M, so addresses have 32 bits and the smallest eighth is 32 bytes. An eighth that's switched off doesn't forbid what another slot allows.
@@ -35,6 +36,7 @@
 - A refusal for an invalid range gives that range as it was declared, with its hot mark. Its text doesn't show the mark.
 - A fault that's given as a read, a write or a fetch stops the task if the byte lacks that right, even if no slot allows the byte yet.
 - A fault on a byte that the slots already allow writes nothing. If it's given by its address alone, the task retries if the byte is open, and is stopped otherwise.
+- A fault while no task is running is the kernel's own, even if it's given as an access that the slots let through.
 - Stopping a task writes no slot. Its blocks go at the next switch.
 - A `TaskId` only means something to the switcher or simulation that gave it.
 - A simulated access is one read, write or fetch of 1 to 32 bytes, and wraps around at the top of memory. A plain `access` is a read.

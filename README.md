@@ -113,7 +113,9 @@ fn main() {
     task = switcher.admit(Task { stack: Range(0x2000_0000, 0x2000_0600, :data) })
     switcher.switch_to(task)
 
-    match switcher.handle_fault(0x2000_0100, :fetch) {
+    // For a fetch, the kernel only has the program counter, and an instruction has up to 4 bytes.
+    program_counter: u32 = 0x2000_0100
+    match switcher.handle_access_fault(program_counter, :fetch, 4) {
       :retry => Console.print("resume the task, and let it repeat the access")
       :stopped(id) => Console.print("task {Int(id)} strayed, so switch to another")
       :no_task => Console.print("the kernel itself faulted")
@@ -124,7 +126,11 @@ fn main() {
 
 `handle_fault` takes the address of the byte that the unit refused, and whether that was for a `:read`, a `:write` or a `:fetch`. If the byte lacks that right, the task is stopped and no slot is written. Otherwise the byte's block is brought in, unless a slot already allows it, and the task retries.
 
-ARMv7-M doesn't tell a load from a store, so you can give the address alone. Then an undeclared byte stops the task, and a declared byte that no slot allows is brought in. A byte that a slot already allows gives a retry if it has all three rights, and otherwise stops the task.
+**Report a fetch with `handle_access_fault`,** as the example does. ARMv7-M gives no fault address for a fetch, and if the instruction straddles two blocks, the program counter may not be the byte that was refused. The call takes an access's first byte, its kind, and a size of 1 to 32 bytes, which wraps around at the top of memory. It's handled just as a fault of that kind on the first byte that the slots don't let through. If they let all of it through, the task retries and nothing is written.
+
+You can say 4 bytes for every fetch, since a last instruction of 2 bytes gets through as soon as its own block is in. But then report each fault only once. A second report would go on to bytes that the task never asked for, and could stop it.
+
+ARMv7-M doesn't tell a load from a store, so you can give `handle_fault` the address alone. Then an undeclared byte stops the task, and a declared byte that no slot allows is brought in. A byte that a slot already allows gives a retry if it has all three rights, and otherwise stops the task.
 
 **Report a fault only once if you give its address alone.** A second report finds the byte's block in a slot, and stops a task that may have done nothing wrong. For the same reason, give the byte that was refused. If an access straddles two blocks, that may not be its first.
 
@@ -137,7 +143,7 @@ ARMv7-M doesn't tell a load from a store, so you can give the address alone. The
 | | `TooManyBlocks.stack` | A task that isn't urgent needs more than eight blocks, and its stack more than four. |
 | `switch_to` | `CannotRun` | The task is unknown, or was stopped. |
 
-One instruction can need four blocks at once, two for its fetch and two for its access. So in a task of more than eight blocks, the stack and the hot ranges may take only four of the slots between them. An instruction that needs more than four blocks isn't provided for, and `handle_fault` may say `:retry` to it forever.
+One instruction can need four blocks at once, two for its fetch and two for its access. So in a task of more than eight blocks, the stack and the hot ranges may take only four of the slots between them. An instruction that needs more than four blocks isn't provided for, and may be told to `:retry` forever.
 
 If a task is refused with `TooManyBlocks.stack`, align its stack. A stack of up to 16 KiB that starts and ends on multiples of 256 never needs more than four blocks. A larger one needs just one block if its size is a power of two, and it's aligned to that size. Both hold only if all of the stack's bytes have the same rights, so don't put an open range over part of a data stack.
 
@@ -158,13 +164,14 @@ These hold for any tasks, and after any sequence of calls. They assume that:
 - Every slot that allows a byte has exactly the rights that the task's ranges give that byte, so it doesn't matter which slot decides. None lets a byte be both written and executed unless it's in an open range.
 - The slots always allow all of the running task's stack. If the task is urgent, or eight blocks can cover it, they allow every byte that it declared.
 - A fault that's given with its kind stops the task just when the byte lacks that right. One that's given by its address alone stops the task just when the byte is undeclared, or is already in a slot and isn't open. After any other fault, the slots allow the byte.
+- A fault that's given as an access obeys the rules for a fault of that kind on its first byte that the slots don't let through. If they let all of it through, the task retries and nothing changes.
 - Nothing but a fault stops a task, and a stopped task can't be switched to again.
 - A switch is refused just when its task is unknown or stopped, and says which. A refused switch changes nothing, and nor does a fault while no task is running.
 
 **Faults**
 - The block that a fault brings in outlasts its task's next three faults.
-- An instruction that needs at most four of its task's blocks is retried at most four times. Then it gets through if it's permitted, and stops its task if it isn't. It makes no difference whether faults are given with their kinds, what the task faulted on before, or what other tasks do in between.
-- That needs the kernel to report each fault once, at the byte that was refused. If it gives a straddling access's first byte instead, a permitted instruction can be retried forever, or stop its task.
+- An instruction that needs at most four of its task's blocks is retried at most four times. Then it gets through if it's permitted, and stops its task if it isn't. It makes no difference whether faults are given by address, with their kinds or as accesses, what the task faulted on before, or what other tasks do in between.
+- That needs the kernel to report each fault once, either at the byte that was refused, or as an access whose first refused byte that is. If it gives `handle_fault` a straddling access's first byte instead, a permitted instruction can be retried forever, or stop its task.
 - An aligned run of 32 declared bytes is all in one block. So an instruction that touches only four such runs needs at most four blocks.
 
 **Admission**
@@ -192,7 +199,7 @@ These hold for any tasks, and after any sequence of calls. They assume that:
 - The report's writes add up to those that the unit was given. Its faults add up to its fault writes plus its stops.
 
 **Ending**
-- A switcher's `admit`, `switch_to` and `handle_fault` always end and never panic, and the last two never allocate. That assumes the same of your `Mpu` provider.
+- A switcher's `admit`, `switch_to`, `handle_fault` and `handle_access_fault` always end and never panic, and all but `admit` never allocate. That assumes the same of your `Mpu` provider.
 
 The switcher keeps a record of the slots, which most of these proofs are about. proved.stet shows, on the simulated unit, that each of today's calls keeps the unit equal to that record. A new call would need a few lines there.
 

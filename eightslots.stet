@@ -1,11 +1,12 @@
 // A task switcher that stretches eight memory protection slots over any number of regions.
 //
 // A kernel provides the Mpu port, admits its tasks, calls switch_to before it resumes one, and
-// calls handle_fault when the unit refuses an access.
+// calls handle_fault or handle_access_fault when the unit refuses an access.
 
 pub module
 
 import ./mpu { Block, Mpu, SimulatedMpu, Slot, slot_count }
+import ./src/access as accesses { Access, first_refused, slots_permit }
 import ./src/block { in_blocks }
 import ./src/range as ranges
 import ./src/rights
@@ -16,6 +17,7 @@ import ./src/task as tasks { Plan }
 claim never uses Mpu except [Slots.cleared, Slots.put]
 
 pub type AccessKind = rights.AccessKind
+pub type AccessSize = accesses.AccessSize
 pub type Range = ranges.Range
 pub type Rights = rights.Rights
 pub type Task = tasks.Task
@@ -171,50 +173,8 @@ pub fn Switcher.switch_to(edit self, id: TaskId) fails CannotRun uses Mpu {
 // to have refused it for lack of a right.
 pub fn Switcher.handle_fault(edit self, address: u32, kind: AccessKind? = none) -> FaultOutcome
     uses Mpu {
-  claim if old @running is some(id) and (old self).declared(id) is some(declared) {
-    is_retried = if kind is some(known) {
-      declared.permits(address, known)
-    } else if (old self).allows(address) {
-      declared.permits(address, :write) and declared.permits(address, :fetch)
-    } else {
-      declared.declares(address)
-    }
-
-    if is_retried {
-      result == :retry and @running == id and @allows(address)
-    } else {
-      result == :stopped(id) and @running is none
-    }
-  } else {
-    result == :no_task and identical(self, old self)
-  }
-
-  // The block that a fault brings in outlasts the next three, so four blocks can't evict each
-  // other.
-  claim if @running is some(id) and not (old self).allows(address) {
-    @outlasts(id, address, 3) and every block in @blocks_of(id) {
-      every other: Int {
-        if block.allows(address) and block.allows(other) { @outlasts(id, other, 3) }
-      }
-    }
-  }
-
-  // It brings only the running task's blocks nearer to being evicted, and only by one fault.
-  claim every id: TaskId {
-    every other: Int {
-      every faults in 0..=3 {
-        if (old self).outlasts(id, other, faults + Int(old @running == id)) {
-          @outlasts(id, other, faults)
-        }
-      }
-    }
-  }
-
+  claim @has_handled(old self, address, kind, result)
   claim Mpu.write.calls.size == Int(result == :retry and not (old self).allows(address))
-  claim every id: TaskId {
-    @is_stopped(id) == ((old self).is_stopped(id) or result == :stopped(id))
-  }
-
   claim never panics except [mpu.SimulatedMpu.write]  // Its count of writes has a guard.
   claim terminates
 
@@ -238,9 +198,90 @@ pub fn Switcher.handle_fault(edit self, address: u32, kind: AccessKind? = none) 
   :retry
 }
 
+// Takes a whole access, for a kernel that can't tell which of its bytes was refused. It's handled
+// as a fault on the first byte that the slots don't let through.
+pub fn Switcher.handle_access_fault(
+  edit self,
+  address: u32,
+  kind: AccessKind,
+  size: AccessSize,
+) -> FaultOutcome uses Mpu {
+  spec refused = first_refused(old @slots.held, Access { kind, address, size })
+  claim if refused is some(byte) {
+    @has_handled(old self, byte, kind, result)
+  } else {
+    identical(self, old self) and result == if @running is none { :no_task } else { :retry }
+  }
+
+  claim Mpu.write.calls.size == Int(result == :retry and refused is not none)
+  claim never panics except [mpu.SimulatedMpu.write]  // Its count of writes has a guard.
+  claim terminates
+
+  id = @running else return :no_task
+  first = first_refused(@slots.held, Access { kind, address, size }) else return :retry
+
+  // If a slot allows that byte, it lacks the right, so a retry always brings a block in.
+  prove if @declared(id) is some(task) and @allows(first) { not task.permits(first, kind) }
+  @handle_fault(first, kind)
+}
+
 // Whether a fault on a byte with these rights can have come from an access that they permit.
 fn may_retry(rights: Rights, kind: AccessKind?, is_held: Bool) -> Bool {
   if kind is some(known) { rights.permits(known) } else { not is_held or rights == :open }
+}
+
+// What a fault on this byte does to a switcher, however the fault is given.
+pub spec fn Switcher.has_handled(
+  self,
+  before: Switcher,
+  address: u32,
+  kind: AccessKind?,
+  outcome: FaultOutcome,
+) -> Bool {
+  is_outcome_right = if before.running is some(id) and before.declared(id) is some(declared) {
+    is_retried = if kind is some(known) {
+      declared.permits(address, known)
+    } else if before.allows(address) {
+      declared.permits(address, :write) and declared.permits(address, :fetch)
+    } else {
+      declared.declares(address)
+    }
+
+    if is_retried {
+      outcome == :retry and @running == id and @allows(address)
+    } else {
+      outcome == :stopped(id) and @running is none
+    }
+  } else {
+    outcome == :no_task and identical(self, before)
+  }
+
+  // The block that a fault brings in outlasts the next three, so four blocks can't evict each
+  // other.
+  keeps_new_block = if @running is some(id) and not before.allows(address) {
+    @outlasts(id, address, 3) and every block in @blocks_of(id) {
+      every other: Int {
+        if block.allows(address) and block.allows(other) { @outlasts(id, other, 3) }
+      }
+    }
+  } else {
+    true
+  }
+
+  // It brings only the running task's blocks nearer to being evicted, and only by one fault.
+  keeps_old_blocks = every id: TaskId {
+    every other: Int {
+      every faults in 0..=3 {
+        if before.outlasts(id, other, faults + Int(before.running == id)) {
+          @outlasts(id, other, faults)
+        }
+      }
+    }
+  }
+
+  is_outcome_right and keeps_new_block and keeps_old_blocks and every id: TaskId {
+    @is_stopped(id) == (before.is_stopped(id) or outcome == :stopped(id))
+  }
 }
 
 // The task that was admitted under this id.
@@ -327,6 +368,26 @@ pub proof fn unit_enforces_the_rights(
 
   if unit.slots.find_last_where(block => block.allows(address)) is some(slot) {
     every_slot_has_the_bytes_rights(switcher, slot, address)
+  }
+}
+
+// The switcher has the blocks in another order than the unit, but finds the byte that it refused.
+internal proof fn switcher_finds_the_refused_byte(
+  switcher: Switcher,
+  unit: SimulatedMpu,
+  access: Access,
+) {
+  require switcher.matches(unit.slots)
+
+  claim if switcher.running is not none {
+    first_refused(switcher.slots.held, access) == first_refused(unit.slots, access)
+  }
+
+  if switcher.running is none { return }
+  prove every address: Int {
+    slots_permit(switcher.slots.held, address, access.kind) == unit.permits(address, access.kind)
+  } by {
+    unit_enforces_the_rights(switcher, unit, address, access.kind)
   }
 }
 

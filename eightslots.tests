@@ -1,5 +1,4 @@
 import ./mpu { Mpu, SimulatedMpu }
-import ./src/access { Access, AccessSize }
 import ./src/plain { kinds_at }
 import ./src/samples {
   all_open, app, data_stack, devices, firmware, first_islands, five_block_stack, four_block_stack,
@@ -333,11 +332,15 @@ test "hot ranges leave room for a fetch and a load that both straddle" {
   expect switcher.faults_to_run(load_instruction(0x0800_fffe, 0x2001_1ffe)) == 4
 }
 
-// Reports a fault as a kernel does if it only has the access's first byte, such as the program
-// counter. It returns the outcome, and how many slots were written.
-fn Switcher.report(edit self, address: u32, kind: AccessKind) -> (FaultOutcome, Int) {
+// Gives a fault as an access, and returns the outcome and how many slots were written.
+fn Switcher.report(
+  edit self,
+  address: u32,
+  kind: AccessKind,
+  size: AccessSize = 4,
+) -> (FaultOutcome, Int) {
   before = Mpu.writes
-  outcome = @handle_fault(address, kind)
+  outcome = @handle_access_fault(address, kind, size)
   (outcome, Mpu.writes - before)
 }
 
@@ -366,6 +369,12 @@ test "a fetch that runs off the end of the code stops its task, once its first b
 test "an urgent task that runs off the end of its code is stopped at once" {
   var switcher = running_alone(Task { ..screen(0), is_urgent: true })
   expect switcher.report(0x0800_5ffe, :fetch) == (:stopped(TaskId(0)), 0)
+}
+
+test "an access that's given while no task is running is the kernel's, whatever the slots allow" {
+  var switcher = running_alone(screen())
+  expect switcher.handle_fault(0) == :stopped(TaskId(0))
+  expect switcher.report(each(0x2000_0100, 0x0800_0100), :read) == (:no_task, 0)
 }
 
 // Each run of 32 bytes is a block of its own, and the runs meet at the top of memory too.
@@ -401,7 +410,7 @@ test "an instruction whose faults are given as accesses gets through or stops, w
   }
 
   fetch = Access { kind: :fetch, address: u32.wrap(counter & ~1), size: each(2, 4) }
-  accesses = [
+  parts = [
     fetch,
     Access {
       kind: each(AccessKind.read, AccessKind.write),
@@ -411,14 +420,46 @@ test "an instruction whose faults are given as accesses gets through or stops, w
   ]
 
   var retries = 0
-  while accesses.first_where(access => not access.is_let_through()) is some(refused) {
-    if switcher.report(refused.address, refused.kind).0 != :retry { break }
+  while parts.first_where(access => not access.is_let_through()) is some(refused) {
+    // The kernel can't tell how long an instruction is, so it always says 4.
+    size = if refused == fetch { 4 } else { refused.size }
+    if switcher.handle_access_fault(refused.address, refused.kind, size) != :retry { break }
     retries += 1
     expect retries <= 4
   }
 
   is_permitted =
-    accesses.all(access => access.bytes().all(byte => kinds_at(task.ranges, byte).has(access.kind)))
+    parts.all(access => access.bytes().all(byte => kinds_at(task.ranges, byte).has(access.kind)))
 
   expect switcher.is_stopped(TaskId(0)) != is_permitted
+}
+
+// What becomes of each fault, and what the unit holds after it.
+fn outcomes_of(
+  given: [Access],
+  handle: fn(edit Switcher, Access) -> FaultOutcome,
+) -> List<(FaultOutcome, [Block; slot_count])> {
+  var switcher = running_alone(striped_task(3))
+  var outcomes = List<(FaultOutcome, [Block; slot_count])>()
+  for access in given {
+    outcome = handle(edit switcher, access)
+    outcomes.push((outcome, Mpu.slots))
+    if outcome != :retry { switcher.switch_to(switcher.admit(striped_task(3))) }
+  }
+
+  outcomes
+}
+
+test "an access is handled just as a fault on its first byte that the slots don't let through" (
+  drawn: List<(AccessKind, NearZero, AccessSize)>,
+) {
+  given = drawn.map(((kind, start, size)) => Access { kind, address: u32.wrap(start), size })
+  as_accesses = outcomes_of(given, (edit switcher, access) => {
+    switcher.handle_access_fault(access.address, access.kind, access.size)
+  })
+
+  expect as_accesses == outcomes_of(given, (edit switcher, access) => {
+    byte = access.bytes().first_where(byte => not Mpu.permits(byte, access.kind)) else return :retry
+    switcher.handle_fault(byte, access.kind)
+  })
 }

@@ -2,7 +2,10 @@
 // keep a unit equal to that, whatever the unit held at first, and then that no instruction faults
 // forever. They're only here for their proofs.
 
-import ./eightslots { AccessKind, FaultOutcome, Switcher, Task, TaskId, unit_enforces_the_rights }
+import ./eightslots {
+  AccessKind, FaultOutcome, Switcher, Task, TaskId, switcher_finds_the_refused_byte,
+  unit_enforces_the_rights,
+}
 import ./mpu { Block, Mpu, SimulatedMpu }
 import ./src/access { Access, AccessSize, first_refused }
 import ./src/block { blocks_split_no_granule }
@@ -39,7 +42,7 @@ pub fn handle_fault(
     match fault.given_as {
       :address_alone => switcher.handle_fault(fault.address)
       :address_and_kind => switcher.handle_fault(fault.address, fault.kind)
-      :access(start, _) => switcher.handle_fault(start, fault.kind)
+      :access(start, size) => switcher.handle_access_fault(start, fault.kind, size)
     }
   }
 }
@@ -112,6 +115,14 @@ pub fn faults_on_one_instruction(
         if not fault.is_raised_by(unit) { continue }
 
         proof unit_enforces_the_rights(switcher, unit, address, fault.kind)
+        if fault.given_as is :access(start, size) {
+          proof switcher_finds_the_refused_byte(switcher, unit, Access {
+            kind: fault.kind,
+            address: start,
+            size,
+          })
+        }
+
         spec before = switcher
         if handle_fault(edit switcher, edit unit, fault) != :retry {
           return Tally { retries: faults, stopped_for: fault }
