@@ -1,5 +1,7 @@
 import ./mpu { Mpu, SimulatedMpu }
+import ./src/cover { Cover }
 import ./src/plain { kinds_at }
+import ./src/range { Span }
 import ./src/samples {
   all_open, app, data_stack, devices, firmware, first_islands, five_block_stack, four_block_stack,
   hot, island, islands, page, pages, screen, six_block_stack, small_stack, with_hot,
@@ -462,4 +464,57 @@ test "an access is handled just as a fault on its first byte that the slots don'
     byte = access.bytes().first_where(byte => not Mpu.permits(byte, access.kind)) else return :retry
     switcher.handle_fault(byte, access.kind)
   })
+}
+
+fn fill_unit(block: Block) {
+  for slot in 0..slot_count { Mpu.write(slot, block) }
+}
+
+fn open_block() -> Block { Cover([Span { start: 0, end: 1 << 32 }]).blocks[0] }
+
+// Does what a kernel can to get the slots back after a deep sleep, and returns how many it wrote.
+fn Switcher.wake(edit self) -> Int {
+  before = Mpu.writes
+  if @running is some(id) { @switch_to(id) }
+  Mpu.writes - before
+}
+
+test "writing the slots again puts the stack's block back in its slot, and disables the rest" {
+  var switcher = running_alone(Task { stack: data_stack, is_urgent: true })
+  slots = Mpu.slots
+  fill_unit(open_block())
+  expect switcher.wake() == 8
+  expect Mpu.slots == slots and slots.count(block => block.eighths() == 0) == 7
+  expect switcher.running == TaskId(0)
+  expect Mpu.permits(0x2000_0100, :write) and not Mpu.permits(0x2000_0400, :read)
+  expect switcher.writes_to_switch(TaskId(0)) == 0
+}
+
+test "on a new switcher, writing the slots again disables all eight" {
+  var switcher = Switcher()
+  fill_unit(open_block())
+  expect switcher.wake() == 8
+  expect Mpu.slots == [Block.off(); 8]
+}
+
+fn reachable_pages() -> List<Int> {
+  List.filled_by(12, n => n).filter(n => Mpu.allows(page(n).start))
+}
+
+test "writing the slots again changes neither the next block to be evicted, nor a stop" {
+  var switcher = running_alone(Task { stack: data_stack, ranges: pages() })
+  for n in 0..7 {
+    expect switcher.handle_fault(u32(page(n).start), :read) == :retry
+  }
+
+  fill_unit(Block.off())
+  expect switcher.wake() == 8
+  expect Mpu.allows(data_stack.start) and reachable_pages() == [0, 1, 2, 3, 4, 5, 6]
+  expect switcher.handle_fault(u32(page(7).start), :read) == :retry
+  expect reachable_pages() == [1, 2, 3, 4, 5, 6, 7]
+
+  expect switcher.handle_fault(0) == :stopped(TaskId(0))
+  expect switcher.wake() == 8
+  expect switcher.running is none
+  expect switcher.switch_to(TaskId(0)) fails CannotRun.stopped(TaskId(0))
 }
