@@ -47,13 +47,28 @@ pub fn handle_fault(
   }
 }
 
+// A deep sleep leaves anything at all in the unit. After it, the switcher and the slots are just as
+// they were, and those are all that a task's fate depends on.
+pub fn sleep_and_wake(edit switcher: Switcher, edit unit: SimulatedMpu, left: [Block; 8]) {
+  claim switcher.matches(unit.slots) and identical(switcher, old switcher)
+  claim if (old switcher).matches(old unit.slots) { unit.slots == old unit.slots }
+  claim never allocates
+
+  with Mpu = edit unit {
+    for slot, block in left { Mpu.write(slot, block) }
+    if switcher.running is some(id) {
+      switcher.switch_to(id) catch _ {}
+    }
+  }
+}
+
 // A byte that the unit refuses, and what the kernel can tell the switcher about it.
 pub data Fault { address: u32, kind: AccessKind, given_as: GivenAs }
 
 // An access is given by its first byte and a size, which may be more than the task asked for.
 pub type GivenAs = address_alone | address_and_kind | access(u32, AccessSize)
 
-pub type Call = admit(Task) | switch_to(TaskId) | fault(Fault)
+pub type Call = admit(Task) | switch_to(TaskId) | fault(Fault) | sleep([Block; 8])
 
 pub data Tally { retries: Int, stopped_for: Fault? = none }
 
@@ -108,6 +123,7 @@ pub fn faults_on_one_instruction(
     match call {
       :admit(task) => _ = admit(edit switcher, unit, task) catch _ {}
       :switch_to(next) => switch_to(edit switcher, edit unit, next) catch _ {}
+      :sleep(left) => sleep_and_wake(edit switcher, edit unit, left)
       :fault(fault) if switcher.running != id => _ = handle_fault(edit switcher, edit unit, fault)
       :fault(fault) => {
         address = fault.address

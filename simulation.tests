@@ -1,5 +1,6 @@
 import random
 import ./eightslots { Range, Rights }
+import ./mpu { Block }
 import ./src/plain {
   PlainBlock, PlainTask, Refusal, allowed_ranges, edges_in, is_all_in, kinds_at, kinds_of,
 }
@@ -579,5 +580,32 @@ test "addresses alone stop just the stray accesses, at their first byte that lac
     stray = bytes.first_where(byte => not kinds_at(declared, byte).has(access.kind))
     expect simulation.access_by_address(access) == stray
     if stray is not none { simulation.running = none }
+  }
+}
+
+// Leaves these blocks in the unit, as a deep sleep might, and then gets the slots back.
+fn Simulation.sleep_and_wake(edit self, left: [Block; 8]) {
+  with Mpu = edit @unit {
+    for slot, block in left { Mpu.write(slot, block) }
+    if @switcher.running is some(id) { @switcher.switch_to(id) }
+  }
+}
+
+test "whatever the unit loses between steps, every task fares as if it had lost nothing" (
+  seed: u64,
+) {
+  var rng = random.new(seed), steady = Simulation(), sleepy = Simulation()
+  areas = any_areas(each(false, true), edit rng)
+  common = any_ranges(areas, 4, edit rng)
+  tasks = List.filled_by(4, _ => admit_any_task(edit steady, areas, common, edit rng))
+  for task in tasks { _ = sleepy.admit(task) }
+
+  // The unit wakes up either cleared, or as it was at some earlier step.
+  var earlier: List<[Block; 8]> = [steady.unit.slots]
+  for step in any_trace(tasks, 12, edit rng) {
+    if rng.chance(0.3) { sleepy.sleep_and_wake(earlier[rng.below(earlier.size)]) }
+    expect sleepy.run([step]) == steady.run([step])
+    expect sleepy.unit.slots == steady.unit.slots
+    earlier.push_unique(steady.unit.slots)
   }
 }
