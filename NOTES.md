@@ -20,6 +20,7 @@
 14. A task never faults on a permitted access to bytes that are said to be pinned for it.
 15. Marking a range hot changes no byte's rights, and neither whether a task is admitted nor why it's refused.
 16. An instruction of four blocks or fewer whose faults are given as accesses is retried at most four times. Then it gets through if it's permitted, and stops its task if it isn't.
+17. Whatever the unit held, once its slots are written again every task fares just as if it had never lost them.
 
 ## Other rules that a user would notice
 - The unit follows ARMv7-M, so addresses have 32 bits and the smallest eighth is 32 bytes. An eighth that's switched off doesn't forbid what another slot allows.
@@ -37,7 +38,7 @@
 - A fault that's given as a read, a write or a fetch stops the task if the byte lacks that right, even if no slot allows the byte yet.
 - A fault on a byte that the slots already allow writes nothing. If it's given by its address alone, the task retries if the byte is open, and is stopped otherwise.
 - A fault while no task is running is the kernel's own, even if it's given as an access that the slots let through.
-- Stopping a task writes no slot. Its blocks go at the next switch.
+- Stopping a task writes no slot. Its blocks go at the next switch, so writing the slots again before then puts them back.
 - A `TaskId` only means something to the switcher or simulation that gave it.
 - A simulated access is one read, write or fetch of 1 to 32 bytes, and wraps around at the top of memory. A plain `access` is a read.
 - The simulated unit lets the highest-numbered slot that allows a byte decide, and reports each fault with its kind. A stop gives that kind, and the access's first byte that lacks the right.

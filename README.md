@@ -134,6 +134,8 @@ ARMv7-M doesn't tell a load from a store, so you can give `handle_fault` the add
 
 **Report a fault only once if you give its address alone.** A second report finds the byte's block in a slot, and stops a task that may have done nothing wrong. For the same reason, give the byte that was refused. If an access straddles two blocks, that may not be its first.
 
+If the unit may have lost its slots, as in a deep sleep, call `switcher.rewrite_slots()` before you resume a task. A switch won't do, since it only writes the slots that the switcher believes to differ. `rewrite_slots` writes all eight, each once, with what the switcher last wrote there, disabled ones included. You can call it whether or not a task is running. Nothing else changes, not even which block is evicted next.
+
 | Call | It fails with | When, in the order that they're reported |
 |-|-|-|
 | `admit` | `Uncoverable.invalid_range` | A range runs backward or leaves the 32-bit address space, or the stack is read-only or code. |
@@ -156,7 +158,7 @@ On a desktop-class processor, a simulated switch between tasks of eight blocks t
 ## What's proved
 
 These hold for any tasks, and after any sequence of calls. They assume that:
-- The unit stores each block that it's given, with its rights, and reads it as `allows_just_its_eighths` in src/block.stet says. Nothing else writes to the unit.
+- The unit stores each block that it's given, with its rights, and reads it as `allows_just_its_eighths` in src/block.stet says. If it loses them, or anything else writes to it, `rewrite_slots` is called before a task runs again.
 - The kernel runs only the task that `running` names, and only between calls.
 
 **Protection**
@@ -170,7 +172,7 @@ These hold for any tasks, and after any sequence of calls. They assume that:
 
 **Faults**
 - The block that a fault brings in outlasts its task's next three faults.
-- An instruction that needs at most four of its task's blocks is retried at most four times. Then it gets through if it's permitted, and stops its task if it isn't. It makes no difference whether faults are given by address, with their kinds or as accesses, what the task faulted on before, or what other tasks do in between.
+- An instruction that needs at most four of its task's blocks is retried at most four times. Then it gets through if it's permitted, and stops its task if it isn't. It makes no difference whether faults are given by address, with their kinds or as accesses, what the task faulted on before, what other tasks do in between, or whether the slots are lost and written again.
 - That needs the kernel to report each fault once, either at the byte that was refused, or as an access whose first refused byte that is. If it gives `handle_fault` a straddling access's first byte instead, a permitted instruction can be retried forever, or stop its task.
 - An aligned run of 32 declared bytes is all in one block. So an instruction that touches only four such runs needs at most four blocks.
 
@@ -189,6 +191,7 @@ These hold for any tasks, and after any sequence of calls. They assume that:
 **Writes**
 - A switch writes only the slots that end up different, and each of them once. It never takes a block out of one slot to write it to another.
 - A fault writes one slot if it brings a block in, and otherwise none.
+- `rewrite_slots` writes each of the eight slots once, and leaves the switcher as it was. Whatever the unit held, it then holds just what it would have if it had lost nothing.
 
 **Simulated runs**
 - Every run ends, and it fails just when its trace names an unknown task. The failure names such a task.
@@ -199,7 +202,7 @@ These hold for any tasks, and after any sequence of calls. They assume that:
 - The report's writes add up to those that the unit was given. Its faults add up to its fault writes plus its stops.
 
 **Ending**
-- A switcher's `admit`, `switch_to`, `handle_fault` and `handle_access_fault` always end and never panic, and all but `admit` never allocate. That assumes the same of your `Mpu` provider.
+- A switcher's `admit`, `switch_to`, `handle_fault`, `handle_access_fault` and `rewrite_slots` always end and never panic, and all but `admit` never allocate. That assumes the same of your `Mpu` provider.
 
 The switcher keeps a record of the slots, which most of these proofs are about. proved.stet shows, on the simulated unit, that each of today's calls keeps the unit equal to that record. A new call would need a few lines there.
 

@@ -14,7 +14,7 @@ import ./src/slots { Position, Resident, Slots, moves_no_block }
 import ./src/task as tasks { Plan }
 
 // Every write goes through the record of the slots, even in a method that's added later.
-claim never uses Mpu except [Slots.cleared, Slots.put]
+claim never uses Mpu except [Slots.cleared, Slots.put, Slots.rewrite]
 
 pub type AccessKind = rights.AccessKind
 pub type AccessSize = accesses.AccessSize
@@ -164,6 +164,18 @@ pub fn Switcher.switch_to(edit self, id: TaskId) fails CannotRun uses Mpu {
   if task.is_stopped { fail :stopped(id) }
   @slots.load(task.resident)
   @running = id
+}
+
+// Writes every slot again with what was last written there, for a unit that may have lost its
+// slots, as in a deep sleep. A switch won't do, since it only writes what differs from the record.
+pub fn Switcher.rewrite_slots(self) uses Mpu {
+  claim Mpu.write.calls.size == 8
+  claim every Mpu.write(slot, block) returned _ { block == @block_in(slot) }
+  claim before Mpu.write(slot, _) { not Mpu.write(slot, _) called }
+  claim never panics except [mpu.SimulatedMpu.write]  // Its count of writes has a guard.
+  claim terminates
+
+  @slots.rewrite()
 }
 
 // Takes the address of the byte that the unit refused, and the kind of access if that's known. A

@@ -472,10 +472,9 @@ fn fill_unit(block: Block) {
 
 fn open_block() -> Block { Cover([Span { start: 0, end: 1 << 32 }]).blocks[0] }
 
-// Does what a kernel can to get the slots back after a deep sleep, and returns how many it wrote.
-fn Switcher.wake(edit self) -> Int {
+fn Switcher.writes_to_rewrite(self) -> Int {
   before = Mpu.writes
-  if @running is some(id) { @switch_to(id) }
+  @rewrite_slots()
   Mpu.writes - before
 }
 
@@ -483,7 +482,7 @@ test "writing the slots again puts the stack's block back in its slot, and disab
   var switcher = running_alone(Task { stack: data_stack, is_urgent: true })
   slots = Mpu.slots
   fill_unit(open_block())
-  expect switcher.wake() == 8
+  expect switcher.writes_to_rewrite() == 8
   expect Mpu.slots == slots and slots.count(block => block.eighths() == 0) == 7
   expect switcher.running == TaskId(0)
   expect Mpu.permits(0x2000_0100, :write) and not Mpu.permits(0x2000_0400, :read)
@@ -493,7 +492,7 @@ test "writing the slots again puts the stack's block back in its slot, and disab
 test "on a new switcher, writing the slots again disables all eight" {
   var switcher = Switcher()
   fill_unit(open_block())
-  expect switcher.wake() == 8
+  expect switcher.writes_to_rewrite() == 8
   expect Mpu.slots == [Block.off(); 8]
 }
 
@@ -508,13 +507,13 @@ test "writing the slots again changes neither the next block to be evicted, nor 
   }
 
   fill_unit(Block.off())
-  expect switcher.wake() == 8
+  expect switcher.writes_to_rewrite() == 8
   expect Mpu.allows(data_stack.start) and reachable_pages() == [0, 1, 2, 3, 4, 5, 6]
   expect switcher.handle_fault(u32(page(7).start), :read) == :retry
   expect reachable_pages() == [1, 2, 3, 4, 5, 6, 7]
 
   expect switcher.handle_fault(0) == :stopped(TaskId(0))
-  expect switcher.wake() == 8
+  expect switcher.writes_to_rewrite() == 8
   expect switcher.running is none
   expect switcher.switch_to(TaskId(0)) fails CannotRun.stopped(TaskId(0))
 }

@@ -47,18 +47,16 @@ pub fn handle_fault(
   }
 }
 
-// A deep sleep leaves anything at all in the unit. After it, the switcher and the slots are just as
-// they were, and those are all that a task's fate depends on.
-pub fn sleep_and_wake(edit switcher: Switcher, edit unit: SimulatedMpu, left: [Block; 8]) {
-  claim switcher.matches(unit.slots) and identical(switcher, old switcher)
-  claim if (old switcher).matches(old unit.slots) { unit.slots == old unit.slots }
+// A deep sleep leaves anything at all in the unit. Afterwards the slots are just as they were, and
+// so is the switcher, which is only read. Those are all that a task's fate depends on.
+pub fn sleep_and_wake(switcher: Switcher, edit unit: SimulatedMpu, left: [Block; 8]) {
+  claim switcher.matches(unit.slots)
+  claim if switcher.matches(old unit.slots) { unit.slots == old unit.slots }
   claim never allocates
 
   with Mpu = edit unit {
     for slot, block in left { Mpu.write(slot, block) }
-    if switcher.running is some(id) {
-      switcher.switch_to(id) catch _ {}
-    }
+    switcher.rewrite_slots()
   }
 }
 
@@ -123,7 +121,7 @@ pub fn faults_on_one_instruction(
     match call {
       :admit(task) => _ = admit(edit switcher, unit, task) catch _ {}
       :switch_to(next) => switch_to(edit switcher, edit unit, next) catch _ {}
-      :sleep(left) => sleep_and_wake(edit switcher, edit unit, left)
+      :sleep(left) => sleep_and_wake(switcher, edit unit, left)
       :fault(fault) if switcher.running != id => _ = handle_fault(edit switcher, edit unit, fault)
       :fault(fault) => {
         address = fault.address

@@ -587,7 +587,7 @@ test "addresses alone stop just the stray accesses, at their first byte that lac
 fn Simulation.sleep_and_wake(edit self, left: [Block; 8]) {
   with Mpu = edit @unit {
     for slot, block in left { Mpu.write(slot, block) }
-    if @switcher.running is some(id) { @switcher.switch_to(id) }
+    @switcher.rewrite_slots()
   }
 }
 

@@ -92,6 +92,14 @@ pub fn Slots.put(edit self, position: Position, block: Block) {
   @held[position] = block
 }
 
+pub fn Slots.rewrite(self) {
+  claim Mpu.write.calls.size == 8
+  claim every Mpu.write(slot, block) returned _ { block == @block_in(slot) }
+  claim before Mpu.write(slot, _) { not Mpu.write(slot, _) called }
+
+  for position, block in @held { Mpu.write(@slot_of[position], block) }
+}
+
 // Moves each wanted block that's already held to its wanted position, which takes no write.
 fn Slots.line_up(edit self, wanted: Resident) {
   claim every unit: [Block; slot_count] {
