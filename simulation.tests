@@ -5,8 +5,8 @@ import ./src/plain {
   PlainBlock, PlainTask, Refusal, allowed_ranges, edges_in, is_all_in, kinds_at, kinds_of,
 }
 import ./src/samples {
-  app, app_code, data_stack, first_islands, four_block_stack, hot, island, islands, page, screen,
-  six_block_stack, small_stack, with_hot,
+  app, app_code, data_stack, first_islands, four_block_stack, hot, island, islands, page, pages,
+  screen, six_block_stack, small_stack, with_hot,
 }
 
 fn touch(island_number: Int) -> Step { :access(island(island_number), 4) }
@@ -91,6 +91,16 @@ test "a trace that names an unknown task isn't run at all" {
     unknown
   )
   expect simulation.run([touch(0)]) == Report { faults_by_task: [0], skipped_steps: 1 }
+}
+
+test "a report gives no faults for a task that was admitted after its run, or is unknown" {
+  var simulation = Simulation()
+  task = Task { stack: data_stack, ranges: pages() }
+  early = simulation.admit(task)
+  report = simulation.run([:switch_to(early), :read(0x9000_0000, 4)])
+  late = simulation.admit(task)
+  expect report.faults_of(early) == 1
+  expect report.faults_of(each(late, TaskId(7), TaskId(-1))) == 0
 }
 
 test "a refusal names the range that's invalid, or the edge that's ragged" {
