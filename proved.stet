@@ -7,6 +7,7 @@ import ./eightslots {
   unit_enforces_the_rights,
 }
 import ./mpu { Block, Mpu, SimulatedMpu }
+import ./simulation { Report, Simulation }
 import ./src/access { Access, AccessSize, first_refused }
 import ./src/block { blocks_split_no_granule }
 
@@ -164,6 +165,20 @@ pub fn faults_on_one_instruction(
   }
 
   Tally { retries: faults }
+}
+
+// A caller can come by any id at all, so no question about a task may panic.
+pub fn ask_about(
+  id: TaskId,
+  address: Int,
+  switcher: Switcher,
+  simulation: Simulation,
+  report: Report,
+) {
+  claim never panics
+
+  _ = (switcher.is_stopped(id), switcher.is_pinned(id, address))
+  _ = (simulation.is_pinned(id, address), report.faults_of(id))
 }
 
 // A declared run of 32 aligned bytes is all in one block, so an instruction that touches four such
