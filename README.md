@@ -40,7 +40,7 @@ fn main() {
 }
 ```
 
-The step `:access` counts as a read. A stop's `address` is the access's first byte that lacks the right.
+The step `:access` counts as a read. A stop's `address` is the access's first byte that lacks the right. `report.faults_of(task)` gives one task's faults in that run, and 0 for a task that's unknown or was admitted afterwards.
 
 demo/main.stet is a larger example, which `stet run demo/main.stet` runs.
 
@@ -203,6 +203,7 @@ These hold for any tasks, and after any sequence of calls. They assume that:
 
 **Ending**
 - A switcher's `admit`, `switch_to`, `handle_fault`, `handle_access_fault` and `rewrite_slots` always end and never panic, and all but `admit` never allocate. That assumes the same of your `Mpu` provider.
+- `is_stopped`, `is_pinned` and a report's `faults_of` never panic, whatever id they're given.
 
 The switcher keeps a record of the slots, which most of these proofs are about. proved.stet shows, on the simulated unit, that each of today's calls keeps the unit equal to that record. A new call would need a few lines there.
 

@@ -37,12 +37,8 @@ pub fn Report.slot_writes(self) -> Int { @switch_writes + @fault_writes }
 
 pub fn Report.faults(self) -> Int { @faults_by_task.sum() }
 
-// The task has to have been admitted before the run.
-pub fn Report.faults_of(self, task: TaskId) -> Int {
-  require 0 <= Int(task) < @faults_by_task.size
-
-  @faults_by_task[Int(task)]
-}
+// A task that's unknown, or was admitted after the run, had no faults in it.
+pub fn Report.faults_of(self, task: TaskId) -> Int { @faults_by_task.get(Int(task)) else 0 }
 
 // A trace may still give a turn to a task that was stopped. Nobody runs in that turn, whichever
 // task has the slots, so that its accesses aren't blamed on the task that ran before.
