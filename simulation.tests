@@ -5,8 +5,8 @@ import ./src/plain {
   PlainBlock, PlainTask, Refusal, allowed_ranges, edges_in, is_all_in, kinds_at, kinds_of,
 }
 import ./src/samples {
-  app, app_code, data_stack, first_islands, four_block_stack, hot, island, islands, page, pages,
-  screen, six_block_stack, small_stack, with_hot,
+  app, app_code, data_stack, first_islands, four_block_stack, hot, hot_pages, island, islands,
+  near_data, page, pages, screen, six_block_stack, small_stack, with_hot,
 }
 
 fn touch(island_number: Int) -> Step { :access(island(island_number), 4) }
@@ -278,6 +278,37 @@ test "a hot range doesn't get a large urgent task admitted" {
   urgent = Task { ..with_hot(1, screen()), is_urgent: true }
   expect simulation.admit(urgent) fails TooManyBlocks.urgent_task(14)
   expect "{TooManyBlocks.urgent_task(14)}" == "an urgent task needs 14 slots, and there are only 8"
+}
+
+// Which of these ranges have all of their bytes pinned.
+fn Simulation.pinned_among(self, id: TaskId, ranges: [Range]) -> List<Range> {
+  ranges.filter(range => {
+    List.filled_by(range.end - range.start, n => range.start + n).all(byte => @is_pinned(id, byte))
+  })
+}
+
+test "hot data whose block allows the whole stack takes no slot of its own" {
+  ranges = each([hot(near_data)] + hot_pages(3), hot_pages(4) + [hot(near_data)])
+  var simulation = Simulation()
+  task = simulation.admit(Task { stack: data_stack, ranges })
+  expect simulation.run([:switch_to(task)]).slot_writes() == 4
+  expect simulation.pinned_among(task, [data_stack, near_data] + pages())
+    == [data_stack, near_data] + pages(3)
+}
+
+test "data beside the stack isn't pinned unless it's hot" {
+  var simulation = Simulation()
+  task = simulation.admit(Task { stack: data_stack, ranges: [near_data] + hot_pages(3) })
+  expect not simulation.is_pinned(task, 0x2000_0800)
+}
+
+test "a hot block takes the place of one of the stack's, even if the stack takes four" {
+  stack = Range(0x2000_0060, 0x2000_0fe0, :data)
+  beside = Range(0x2000_0000, 0x2000_0020, :data)
+  var simulation = Simulation()
+  task = simulation.admit(Task { stack, ranges: hot_pages(1) + [hot(beside)] })
+  expect simulation.run([:switch_to(task)]).slot_writes() == 4
+  expect simulation.pinned_among(task, [stack, beside] + pages()) == [stack, beside]
 }
 
 // Generated tasks share a few areas of memory, so that their ranges often meet and overlap. An area

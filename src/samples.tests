@@ -59,6 +59,13 @@ pub fn with_hot(count: Size, task: Task) -> Task {
   Task { ..task, ranges: task.ranges[..count].map(range => hot(range)) + task.ranges[count..] }
 }
 
+// The block that a fault on this brings in allows all of data_stack too.
+pub const near_data = Range(0x2000_0800, 0x2000_0c00, :data)
+
+pub fn hot_pages(hot_count: Size) -> List<Range> {
+  List.filled_by(12, n => Range { ..page(n), is_hot: n < hot_count })
+}
+
 pub fn all_open(task: Task) -> Task {
   Task {
     ..task,
