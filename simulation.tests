@@ -539,6 +539,34 @@ test "each run's report matches the plain version's" (seed: u64) {
   }
 }
 
+// The stack's neighbors lie within a few of its sizes, so that their blocks often overlap its own.
+// The pages leave the task too large to have them all pinned.
+fn any_crowded_task(edit rng: random.Rng) -> Task {
+  cells = 8 << rng.below(4)
+  nearby = List.filled_by(2 + rng.below(8), _ => {
+    size = 32 << rng.below(4)
+    start = 0x2000_0000 + size * rng.below(cells * 32 / size)
+    Range(start, start + size * (1 + rng.below(3)), if rng.chance(0.9) { :data } else { :open })
+  })
+
+  ranges = nearby[1..] + pages()
+  with_any_marks(Task { stack: nearby[0], ranges: rng.sample(ranges, ranges.size) }, edit rng)
+}
+
+test "with data near its stack, a task has the plain version's blocks pinned" (seed: u64) {
+  var rng = random.new(seed), simulation = Simulation()
+  for _ in 0..10 {
+    task = any_crowded_task(edit rng)
+    model = PlainTask(task) catch :stack(_) { continue }
+    id = simulation.admit(task)
+    _ = simulation.run([:switch_to(id)])
+    expect simulation.unit.slots.count(block => block.eighths() != 0) == model.loaded().size
+    for byte in edges_in(task.ranges + [task.stack], Range(0, 1 << 32)) {
+      expect simulation.is_pinned(id, byte) == model.is_pinned(byte)
+    }
+  }
+}
+
 test "an access to pinned bytes only faults if it lacks the right" (seed: u64) {
   var rng = random.new(seed), simulation = Simulation()
   areas = any_areas(each(false, true), edit rng)

@@ -108,14 +108,20 @@ pub fn PlainTask.new(task: Task) -> PlainTask fails Refusal {
   PlainTask { cover, pinned: with_hot_blocks(pinned, cover, ranges) }
 }
 
-// Goes through the pieces of each hot range from the lowest, and keeps four slots for faults.
+// Goes through the pieces of each hot range from the lowest. A block that has all of one of the
+// stack's takes its place, and the others queue up behind, as far as leaves four slots for faults.
 fn with_hot_blocks(stack: [PlainBlock], cover: [PlainBlock], ranges: [Range]) -> List<PlainBlock> {
   pieces = cover.flat_map(block => block.pieces).sorted_by(piece => piece.start)
   var pinned = copy stack
   for range in ranges.filter(range => range.is_hot) {
     for piece in pieces.filter(piece => overlap(piece, range)) {
-      if pinned.any(block => block.pieces.has(piece)) { continue }
-      pinned.append(cover.filter(block => block.pieces.has(piece)))
+      if stack.any(block => block.pieces.has(piece)) { continue }
+      hot = cover.first_where(block => block.pieces.has(piece)) else panic("it's the cover's piece")
+      if stack.find_where(block => block.pieces.all(own => hot.pieces.has(own))) is some(at) {
+        pinned[at] = hot
+      } else {
+        pinned.push_unique(hot)
+      }
     }
   }
 

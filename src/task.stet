@@ -161,6 +161,33 @@ spec fn has_hot_bytes(blocks: [Block], ranges: [Range]) -> Bool {
   }
 }
 
+spec fn wastes_no_slot(pinned: [Block], cover: [Block], ranges: [Range]) -> Bool {
+  every block in cover {
+    every held in pinned {
+      not (encloses(block, held) and adds_hot_byte(block, pinned, ranges))
+    }
+  }
+}
+
+// Whether the inner block allows some bytes, and the outer one allows all of them.
+spec fn encloses(outer: Block, inner: Block) -> Bool {
+  opaque
+
+  (any byte: Int { inner.allows(byte) }) and every byte: Int {
+    if inner.allows(byte) { outer.allows(byte) }
+  }
+}
+
+// Whether the block allows a hot byte that none of the others does.
+spec fn adds_hot_byte(block: Block, others: [Block], ranges: [Range]) -> Bool {
+  opaque
+
+  any range in ranges {
+    range.is_hot
+      and any byte in range.start..range.end { block.allows(byte) and not in_blocks(others, byte) }
+  }
+}
+
 // An instruction's fetch and its access can each straddle two blocks, and it would fault forever if
 // those four had to share fewer slots. So a task that can fault has only this many blocks pinned.
 const max_pinned = slot_count - 4
@@ -198,6 +225,9 @@ pub type Plan {
 
   // A hot byte is only left to a fault if there's no room for another block.
   claim @pinned.size == 4 or has_hot_bytes(@pinned, @task.ranges)
+
+  // Nor is it if its block could have the slot of a pinned one, with no byte lost.
+  claim wastes_no_slot(@pinned, @cover.blocks, @task.ranges)
 
 pub fn Plan.new(task: Task) -> Plan fails Uncoverable | TooManyBlocks {
   claim if succeeds { identical(result.task, task) }
