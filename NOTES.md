@@ -1,7 +1,7 @@
 # Notes
 
 ## Open questions about the spec
-- The ticket on hot ranges says to pin as many hot blocks as can be, but gives no number. A task of more than eight blocks gets at most four pinned, its stack's included, since a fifth would break rule 10. So hot ranges do nothing for a task whose stack takes four. Is that what's wanted?
+- A hot block only takes the place of a stack's block if it alone allows all of that one's bytes, as the ticket says. If two hot blocks allow them between them, the stack's keeps its slot, and another hot range can be left out for it. The stack 0..0xa00 with the hot ranges 0xc00..0xd00 and 0x1000..0x1800 pins three blocks where two would do. Should that slot be freed too?
 
 ## Rules that must always hold
 1. A task can never read, write or execute a byte without that right, whichever of the slots that allow the byte decides. It has no right to a byte outside its declared ranges.
@@ -32,8 +32,8 @@
 - A task's stack counts as one of its ranges. Ranges may overlap, within a task or between tasks. An empty range declares nothing, and an empty stack pins nothing.
 - A block that two tasks both have stays in its slot at a switch between them. It has to be the same block, with the same eighths on and the same rights.
 - A task with more than eight blocks starts with only its pinned blocks in the slots, which may allow more than its stack and its hot bytes. It keeps what it has faulted in from one turn to the next.
-- Such a task has its stack's blocks pinned. Then, until four are pinned, each hot byte that no pinned block allows adds the block that a fault on it would bring in. Earlier ranges in the task's list go first, and within a range, lower bytes. A range is only hot if it says so.
-- A hot block never replaces one of the stack's, even if it allows the stack's bytes too.
+- Such a task has at most four blocks pinned, its stack's included. Those come first, and a hot block may take the place of one. Then, until four are pinned, each hot byte that no pinned block allows adds the block that a fault on it would bring in. Earlier ranges in the task's list go first, and within a range, lower bytes. A range is only hot if it says so.
+- A hot block takes the place of one of the stack's if it allows every byte that that one does, even those outside the stack, and also a hot byte that none of the stack's allows.
 - A refusal for an invalid range gives that range as it was declared, with its hot mark. Its text doesn't show the mark.
 - A fault that's given as a read, a write or a fetch stops the task if the byte lacks that right, even if no slot allows the byte yet.
 - A fault on a byte that the slots already allow writes nothing. If it's given by its address alone, the task retries if the byte is open, and is stopped otherwise.

@@ -79,7 +79,12 @@ fn main() {
 }
 ```
 
-**Such a task has at most four blocks pinned, its stack's included,** since one instruction can need the other four slots. Hot ranges that come earlier in the task's list go first, and within a range, its lower bytes. Those that are left over are brought in on faults, and no error says so.
+**Such a task has at most four blocks pinned, its stack's included,** since one instruction can need the other four slots. They're chosen like this:
+1. The stack gets as few blocks as it can.
+2. Take a hot byte that those don't allow. If the block that a fault on it would bring in allows every byte of one of them, it's pinned in that one's place. So hot data near the stack often takes no slot of its own, wherever it is in the list, and even if the stack takes four.
+3. The other hot blocks fill what room is left. Ranges that come earlier in the task's list go first, and within a range, its lower bytes.
+
+Those that are left over are brought in on faults, and no error says so.
 
 A hot byte that a pinned block already allows needs no other, so marking the stack, an empty range or the same bytes twice adds nothing. The mark changes no byte's rights, never gets a task refused, and changes nothing for a task whose blocks all fit.
 
@@ -184,6 +189,7 @@ These hold for any tasks, and after any sequence of calls. They assume that:
 
 **Pinned bytes**
 - A task of more than eight blocks has at most four pinned, and they're in the slots whenever it runs. Its stack takes as few as it can. The rest are the blocks that faults on its hot bytes would bring in, earlier ranges first, and then lower bytes. A hot byte is only left out if four blocks are pinned.
+- A hot byte is never left out if its block allows every byte of a pinned one. Such a block takes the place of the stack's, and uses up none of the room for other hot blocks.
 - If a switcher's `is_pinned` says yes for a byte, the task never faults on that byte in an access that its rights permit.
 - A switcher's `is_pinned` says yes for a task's stack, and for all of its bytes if its blocks all fit. It says no for an undeclared byte or an unknown task, and its answers for an admitted task never change. That it says yes for a larger task's pinned hot bytes is only tested.
 - Hot marks change no byte's rights, nor whether a task is admitted, nor which of the five reasons it's refused for.
@@ -214,6 +220,7 @@ The switcher keeps a record of the slots, which most of these proofs are about. 
 - That a stack of up to 16 KiB on multiples of 256 needs at most four blocks, and an aligned power of two needs one, if its bytes have the same rights.
 - That the ragged edge which a refusal names is the lowest, and that the simulated unit lets the highest-numbered slot decide.
 - That a task of more than eight blocks starts with only its pinned blocks, and that unused slots are switched off.
+- Which of the ways to give a stack its fewest blocks is chosen, and so which hot blocks can take their places.
 - That `is_pinned` says yes for just the bytes of a task's pinned blocks, and that a simulation gives its switcher's answer.
 - That where one reason is true of several ranges or edges, hot marks don't change which is named.
 - A run's exact counts of writes, of each ordinary task's faults, and of skipped steps, and the report's three methods that read them.

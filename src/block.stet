@@ -1,6 +1,6 @@
 // What one protection slot holds.
 
-import ./range { Range, memory_size }
+import ./range { Range, in_ranges, memory_size }
 import ./rights { Rights }
 
 // A power of two that's given by its exponent, from one granule to the whole address space.
@@ -111,6 +111,44 @@ internal fn Block.eighth_at(self, address: u32) -> Piece {
   }
 
   eighth
+}
+
+// The bytes of each eighth that's switched on.
+internal fn Block.ranges(self) -> List<Range> {
+  claim every range in result { 0 <= range.start < range.end <= memory_size }
+  claim every address: Int { in_ranges(result, address) == @allows(address) }
+
+  var ranges = List<Range>()
+  for n in 0..8 {
+    invariant every range in ranges { 0 <= range.start < range.end <= memory_size }
+    invariant every address: Int {
+      in_ranges(ranges, address) == (@allows(address) and address < @eighth_start(n))
+    }
+
+    proof is_one_eighth(self, n)
+    if is_on(@eighths(), n) {
+      ranges.push(Range(@eighth_start(n), @eighth_start(n + 1), @rights()))
+    }
+  }
+
+  ranges
+}
+
+fn Block.eighth_start(self, n: Size) -> Int {
+  require n <= 8
+
+  Int(@base()) + (n << (@order() - 3))
+}
+
+proof fn is_one_eighth(block: Block, n: Size) {
+  require n < 8
+
+  claim block.eighth_start(n) < block.eighth_start(n + 1) <= memory_size by { cases block.order() }
+  claim every address in block.eighth_start(n)..block.eighth_start(n + 1) {
+    block.allows(address) == is_on(block.eighths(), n)
+  } by {
+    cases block.order()
+  }
 }
 
 pub spec fn in_blocks(blocks: [Block], address: Int) -> Bool {

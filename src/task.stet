@@ -122,14 +122,16 @@ spec fn Task.has_stack_in(self, blocks: [Block]) -> Bool {
   @agrees_with(blocks) and every address in @stack.start..@stack.end { in_blocks(blocks, address) }
 }
 
-// Whether the first so many pinned blocks are the fewest for the stack, and the rest are just those
-// that faults would bring in for the hot bytes that are left out, in order.
+// Whether the first so many pinned blocks are the fewest for the stack, and no hot block could
+// replace one. The rest have to be just those that faults would bring in for the hot bytes that are
+// left out, in order.
 spec fn Task.pins_stack_then_hot(self, pinned: [Block], count: Size, cover: [Block]) -> Bool {
   opaque
 
   count <= pinned.size
     and @has_stack_in(pinned[..count])
     and not @stack_fits_in(count - 1)
+    and wastes_no_slot(pinned[..count], cover, @ranges)
     and every at in count..pinned.size {
       is_next_hot_block(pinned[at], pinned[..at], cover, @ranges)
     }
@@ -163,10 +165,12 @@ spec fn has_hot_bytes(blocks: [Block], ranges: [Range]) -> Bool {
 
 spec fn wastes_no_slot(pinned: [Block], cover: [Block], ranges: [Range]) -> Bool {
   every block in cover {
-    every held in pinned {
-      not (encloses(block, held) and adds_hot_byte(block, pinned, ranges))
-    }
+    every held in pinned { not can_replace(block, held, pinned, ranges) }
   }
+}
+
+spec fn can_replace(block: Block, held: Block, pinned: [Block], ranges: [Range]) -> Bool {
+  encloses(block, held) and adds_hot_byte(block, pinned, ranges)
 }
 
 // Whether the inner block allows some bytes, and the outer one allows all of them.
@@ -271,10 +275,72 @@ pub fn Plan.new(task: Task) -> Plan fails Uncoverable | TooManyBlocks {
   prove every count: Int { task.stack_fits_in(count) == (pinned.size <= count) }
   if pinned.size > max_pinned { fail TooManyBlocks.stack(pinned.size) }
 
+  pinned = widen_for_hot_bytes(pinned, task.ranges, cover)
+  prove task.has_stack_in(pinned)
+
   spec stack_blocks = pinned
   add_hot_blocks(edit pinned, task.ranges, cover)
+  prove pinned[..stack_blocks.size] == stack_blocks
+  proof hot_blocks_waste_no_slot(stack_blocks, pinned, cover, task.ranges)
   prove task.pins_stack_then_hot(pinned, stack_blocks.size, cover.blocks)
   Plan { pinned, cover, task: proof_only(task) }
+}
+
+// Puts a hot block in the place of each of the stack's that it encloses, which takes no more room.
+fn widen_for_hot_bytes(stack: [Block], ranges: [Range], cover: Cover) -> List<Block> {
+  claim result.size == stack.size
+  claim every at, block in result {
+    block == stack[at] or cover.blocks.has(block) and can_replace(block, stack[at], stack, ranges)
+  }
+
+  claim every byte: Int {
+    if in_blocks(stack, byte) { in_blocks(result, byte) }
+  }
+
+  claim wastes_no_slot(result, cover.blocks, ranges)
+
+  widened = stack.map(block => replacement_for(block, stack, ranges, cover) else block)
+  prove every byte: Int {
+    if in_blocks(stack, byte) { in_blocks(widened, byte) }
+  }
+
+  prove every block in cover.blocks {
+    every at, held in widened {
+      if can_replace(block, held, widened, ranges) {
+        can_replace(block, stack[at], stack, ranges) and block != held
+      }
+    }
+  }
+
+  widened
+}
+
+// No byte is in two of the cover's blocks, so only the one with this block's first byte can do.
+fn replacement_for(block: Block, stack: [Block], ranges: [Range], cover: Cover) -> Block? {
+  claim every other: Block {
+    (result == other) == (cover.blocks.has(other) and can_replace(other, block, stack, ranges))
+  }
+
+  eighths = block.ranges()
+  first = try eighths.first()
+  wider = try cover.block_at(u32(first.start))
+  if eighths.any(eighth => first_left_out(eighth, [wider]) is not none) { return none }
+  if brings_hot_byte(wider, stack, ranges) { wider } else { none }
+}
+
+fn brings_hot_byte(block: Block, others: [Block], ranges: [Range]) -> Bool {
+  claim result == adds_hot_byte(block, others, ranges)
+
+  eighths = block.ranges()
+  for range in ranges {
+    if not range.is_hot { continue }
+    for eighth in eighths {
+      both = Range(max(range.start, eighth.start), min(range.end, eighth.end))
+      if first_left_out(both, others) is not none { return true }
+    }
+  }
+
+  false
 }
 
 // Adds the blocks that faults on hot bytes would bring in, for as long as there's room.
@@ -329,6 +395,30 @@ fn first_left_out(range: Range, blocks: [Block]) -> Int? {
   }
 
   none
+}
+
+// No block of the cover encloses another, so pinning more of them wastes no slot.
+proof fn hot_blocks_waste_no_slot(stack: [Block], pinned: [Block], cover: Cover, ranges: [Range]) {
+  require stack.is_prefix_of(pinned), wastes_no_slot(stack, cover.blocks, ranges)
+  require every at in stack.size..pinned.size { cover.blocks.has(pinned[at]) }
+
+  claim wastes_no_slot(pinned, cover.blocks, ranges)
+
+  prove every byte: Int {
+    if in_blocks(stack, byte) { in_blocks(pinned, byte) }
+  }
+
+  prove every block in cover.blocks {
+    if adds_hot_byte(block, pinned, ranges) {
+      adds_hot_byte(block, stack, ranges) and not pinned.has(block)
+    }
+  }
+
+  prove every block in cover.blocks {
+    every other in cover.blocks {
+      if encloses(block, other) { block == other }
+    }
+  }
 }
 
 spec fn Task.has_rights_of(self, spans: [Span]) -> Bool {

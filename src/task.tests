@@ -125,10 +125,29 @@ test "marking the stack, an empty range or the same bytes again adds nothing" {
   expect Plan(marked).pinned == Plan(task).pinned
 }
 
-test "a hot block is pinned beside the stack's, even if it allows the stack too" {
+test "a hot block is pinned in place of the stack's, if it allows all of that one's bytes" {
   ranges = first_islands(8) + [Range(0x2000_0800, 0x2000_0c00, is_hot: true)]
   expect Plan(Task { stack: small_stack, ranges }).pinned.map(block => "{block}")
-    == ["8192 bytes at 0x20000000, eighths 00000001", "8192 bytes at 0x20000000, eighths 00000101"]
+    == ["8192 bytes at 0x20000000, eighths 00000101"]
+}
+
+test "hot bytes that the stack's block already allows don't get it replaced" {
+  ranges = first_islands(8) + [Range(0x2000_0800, 0x2000_0c00), hot(small_stack)]
+  expect "{Plan(Task { stack: small_stack, ranges }).pinned}"
+    == "[8192 bytes at 0x20000000, eighths 00000001]"
+}
+
+test "a hot block that allows only part of the stack's is pinned beside it" {
+  ranges = first_islands(8) + [Range(0xc00, 0xd00, is_hot: true)]
+  expect Plan(Task { stack: Range(0, 0xa00), ranges }).pinned.map(block => "{block}")
+    == ["4096 bytes at 0x00000000, eighths 00011111", "2048 bytes at 0x00000800, eighths 00010011"]
+}
+
+test "a stack's block keeps its slot, even if two hot blocks allow all of it between them" {
+  ranges = [hot(Range(0xc00, 0xd00)), hot(Range(0x1000, 0x1800))] + first_islands(8)
+  plan = Plan(with_hot(4, Task { stack: Range(0, 0xa00), ranges }))
+  for byte in 0..0xa00 { expect plan.pinned[1..].any(block => block.allows(byte)) }
+  expect plan.pins(island(0)) and not plan.pins(island(1))
 }
 
 test "a hot range's blocks have the rights of their bytes, and not just the range's" {
