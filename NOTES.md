@@ -21,6 +21,7 @@
 15. Marking a range hot changes no byte's rights, and neither whether a task is admitted nor why it's refused.
 16. An instruction of four blocks or fewer whose faults are given as accesses is retried at most four times. Then it gets through if it's permitted, and stops its task if it isn't.
 17. Whatever the unit held, once its slots are written again every task fares just as if it had never lost them.
+18. A task is said to have no hot byte left out just when all of its hot bytes are pinned.
 
 ## Other rules that a user would notice
 - The unit follows ARMv7-M, so addresses have 32 bits and the smallest eighth is 32 bytes. An eighth that's switched off doesn't forbid what another slot allows.

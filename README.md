@@ -76,6 +76,11 @@ fn main() {
   // This prints "code: true, page: false".
   is_code_pinned = board.is_pinned(screen, code.start)
   Console.print("code: {is_code_pinned}, page: {board.is_pinned(screen, pages[0].start)}")
+
+  // This prints nothing, since all of the code is pinned.
+  if board.first_hot_byte_left_out(screen) is some(byte) {
+    Console.print("the hot byte at 0x{byte.hex(8)} can fault")
+  }
 }
 ```
 
@@ -84,11 +89,11 @@ fn main() {
 2. Take a hot byte that those don't allow. If the block that a fault on it would bring in allows every byte of one of them, it's pinned in that one's place. So hot data near the stack often takes no slot of its own, wherever it is in the list, and even if the stack takes four.
 3. The other hot blocks fill what room is left. Ranges that come earlier in the task's list go first, and within a range, its lower bytes.
 
-Those that are left over are brought in on faults, and no error says so.
+Those that are left over are brought in on faults. That's no error, so **to find out whether a hot range was left out, call `first_hot_byte_left_out(task)`** on a switcher or a simulation. It gives the lowest byte that isn't pinned, in the earliest hot range that has one. It gives none if all of the task's hot bytes are pinned, or the task is unknown. Asking changes nothing, and the answer never changes once the task is admitted.
 
 A hot byte that a pinned block already allows needs no other, so marking the stack, an empty range or the same bytes twice adds nothing. The mark changes no byte's rights, never gets a task refused, and changes nothing for a task whose blocks all fit.
 
-To find out what was pinned, call `is_pinned(task, address)` on a switcher or a simulation. It says whether one of the task's pinned blocks allows the address, and the task never faults on a permitted access to such bytes. Asking changes nothing, and the answer is the same whether the task is running, waiting or stopped. For an unknown task it's false. It's about one byte, and a range can be pinned in part, so ask about one byte in each aligned run of 32 that matters.
+To ask about any other byte, call `is_pinned(task, address)` on a switcher or a simulation. It says whether one of the task's pinned blocks allows the address, and the task never faults on a permitted access to such bytes. Asking changes nothing, and the answer is the same whether the task is running, waiting or stopped. For an unknown task it's false. It's about one byte, and a range can be pinned in part, so ask about one byte in each aligned run of 32 that matters.
 
 ## Drive a protection unit
 
@@ -191,7 +196,8 @@ These hold for any tasks, and after any sequence of calls. They assume that:
 - A task of more than eight blocks has at most four pinned, and they're in the slots whenever it runs. Its stack takes as few as it can. The rest are the blocks that faults on its hot bytes would bring in, earlier ranges first, and then lower bytes. A hot byte is only left out if four blocks are pinned.
 - A hot byte is never left out if its block allows every byte of a pinned one. Such a block takes the place of the stack's, and uses up none of the room for other hot blocks.
 - If a switcher's `is_pinned` says yes for a byte, the task never faults on that byte in an access that its rights permit.
-- A switcher's `is_pinned` says yes for a task's stack, and for all of its bytes if its blocks all fit. It says no for an undeclared byte or an unknown task, and its answers for an admitted task never change. That it says yes for a larger task's pinned hot bytes is only tested.
+- A switcher's `is_pinned` says yes for a task's stack, and for all of its bytes if its blocks all fit. It says no for an undeclared byte or an unknown task, and its answers for an admitted task never change.
+- A switcher's `first_hot_byte_left_out` gives none just when the task is unknown, or `is_pinned` says yes for all of its hot bytes. Otherwise it gives the lowest byte for which that says no, in the earliest hot range that has one. Its answer for an admitted task never changes.
 - Hot marks change no byte's rights, nor whether a task is admitted, nor which of the five reasons it's refused for.
 
 **Writes**
@@ -209,7 +215,7 @@ These hold for any tasks, and after any sequence of calls. They assume that:
 
 **Ending**
 - A switcher's `admit`, `switch_to`, `handle_fault`, `handle_access_fault` and `rewrite_slots` always end and never panic, and all but `admit` never allocate. That assumes the same of your `Mpu` provider.
-- `is_stopped`, `is_pinned` and a report's `faults_of` never panic, whatever id they're given.
+- `is_stopped`, `is_pinned`, `first_hot_byte_left_out` and a report's `faults_of` never panic, whatever id they're given.
 
 The switcher keeps a record of the slots, which most of these proofs are about. proved.stet shows, on the simulated unit, that each of today's calls keeps the unit equal to that record. A new call would need a few lines there.
 
@@ -221,7 +227,7 @@ The switcher keeps a record of the slots, which most of these proofs are about. 
 - That the ragged edge which a refusal names is the lowest, and that the simulated unit lets the highest-numbered slot decide.
 - That a task of more than eight blocks starts with only its pinned blocks, and that unused slots are switched off.
 - Which of the ways to give a stack its fewest blocks is chosen, and so which hot blocks can take their places.
-- That `is_pinned` says yes for just the bytes of a task's pinned blocks, and that a simulation gives its switcher's answer.
+- That `is_pinned` says yes for just the bytes of a task's pinned blocks, and that a simulation gives its switcher's answers to that and to `first_hot_byte_left_out`.
 - That where one reason is true of several ranges or edges, hot marks don't change which is named.
 - A run's exact counts of writes, of each ordinary task's faults, and of skipped steps, and the report's three methods that read them.
 - That a run doesn't panic. Its counts are checked for overflow at run time.

@@ -83,6 +83,15 @@ pub unique type Switcher { tasks: List<Admitted>, slots: Slots, pub readonly run
     }
   }
 
+  // Nor does the hot byte that's said to be left out.
+  claim every method {
+    every id: TaskId {
+      if (old self).declared(id) is not none {
+        @first_hot_byte_left_out(id) == (old self).first_hot_byte_left_out(id)
+      }
+    }
+  }
+
 // Takes over the unit, and switches all of its slots off.
 pub fn Switcher.new() -> Switcher uses Mpu {
   claim result.task_count() == 0 and result.running is none
@@ -110,6 +119,25 @@ pub fn Switcher.is_pinned(self, id: TaskId, address: Int) -> Bool {
   claim if result and @running == id { @allows(address) }
 
   @tasks.get(Int(id)) is some(task) and task.plan.pinned.any(block => block.allows(address))
+}
+
+// The lowest byte that isn't pinned, in the task's earliest hot range that has one. Like what's
+// pinned, that's settled when the task is admitted.
+pub fn Switcher.first_hot_byte_left_out(self, id: TaskId) -> u32? {
+  claim if @declared(id) is not some(task) {
+    result is none
+  } else if result is some(byte) {
+    not @is_pinned(id, byte) and any at, range in task.ranges {
+      range.is_hot
+        and range.has(byte)
+        and @pins_hot_bytes(id, task.ranges[..at] + [Range { ..range, end: byte }])
+    }
+  } else {
+    @pins_hot_bytes(id, task.ranges + [task.stack])
+  }
+
+  task = try @tasks.get(Int(id))
+  task.plan.first_hot_left_out
 }
 
 // Works out a task's blocks. It doesn't touch the unit, so a task can be added while another runs.
@@ -299,6 +327,15 @@ pub spec fn Switcher.has_handled(
 // The task that was admitted under this id.
 pub spec fn Switcher.declared(self, id: TaskId) -> Task? {
   if @tasks.get(Int(id)) is some(task) { task.plan.task } else { none }
+}
+
+// Whether every byte of those of the ranges that are hot is pinned for the task.
+pub spec fn Switcher.pins_hot_bytes(self, id: TaskId, some_ranges: [Range]) -> Bool {
+  every range in some_ranges {
+    every byte in range.start..range.end {
+      if range.is_hot { @is_pinned(id, byte) }
+    }
+  }
 }
 
 // Whether one of the blocks that the switcher has put in the slots allows this address.

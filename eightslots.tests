@@ -4,7 +4,7 @@ import ./src/plain { kinds_at }
 import ./src/range { Span }
 import ./src/samples {
   all_open, app, data_stack, devices, firmware, first_islands, five_block_stack, four_block_stack,
-  hot, island, islands, page, pages, screen, six_block_stack, small_stack, with_hot,
+  hot, island, islands, long_code, page, pages, screen, six_block_stack, small_stack, with_hot,
 }
 
 with Mpu = SimulatedMpu()
@@ -317,6 +317,29 @@ test "what's pinned is the same whether a task is waiting, running or stopped" {
 
   expect switcher.handle_fault(0) == :stopped(task)
   expect switcher.is_pinned(task, address) == is_pinned
+}
+
+test "the first hot byte left out is the same whether a task is waiting, running or stopped" {
+  (task, byte) = each<(Task, u32?)>(
+    (long_code(), 0x0801_2000),
+    (long_code(is_hot: false), none),
+    (long_code(page_count: 0), none),
+  )
+
+  var switcher = Switcher()
+  expect switcher.first_hot_byte_left_out(TaskId(0)) is none
+  id = switcher.admit(task)
+  expect switcher.first_hot_byte_left_out(id) == byte
+  expect switcher.first_hot_byte_left_out(TaskId(each(-1, 1))) is none
+
+  // A fault brings the byte in, but doesn't pin it.
+  switcher.switch_to(id)
+  expect switcher.handle_fault(0x0801_2000, :fetch) == :retry
+  writes = Mpu.writes
+  expect switcher.first_hot_byte_left_out(id) == byte and Mpu.writes == writes
+
+  expect switcher.handle_fault(0) == :stopped(id)
+  expect switcher.first_hot_byte_left_out(id) == byte
 }
 
 test "no fault evicts a hot block, and the others go oldest first" {

@@ -179,6 +179,7 @@ pub fn ask_about(
 
   _ = (switcher.is_stopped(id), switcher.is_pinned(id, address))
   _ = (simulation.is_pinned(id, address), report.faults_of(id))
+  _ = (switcher.first_hot_byte_left_out(id), simulation.first_hot_byte_left_out(id))
 }
 
 // A declared run of 32 aligned bytes is all in one block, so an instruction that touches four such

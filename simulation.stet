@@ -82,6 +82,11 @@ pub fn Simulation.is_pinned(self, id: TaskId, address: Int) -> Bool {
   @switcher.is_pinned(id, address)
 }
 
+// The lowest byte that isn't pinned, in the task's earliest hot range that has one.
+pub fn Simulation.first_hot_byte_left_out(self, id: TaskId) -> u32? {
+  @switcher.first_hot_byte_left_out(id)
+}
+
 // Reports on these steps alone. It carries on from where the last run ended, so a long trace can be
 // given in parts. If a step names an unknown task, none of them is taken.
 pub fn Simulation.run(edit self, steps: [Step]) -> Report fails CannotRun {

@@ -6,7 +6,7 @@ import ./src/plain {
 }
 import ./src/samples {
   app, app_code, data_stack, first_islands, four_block_stack, hot, hot_pages, island, islands,
-  near_data, page, pages, screen, six_block_stack, small_stack, with_hot,
+  long_code, near_data, page, pages, screen, six_block_stack, small_stack, with_hot,
 }
 
 fn touch(island_number: Int) -> Step { :access(island(island_number), 4) }
@@ -288,12 +288,17 @@ fn Simulation.pinned_among(self, id: TaskId, ranges: [Range]) -> List<Range> {
 }
 
 test "hot data whose block allows the whole stack takes no slot of its own" {
-  ranges = each([hot(near_data)] + hot_pages(3), hot_pages(4) + [hot(near_data)])
+  (ranges, left_out) = each<(List<Range>, u32?)>(
+    ([hot(near_data)] + hot_pages(3), none),
+    (hot_pages(4) + [hot(near_data)], 0x9003_0000),
+  )
+
   var simulation = Simulation()
   task = simulation.admit(Task { stack: data_stack, ranges })
   expect simulation.run([:switch_to(task)]).slot_writes() == 4
   expect simulation.pinned_among(task, [data_stack, near_data] + pages())
     == [data_stack, near_data] + pages(3)
+  expect simulation.first_hot_byte_left_out(task) == left_out
 }
 
 test "data beside the stack isn't pinned unless it's hot" {
@@ -309,6 +314,26 @@ test "a hot block takes the place of one of the stack's, even if the stack takes
   task = simulation.admit(Task { stack, ranges: hot_pages(1) + [hot(beside)] })
   expect simulation.run([:switch_to(task)]).slot_writes() == 4
   expect simulation.pinned_among(task, [stack, beside] + pages()) == [stack, beside]
+  expect simulation.first_hot_byte_left_out(task) == 0x9000_0000
+}
+
+test "a simulation gives the first hot byte that's left out, even once its task is stopped" {
+  var simulation = Simulation()
+  task = simulation.admit(long_code())
+  expect simulation.first_hot_byte_left_out(task) == 0x0801_2000
+  expect simulation.run([:switch_to(task), :read(0, 4)]).stops.size == 1
+  expect simulation.first_hot_byte_left_out(task) == 0x0801_2000
+
+  expect simulation.first_hot_byte_left_out(TaskId(1)) is none
+  other = simulation.admit(each(long_code(is_hot: false), long_code(page_count: 0)))
+  expect simulation.first_hot_byte_left_out(other) is none
+}
+
+test "the byte that's left out is the earliest hot range's own, and not the lowest of all" {
+  ragged = Range(0x900b_0105, 0x900b_0107, :read_only, is_hot: true)
+  var simulation = Simulation()
+  task = simulation.admit(Task { stack: four_block_stack, ranges: [ragged] + hot_pages(12) })
+  expect simulation.first_hot_byte_left_out(task) == 0x900b_0105
 }
 
 // Generated tasks share a few areas of memory, so that their ranges often meet and overlap. An area
@@ -531,6 +556,9 @@ test "each run's report matches the plain version's" (seed: u64) {
   }
 
   for number, task in tasks {
+    expect simulation.first_hot_byte_left_out(TaskId(number))
+      == model.tasks[number].first_hot_byte_left_out(task)
+
     for edge in edges_in(task.ranges + [task.stack], Range(0, (1 << 32) + 1)) {
       for byte in [edge - 1, edge] {
         expect simulation.is_pinned(TaskId(number), byte) == model.tasks[number].is_pinned(byte)
@@ -561,6 +589,7 @@ test "with data near its stack, a task has the plain version's blocks pinned" (s
     id = simulation.admit(task)
     _ = simulation.run([:switch_to(id)])
     expect simulation.unit.slots.count(block => block.eighths() != 0) == model.loaded().size
+    expect simulation.first_hot_byte_left_out(id) == model.first_hot_byte_left_out(task)
     for byte in edges_in(task.ranges + [task.stack], Range(0, 1 << 32)) {
       expect simulation.is_pinned(id, byte) == model.is_pinned(byte)
     }

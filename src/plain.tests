@@ -133,6 +133,16 @@ pub fn PlainTask.is_pinned(self, address: Int) -> Bool {
   @pinned.any(block => is_in(block.pieces, address))
 }
 
+// A byte can only be the first that's left out if it starts its range, or follows a pinned piece.
+pub fn PlainTask.first_hot_byte_left_out(self, task: Task) -> u32? {
+  pieces = @pinned.flat_map(block => block.pieces)
+  (task.ranges + [task.stack])
+    .filter(range => range.is_hot and range.start < range.end)
+    .flat_map(range => edges_in(pieces, range).sorted())
+    .first_where(byte => not @is_pinned(byte))
+    .map(byte => u32(byte))
+}
+
 pub fn PlainTask.loaded(self) -> List<PlainBlock> { @pinned + @queue }
 
 // Returns the first stray byte, if there is one, and how many blocks were brought in.

@@ -66,6 +66,12 @@ pub fn hot_pages(hot_count: Size) -> List<Range> {
   List.filled_by(12, n => Range { ..page(n), is_hot: n < hot_count })
 }
 
+// Its stack takes two blocks and its code three, so the code's last isn't pinned unless all fit.
+pub fn long_code(is_hot: Bool = true, page_count: Size = 12) -> Task {
+  code = Range(0x0800_0000, 0x0801_2340, :code, is_hot)
+  Task { stack: Range(0x2000_0000, 0x2000_03e0, :data), ranges: [code] + pages(page_count) }
+}
+
 pub fn all_open(task: Task) -> Task {
   Task {
     ..task,

@@ -213,6 +213,7 @@ pub TooManyBlocks is Shown {
 pub type Plan {
   pub readonly pinned: List<Block>,
   pub readonly cover: Cover,
+  pub readonly first_hot_left_out: u32?,
   pub readonly task: ProofOnly<Task>,
 } where pinned.size <= slot_count
   claim every address: Int { in_blocks(@cover.blocks, address) == @task.declares(address) }
@@ -232,6 +233,12 @@ pub type Plan {
 
   // Nor is it if its block could have the slot of a pinned one, with no byte lost.
   claim wastes_no_slot(@pinned, @cover.blocks, @task.ranges)
+
+  claim if @first_hot_left_out is some(byte) {
+    is_next_hot_byte(byte, @pinned, @task.ranges)
+  } else {
+    has_hot_bytes(@pinned, @task.ranges)
+  }
 
 pub fn Plan.new(task: Task) -> Plan fails Uncoverable | TooManyBlocks {
   claim if succeeds { identical(result.task, task) }
@@ -257,7 +264,7 @@ pub fn Plan.new(task: Task) -> Plan fails Uncoverable | TooManyBlocks {
   // No cover has fewer blocks, so counting this one's settles whether the task fits.
   prove every count: Int { task.fits_in(count) == (cover.blocks.size <= count) }
   if cover.blocks.size <= slot_count {
-    return Plan { pinned: cover.blocks, cover, task: proof_only(task) }
+    return Plan { pinned: cover.blocks, cover, first_hot_left_out: none, task: proof_only(task) }
   }
 
   if task.is_urgent { fail TooManyBlocks.urgent_task(cover.blocks.size) }
@@ -283,7 +290,8 @@ pub fn Plan.new(task: Task) -> Plan fails Uncoverable | TooManyBlocks {
   prove pinned[..stack_blocks.size] == stack_blocks
   proof hot_blocks_waste_no_slot(stack_blocks, pinned, cover, task.ranges)
   prove task.pins_stack_then_hot(pinned, stack_blocks.size, cover.blocks)
-  Plan { pinned, cover, task: proof_only(task) }
+  first_hot_left_out = next_hot_byte(task.ranges, pinned).map(byte => u32(byte))
+  Plan { pinned, cover, first_hot_left_out, task: proof_only(task) }
 }
 
 // Puts a hot block in the place of each of the stack's that it encloses, which takes no more room.
