@@ -400,6 +400,13 @@ pub proof fn every_slot_has_the_bytes_rights(switcher: Switcher, slot: Slot, add
         any range in task.ranges + [task.stack] { range.has(address) and range.rights == :open }
       }
   }
+
+  // Both claims follow from this, which otherwise takes a long search.
+  prove if switcher.running is some(id)
+      and switcher.declared(id) is some(task)
+      and block.allows(address) {
+    task.rights_at(address) == block.rights()
+  }
 }
 
 // So a unit only refuses what the task's rights permit if no slot allows the byte.
