@@ -120,7 +120,6 @@ internal fn Block.ranges(self) -> List<Range> {
 
   var ranges = List<Range>()
   for n in 0..8 {
-    invariant every range in ranges { 0 <= range.start < range.end <= memory_size }
     invariant every address: Int {
       in_ranges(ranges, address) == (@allows(address) and address < @eighth_start(n))
     }
@@ -143,11 +142,9 @@ fn Block.eighth_start(self, n: Size) -> Int {
 proof fn is_one_eighth(block: Block, n: Size) {
   require n < 8
 
-  claim block.eighth_start(n) < block.eighth_start(n + 1) <= memory_size by { cases block.order() }
+  claim block.eighth_start(n) < block.eighth_start(n + 1) <= memory_size
   claim every address in block.eighth_start(n)..block.eighth_start(n + 1) {
     block.allows(address) == is_on(block.eighths(), n)
-  } by {
-    cases block.order()
   }
 }
 

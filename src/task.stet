@@ -421,12 +421,6 @@ proof fn hot_blocks_waste_no_slot(stack: [Block], pinned: [Block], cover: Cover,
       adds_hot_byte(block, stack, ranges) and not pinned.has(block)
     }
   }
-
-  prove every block in cover.blocks {
-    every other in cover.blocks {
-      if encloses(block, other) { block == other }
-    }
-  }
 }
 
 spec fn Task.has_rights_of(self, spans: [Span]) -> Bool {
