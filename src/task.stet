@@ -332,6 +332,9 @@ fn replacement_for(block: Block, stack: [Block], ranges: [Range], cover: Cover) 
   eighths = block.ranges()
   first = try eighths.first()
   wider = try cover.block_at(u32(first.start))
+
+  // The cover often has the stack's own block, and then there's no need to search the ranges.
+  if stack.has(wider) { return none }
   if eighths.any(eighth => first_left_out(eighth, [wider]) is not none) { return none }
   if brings_hot_byte(wider, stack, ranges) { wider } else { none }
 }
