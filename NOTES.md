@@ -15,7 +15,7 @@
 9. A run reports a stop for each task's first stray access, and for nothing else.
 10. An admitted task never faults forever on one instruction that needs four of its own blocks or fewer. If its rights permit the instruction, it gets through after at most four faults, whatever the task faulted on before, and even if other tasks run between them.
 11. The reason that's given for a refusal is true, from a switcher and from a simulation alike.
-12. No byte is both writable and executable unless it was declared open.
+12. No task can both write and execute a byte unless it declared that byte open.
 13. A block's rights are exactly those of every byte that it allows, pinned blocks included, so overlapping slots never disagree.
 14. A task never faults on a permitted access to bytes that are said to be pinned for it.
 15. Marking a range hot changes no byte's rights, and neither whether a task is admitted nor why it's refused.
@@ -31,10 +31,10 @@
 - Refusals come in this order: an invalid range, the lowest byte that's in data and code and nothing open, the lowest ragged edge, and too many blocks.
 - A task's pinned blocks are in the slots only while it runs, since other tasks could otherwise touch them. An address that one of them allows is said to be pinned for it whether it's running, waiting or stopped. Nothing is pinned for an unknown task.
 - A task's stack counts as one of its ranges. Ranges may overlap, within a task or between tasks. An empty range declares nothing, and an empty stack pins nothing.
-- A block that two tasks both have stays in its slot at a switch between them. It has to be the same block, with the same eighths on and the same rights.
+- A block that two tasks both have pinned or faulted in stays in its slot at a switch between them. It has to be the same block, with the same eighths on and the same rights.
 - A task with more than eight blocks starts with only its pinned blocks in the slots, which may allow more than its stack and its hot bytes. It keeps what it has faulted in from one turn to the next.
 - Such a task has at most four blocks pinned, its stack's included. Those come first, and a hot block may take the place of one. Then, until four are pinned, each hot byte that no pinned block allows adds the block that a fault on it would bring in. Earlier ranges in the task's list go first, and within a range, lower bytes. A range is only hot if it says so.
-- A hot block takes the place of one of the stack's if it allows every byte that that one does, even those outside the stack, and also a hot byte that none of the stack's allows.
+- To take the place of one of the stack's blocks, a hot block has to allow all of that block's bytes, even those outside the stack.
 - A refusal for an invalid range gives that range as it was declared, with its hot mark. Its text doesn't show the mark.
 - A fault that's given as a read, a write or a fetch stops the task if the byte lacks that right, even if no slot allows the byte yet.
 - A fault on a byte that the slots already allow writes nothing. If it's given by its address alone, the task retries if the byte is open, and is stopped otherwise.

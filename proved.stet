@@ -1,6 +1,6 @@
 // The switcher's own claims are about what it remembers of the slots. These show that its writes
 // keep a unit equal to that, whatever the unit held at first, and then that no instruction faults
-// forever. They're only here for their proofs.
+// forever and no question panics. They're only here for their proofs.
 
 import ./eightslots {
   AccessKind, FaultOutcome, Switcher, Task, TaskId, switcher_finds_the_refused_byte,
