@@ -49,6 +49,38 @@ test "a task can be admitted while another runs" {
   expect switcher.running == TaskId(0) and Mpu.writes == writes
 }
 
+test "of two invalid ranges, a stack with the wrong rights is named first, and any other last" {
+  (stack, text) = each(
+    (
+      Range(0x2000_0000, 0x2000_0400, :code),
+      "the stack 0x20000000..0x20000400 is code, and has to be data or open",
+    ),
+    (
+      Range(0x2000_0400, 0x2000_0000, :data),
+      "0x30000400..0x30000000 isn't a range of 32-bit addresses",
+    ),
+    (
+      Range(0x2000_0400, 0x2000_0000, :code),
+      "0x20000400..0x20000000 isn't a range of 32-bit addresses",
+    ),
+  )
+
+  var switcher = Switcher()
+  task = Task { stack, ranges: [Range(0x3000_0400, 0x3000_0000)] }
+  expect switcher.admit(task) fails Uncoverable(reason) and "{reason}" == text
+}
+
+test "a refused switch says whether its task is unknown or was stopped" {
+  var switcher = Switcher()
+  expect switcher.switch_to(TaskId(5)) fails CannotRun(reason)
+    and "{reason}" == "no task 5 has been admitted"
+
+  switcher.switch_to(switcher.admit(Task { stack: data_stack }))
+  expect switcher.handle_fault(0) == :stopped(TaskId(0))
+  expect switcher.switch_to(TaskId(0)) fails CannotRun(reason)
+    and "{reason}" == "task 0 was stopped for a stray access"
+}
+
 fn running_alone(task: Task) -> Switcher {
   var switcher = Switcher()
   switcher.switch_to(switcher.admit(task))
@@ -382,6 +414,16 @@ test "an access across two blocks has both brought in, and then writes nothing" 
   expect switcher.report(address, kind) == (:retry, 0)
 }
 
+test "an access only needs the next block, and its rights, if its last byte is there" {
+  ranges = [Range(0x2001_0000, 0x2001_0400, :data), Range(0x2001_0400, 0x2001_0800, :read_only)]
+  var switcher = running_alone(Task { stack: data_stack, ranges: ranges + pages() })
+  expect switcher.report(0x2001_03e1, :write, 31) == (:retry, 1)
+  expect switcher.report(0x2001_03e1, :write, 31) == (:retry, 0)
+  expect switcher.report(0x2001_03e1, :read, 32) == (:retry, 1)
+  expect switcher.report(0x2001_03e1, :read, 32) == (:retry, 0)
+  expect switcher.report(0x2001_03e1, :write, 32) == (:stopped(TaskId(0)), 0)
+}
+
 test "a fetch that runs off the end of the code stops its task, once its first block is in" {
   var switcher = running_alone(screen())
   expect switcher.report(0x0800_5ffe, :fetch) == (:retry, 1)
@@ -539,4 +581,18 @@ test "writing the slots again changes neither the next block to be evicted, nor 
   expect switcher.writes_to_rewrite() == 8
   expect switcher.running is none
   expect switcher.switch_to(TaskId(0)) fails CannotRun.stopped(TaskId(0))
+}
+
+test "a block that two tasks share keeps its slot through switches and a deep sleep" {
+  var switcher = running_alone(Task { stack: data_stack, ranges: pages() })
+  other = switcher.admit(Task { stack: Range(0x2000_8000, 0x2000_8400, :data), ranges: pages(1) })
+  expect switcher.handle_fault(0x9000_0000, :read) == :retry
+  slot = Mpu.slots.find_where(block => block.allows(0x9000_0000)) else panic("it was brought in")
+  expect switcher.writes_to_switch(other) == 1
+
+  fill_unit(Block.off())
+  expect switcher.writes_to_rewrite() == 8
+  expect Mpu.slots[slot].allows(0x9000_0000)
+  expect switcher.writes_to_switch(TaskId(0)) == 1
+  expect Mpu.permits(0x9000_0000, :read)
 }

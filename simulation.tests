@@ -35,6 +35,12 @@ test "a run reports its slot writes, faults and stops" {
   expect (report.slot_writes(), report.faults(), report.faults_of(urgent)) == (7, 3, 0)
 }
 
+test "with no tasks, a run reports nothing but the steps that it skipped" {
+  var simulation = Simulation()
+  expect simulation.run([]) == Report { faults_by_task: [] }
+  expect simulation.run([:read(0x2000_0000, 4)]) == Report { faults_by_task: [], skipped_steps: 1 }
+}
+
 test "a stopped task's later turns are skipped, and aren't blamed on another task" {
   var simulation = Simulation()
   good = simulation.admit(Task { stack: small_stack })
@@ -317,6 +323,19 @@ test "a hot block takes the place of one of the stack's, even if the stack takes
   expect simulation.first_hot_byte_left_out(task) == 0x9000_0000
 }
 
+test "two hot blocks can each take the place of one of the stack's" {
+  stack = Range(0x2000_00e0, 0x2000_0120, :data)
+  below = Range(0x2000_0000, 0x2000_0020, :data)
+  above = Range(0x2000_01e0, 0x2000_0200, :data)
+  var simulation = Simulation()
+  task = simulation.admit(Task { stack, ranges: hot_pages(3) + [hot(below), hot(above)] })
+  expect simulation.run([:switch_to(task)]).slot_writes() == 4
+  expect simulation.pinned_among(task, [stack, below, above] + pages())
+    == [stack, below, above] + pages(2)
+  expect not simulation.is_pinned(task, 0x2000_0020)
+  expect simulation.first_hot_byte_left_out(task) == 0x9002_0000
+}
+
 test "a simulation gives the first hot byte that's left out, even once its task is stopped" {
   var simulation = Simulation()
   task = simulation.admit(long_code())
@@ -334,6 +353,19 @@ test "the byte that's left out is the earliest hot range's own, and not the lowe
   var simulation = Simulation()
   task = simulation.admit(Task { stack: four_block_stack, ranges: [ragged] + hot_pages(12) })
   expect simulation.first_hot_byte_left_out(task) == 0x900b_0105
+}
+
+test "the byte that's left out can be the first or the last of memory" {
+  (last_ranges, byte) = each<(List<Range>, u32)>(
+    ([hot(Range(0, 0x20, :data))], 0),
+    ([Range(0xffff_ffe0, 1 << 32, :data), hot(Range(0xffff_ffff, 1 << 32, :data))], 0xffff_ffff),
+  )
+
+  task = Task { stack: data_stack, ranges: hot_pages(3) + last_ranges }
+  var switcher = with Mpu = SimulatedMpu() { Switcher() }, simulation = Simulation()
+  ids = (switcher.admit(task), simulation.admit(task))
+  expect switcher.first_hot_byte_left_out(ids.0) == byte
+  expect simulation.first_hot_byte_left_out(ids.1) == byte
 }
 
 // Generated tasks share a few areas of memory, so that their ranges often meet and overlap. An area
