@@ -1,8 +1,8 @@
 import ./mpu { Mpu, SimulatedMpu }
 import ./src/cover { Cover }
-import ./src/plain { kinds_at }
+import ./tests/helpers/plain { bytes_of, first_stray }
 import ./src/range { Span }
-import ./src/samples {
+import ./tests/helpers/samples {
   all_open, app, data_stack, devices, firmware, first_islands, five_block_stack, four_block_stack,
   hot, island, islands, long_code, page, pages, screen, six_block_stack, small_stack, with_hot,
 }
@@ -132,7 +132,8 @@ test "an instruction gets through, if the stack leaves a slot for each block tha
 
 // The bytes that an instruction of 4 bytes touches, if it loads 4 more.
 fn load_instruction(at: u32, from: u32) -> List<u32> {
-  [at, from].flat_map(first => List.filled_by(4, offset => first + u32(offset)))
+  bytes_of(Access { kind: :fetch, address: at, size: 4 })
+    + bytes_of(Access { kind: :read, address: from, size: 4 })
 }
 
 // Starts an instruction again after each fault, as a processor does, and counts the faults. It
@@ -410,7 +411,7 @@ test "an access across two blocks has both brought in, and then writes nothing" 
   var switcher = running_alone(Task { stack: data_stack, ranges: ranges + pages() })
   expect switcher.report(address, kind) == (:retry, 1)
   expect switcher.report(address, kind) == (:retry, 1)
-  for offset in 0..4 { expect Mpu.permits(address +% u32(offset), kind) }
+  expect Access { kind, address, size: 4 }.is_let_through()
   expect switcher.report(address, kind) == (:retry, 0)
 }
 
@@ -460,9 +461,7 @@ fn striped_task(hot_count: Size) -> Task {
 type NearZero = Int where -0x48 <= it < 0x48
 type PageNumber = Int where 0 <= it < 12
 
-fn Access.bytes(self) -> List<u32> { List.filled_by(@size, offset => @address +% u32(offset)) }
-
-fn Access.is_let_through(self) -> Bool { @bytes().all(byte => Mpu.permits(byte, @kind)) }
+fn Access.is_let_through(self) -> Bool { bytes_of(self).all(byte => Mpu.permits(byte, @kind)) }
 
 test "an instruction whose faults are given as accesses gets through or stops, within four retries" (
   earlier_faults: List<PageNumber>,
@@ -495,9 +494,7 @@ test "an instruction whose faults are given as accesses gets through or stops, w
     expect retries <= 4
   }
 
-  is_permitted =
-    parts.all(access => access.bytes().all(byte => kinds_at(task.ranges, byte).has(access.kind)))
-
+  is_permitted = parts.all(access => first_stray(task.ranges, access) is none)
   expect switcher.is_stopped(TaskId(0)) != is_permitted
 }
 
@@ -526,7 +523,8 @@ test "an access is handled just as a fault on its first byte that the slots don'
   })
 
   expect as_accesses == outcomes_of(given, (edit switcher, access) => {
-    byte = access.bytes().first_where(byte => not Mpu.permits(byte, access.kind)) else return :retry
+    byte =
+      bytes_of(access).first_where(byte => not Mpu.permits(byte, access.kind)) else return :retry
     switcher.handle_fault(byte, access.kind)
   })
 }

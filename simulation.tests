@@ -1,10 +1,11 @@
 import random
 import ./eightslots { Range, Rights }
 import ./mpu { Block }
-import ./src/plain {
-  PlainBlock, PlainTask, Refusal, allowed_ranges, edges_in, is_all_in, kinds_at, kinds_of,
+import ./tests/helpers/plain {
+  PlainSimulation, PlainTask, Refusal, access_of, allowed_ranges, bytes_of, edges_in, first_stray,
+  is_all_in, kinds_at, kinds_of,
 }
-import ./src/samples {
+import ./tests/helpers/samples {
   app, app_code, data_stack, first_islands, four_block_stack, hot, hot_pages, island, islands,
   long_code, near_data, page, pages, screen, six_block_stack, small_stack, with_hot,
 }
@@ -518,58 +519,6 @@ test "after every step, the unit allows the stack, and each slot has its bytes' 
   }
 }
 
-type PlainSimulation {
-  tasks: List<PlainTask> = [],
-  stopped: List<TaskId> = [],
-  slots: List<PlainBlock> = [],
-  turn: TaskId? = none,
-}
-
-fn PlainSimulation.run(edit self, steps: [Step]) -> Report {
-  var report = Report { faults_by_task: @tasks.map(_ => 0) }
-  for number, step in steps {
-    if step is :switch_to(next) { @turn = next }
-    if @turn is some(id) and not @stopped.has(id) {
-      @take_step(id, step, number, edit report)
-    } else {
-      report.skipped_steps += 1
-    }
-  }
-
-  report
-}
-
-fn PlainSimulation.take_step(edit self, id: TaskId, step: Step, number: Size, edit report: Report) {
-  edit task = @tasks[Int(id)]
-  match step {
-    :switch_to(_) => {
-      wanted = task.loaded()
-      kept = wanted.count(block => @slots.has(block))
-      report.switch_writes += max(wanted.size, @slots.size) - kept
-    }
-    :access(address, size)
-        | :read(address, size)
-        | :write(address, size)
-        | :fetch(address, size) => {
-      kind: AccessKind = match step {
-        :write(_, _) => :write
-        :fetch(_, _) => :fetch
-        else => :read
-      }
-
-      (stray, brought_in) = task.access(kind, address, size)
-      report.fault_writes += brought_in
-      report.faults_by_task[Int(id)] += brought_in + Int(stray is not none)
-      if stray is some(byte) {
-        report.stops.push(Stop { task: id, address: u32(byte), step: number, kind })
-        @stopped.push(id)
-      }
-    }
-  }
-
-  @slots = task.loaded()
-}
-
 // Tasks are admitted between runs, and a run may end in the middle of a turn.
 test "each run's report matches the plain version's" (seed: u64) {
   var rng = random.new(seed), simulation = Simulation(), model = PlainSimulation {}
@@ -636,10 +585,8 @@ test "an access to pinned bytes only faults if it lacks the right" (seed: u64) {
   for step in any_trace(tasks, 12, edit rng) {
     report = simulation.run([step])
     id = simulation.running else continue
-    (:read(at, size) | :write(at, size) | :fetch(at, size) | :access(at, size)) = step else continue
-    if simulation.is_pinned(id, at) and simulation.is_pinned(id, at +% u32(size - 1)) {
-      expect report.faults() == 0
-    }
+    access = access_of(step) else continue
+    if bytes_of(access).all(byte => simulation.is_pinned(id, byte)) { expect report.faults() == 0 }
   }
 }
 
@@ -694,20 +641,13 @@ test "addresses alone stop just the stray accesses, at their first byte that lac
   common = any_ranges(areas, 4, edit rng)
   tasks = List.filled_by(4, _ => admit_any_task(edit simulation, areas, common, edit rng))
   for step in any_trace(tasks, 12, edit rng) {
-    access = match step {
-      :switch_to(_) => {
-        _ = simulation.run([step])
-        continue
-      }
-      :read(address, size) | :access(address, size) => Access { kind: :read, address, size }
-      :write(address, size) => Access { kind: :write, address, size }
-      :fetch(address, size) => Access { kind: :fetch, address, size }
+    access = access_of(step) else {
+      _ = simulation.run([step])
+      continue
     }
 
     task = tasks[Int(simulation.running else continue)]
-    declared = task.ranges + [task.stack]
-    bytes = List.filled_by(access.size, offset => access.address +% u32(offset))
-    stray = bytes.first_where(byte => not kinds_at(declared, byte).has(access.kind))
+    stray = first_stray(task.ranges + [task.stack], access)
     expect simulation.access_by_address(access) == stray
     if stray is not none { simulation.running = none }
   }

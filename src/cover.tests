@@ -1,5 +1,5 @@
 import random
-import ./plain { allowed_ranges }
+import ../tests/helpers/plain { allowed_ranges }
 import ./range { Range, memory_size, to_spans }
 
 fn cover_of(ranges: [Range]) -> Cover { Cover(to_spans(ranges)) }

@@ -1,4 +1,4 @@
-import ./samples {
+import ../tests/helpers/samples {
   first_islands, five_block_stack, four_block_stack, hot, island, islands, seven_block_stack,
   small_stack, with_hot,
 }

@@ -1,10 +1,11 @@
-// A slow, plain version of a task, for the simulation to be compared with. It calls none of the
-// real code, so it works out its own blocks, and decides for itself which of them are pinned.
+// A slow, plain version of a task and of a simulation, for the real ones to be compared with. It
+// calls none of the real code, so it works out its own blocks, and decides for itself which of them
+// are pinned.
 
-import ./block { Block }
-import ./range { Range }
-import ./rights { AccessKind, Rights }
-import ./task { Task }
+import /eightslots { AccessKind, Range, Rights, Task, TaskId }
+import /mpu { Block }
+import /simulation { Report, Step, Stop }
+import /src/access { Access }
 
 fn is_in(ranges: [Range], address: Int) -> Bool {
   ranges.any(range => range.start <= address < range.end)
@@ -35,6 +36,25 @@ pub fn kinds_at(ranges: [Range], address: Int) -> List<AccessKind> {
 pub fn edges_in(ranges: [Range], bytes: Range) -> List<Int> {
   edges = ranges.flat_map(range => [range.start, range.end])
   [bytes.start] + edges.filter(edge => bytes.start < edge < bytes.end)
+}
+
+pub fn access_of(step: Step) -> Access? {
+  match step {
+    :switch_to(_) => none
+    :read(address, size) | :access(address, size) => Access { kind: :read, address, size }
+    :write(address, size) => Access { kind: :write, address, size }
+    :fetch(address, size) => Access { kind: :fetch, address, size }
+  }
+}
+
+// The bytes wrap around at the top of memory.
+pub fn bytes_of(access: Access) -> List<u32> {
+  List.filled_by(access.size, offset => u32((Int(access.address) + offset) % (1 << 32)))
+}
+
+// The access's first byte to which the ranges don't give the right.
+pub fn first_stray(ranges: [Range], access: Access) -> u32? {
+  bytes_of(access).first_where(byte => not kinds_at(ranges, byte).has(access.kind))
 }
 
 // Halves this part of memory until all of each part's bytes have the same rights, or have none.
@@ -146,19 +166,59 @@ pub fn PlainTask.first_hot_byte_left_out(self, task: Task) -> u32? {
 pub fn PlainTask.loaded(self) -> List<PlainBlock> { @pinned + @queue }
 
 // Returns the first stray byte, if there is one, and how many blocks were brought in.
-pub fn PlainTask.access(edit self, kind: AccessKind, address: u32, size: u8) -> (Int?, Int) {
-  bytes = List.filled_by(size, offset => (Int(address) + offset) % (1 << 32))
+pub fn PlainTask.access(edit self, access: Access) -> (u32?, Int) {
+  bytes = bytes_of(access)
   var brought_in = 0
   loop {
-    allowed = @loaded().flat_map(block => block.permitting(kind))
+    allowed = @loaded().flat_map(block => block.permitting(access.kind))
     missing = bytes.first_where(byte => not is_in(allowed, byte)) else return (none, brought_in)
-    needed = @cover.first_where(block => is_in(block.permitting(kind), missing))
+    needed = @cover.first_where(block => is_in(block.permitting(access.kind), missing))
       else return (missing, brought_in)
 
     if @loaded().size == 8 { _ = @queue.remove(0) }
     @queue.push(needed)
     brought_in += 1
   }
+}
+
+pub data PlainSimulation {
+  tasks: List<PlainTask> = [],
+  stopped: List<TaskId> = [],
+  slots: List<PlainBlock> = [],
+  turn: TaskId? = none,
+}
+
+pub fn PlainSimulation.run(edit self, steps: [Step]) -> Report {
+  var report = Report { faults_by_task: @tasks.map(_ => 0) }
+  for number, step in steps {
+    if step is :switch_to(next) { @turn = next }
+    if @turn is some(id) and not @stopped.has(id) {
+      @take_step(id, step, number, edit report)
+    } else {
+      report.skipped_steps += 1
+    }
+  }
+
+  report
+}
+
+fn PlainSimulation.take_step(edit self, id: TaskId, step: Step, number: Size, edit report: Report) {
+  edit task = @tasks[Int(id)]
+  if access_of(step) is some(access) {
+    (stray, brought_in) = task.access(access)
+    report.fault_writes += brought_in
+    report.faults_by_task[Int(id)] += brought_in + Int(stray is not none)
+    if stray is some(address) {
+      report.stops.push(Stop { task: id, address, step: number, kind: access.kind })
+      @stopped.push(id)
+    }
+  } else {
+    wanted = task.loaded()
+    kept = wanted.count(block => @slots.has(block))
+    report.switch_writes += max(wanted.size, @slots.size) - kept
+  }
+
+  @slots = task.loaded()
 }
 
 // What the hardware would make of a block's fields.

@@ -1,8 +1,8 @@
 // Ranges for the tests to build tasks from.
 
-import ./range { Range }
-import ./rights { Rights }
-import ./task { Task }
+import ../../src/range { Range }
+import ../../src/rights { Rights }
+import ../../src/task { Task }
 
 pub const small_stack = Range(0x2000_0000, 0x2000_0400)
 pub const four_block_stack = Range(0x2000_0020, 0x2000_0fe0)
