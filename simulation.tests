@@ -1,9 +1,12 @@
 import random
 import ./eightslots { Range, Rights }
 import ./mpu { Block }
+import ./tests/helpers/generated {
+  admit_any_task, any_crowded_task, any_memory, any_task, any_trace, any_workload,
+}
 import ./tests/helpers/plain {
-  PlainSimulation, PlainTask, Refusal, access_of, allowed_ranges, bytes_of, edges_in, first_stray,
-  is_all_in, kinds_at, kinds_of,
+  PlainSimulation, PlainTask, access_of, allowed_ranges, bytes_of, edges_in, first_stray, is_all_in,
+  kinds_at, kinds_of,
 }
 import ./tests/helpers/samples {
   app, app_code, data_stack, first_islands, four_block_stack, hot, hot_pages, island, islands,
@@ -369,139 +372,12 @@ test "the byte that's left out can be the first or the last of memory" {
   expect simulation.first_hot_byte_left_out(ids.1) == byte
 }
 
-// Generated tasks share a few areas of memory, so that their ranges often meet and overlap. An area
-// has 1,024 cells, so it may be anything from 32 KiB to the whole address space. Its ranges have
-// any of its rights.
-data Area { start: Int, cell_size: Int, rights: List<Rights> }
-
-fn any_areas(has_rights: Bool, edit rng: random.Rng) -> List<Area> {
-  List.filled_by(1 + rng.below(3), _ => {
-    cell_size = if rng.chance(0.5) { 32 } else { 32 << rng.below(18) }
-    highest = (1 << 32) - 1024 * cell_size
-    starts = [0, highest, 32 * rng.below(highest / 32 + 1)]
-    rights = if has_rights { rng.sample(Rights.all, 1 + rng.below(4)) } else { [Rights.open] }
-    Area { start: starts[rng.below(3)], cell_size, rights }
-  })
-}
-
-// About a third of these touch an end of their area.
-fn any_range(areas: [Area], max_cells: Int, edit rng: random.Rng) -> Range {
-  area = areas[rng.below(areas.size)]
-  cells = 1 + rng.below(max_cells)
-  first = (rng.below(1024 - cells + 512) - 256).clamp(0, 1024 - cells)
-  start = area.start + first * area.cell_size
-  Range(start, start + cells * area.cell_size, area.rights[rng.below(area.rights.size)])
-}
-
-fn any_ranges(areas: [Area], count: Size, edit rng: random.Rng) -> List<Range> {
-  List.filled_by(count, _ => any_range(areas, 1 << rng.below(7), edit rng))
-}
-
-// A task of anything from no blocks to a few dozen. It may be one that has to be refused.
-fn any_task(areas: [Area], common: [Range], edit rng: random.Rng) -> Task {
-  var ranges = any_ranges(areas, rng.below(1 + rng.below(20)), edit rng)
-  ranges.append(rng.sample(common, rng.below(4)))
-
-  var whole = any_range(areas, 1 << rng.below(11), edit rng)
-  if whole.rights is :read_only | :code and rng.chance(0.9) { whole.rights = :data }
-  ragged = Range(whole.start + rng.below(16), whole.end - rng.below(16), whole.rights)
-  stack = match rng.below(10) {
-    0 => Range { ..ragged, end: ragged.start }
-    1 => Range(whole.end, whole.start, whole.rights)
-    2 => ragged
-    3 | 4 => {
-      ranges.extend([Range { ..whole, end: ragged.start }, Range { ..whole, start: ragged.end }])
-      ragged
-    }
-    else => whole
-  }
-
-  task = Task { stack, ranges, is_urgent: rng.chance(0.4) }
-  if rng.chance(0.5) { task } else { with_any_marks(task, edit rng) }
-}
-
-// Marks anything from none of a task's ranges to all of them, and adds a hot part of one, which may
-// be ragged or empty.
-fn with_any_marks(task: Task, edit rng: random.Rng) -> Task {
-  share = rng.float()
-  var ranges = task.ranges.map(range => Range { ..range, is_hot: rng.chance(share) })
-  if rng.choice(task.ranges) is some(whole) {
-    start = whole.start + rng.below(whole.end - whole.start + 1)
-    part = Range(start, start + rng.below(whole.end - start + 1), whole.rights, is_hot: true)
-    ranges.insert(rng.below(ranges.size + 1), part)
-  }
-
-  Task { ..task, stack: Range { ..task.stack, is_hot: rng.chance(share) }, ranges }
-}
-
-// Offers tasks until one is admitted. The plain version has to refuse the others for the same
-// reason.
-fn admit_any_task(
-  edit simulation: Simulation,
-  areas: [Area],
-  common: [Range],
-  edit rng: random.Rng,
-) -> Task {
-  loop {
-    task = any_task(areas, common, edit rng)
-    _ = simulation.admit(task) catch reason {
-      refusal: Refusal = match reason {
-        Uncoverable.invalid_range(_) => :invalid_range
-        Uncoverable.writable_and_executable(byte) => :writable_and_executable(byte)
-        Uncoverable.ragged_edge(_) => :ragged_edge
-        TooManyBlocks.urgent_task(blocks) => :urgent_task(blocks)
-        TooManyBlocks.stack(blocks) => :stack(blocks)
-      }
-
-      expect PlainTask(task) fails refusal
-      continue
-    }
-
-    expect PlainTask(task) succeeds
-    return task
-  }
-}
-
-// Nearly every access is in a range of its task, which permits it. A few are of any kind, a few
-// cross that range's edge or the top of memory, and a few go anywhere at all.
-fn any_trace(tasks: [Task], turns: Size, edit rng: random.Rng) -> List<Step> {
-  var steps = List<Step>()
-  for _ in 0..turns {
-    number = rng.below(tasks.size)
-    steps.push(:switch_to(TaskId(number)))
-    ranges = tasks[number].ranges + [tasks[number].stack]
-    for _ in 0..rng.below(25) {
-      range = ranges[rng.below(ranges.size)]
-      size = 1 + rng.below((range.end - range.start).clamp(1, 32))
-      address = match rng.below(200) {
-        0 => range.start - 1
-        1 => range.end - size + 1
-        2 => rng.below(1 << 32)
-        _ if range.start == range.end => continue
-        else => range.start + rng.below(range.end - range.start - size + 1)
-      }
-
-      kinds = kinds_of(if rng.chance(0.02) { :open } else { range.rights })
-      steps.push(match kinds[rng.below(kinds.size)] {
-        :read if rng.chance(0.5) => :access(u32.wrap(address), u8(size))
-        :read => :read(u32.wrap(address), u8(size))
-        :write => :write(u32.wrap(address), u8(size))
-        :fetch => :fetch(u32.wrap(address), u8(size))
-      })
-    }
-  }
-
-  steps
-}
-
 test "after every step, the unit allows the stack, and each slot has its bytes' rights" (
   seed: u64,
 ) {
   var rng = random.new(seed), simulation = Simulation()
-  areas = any_areas(each(false, true), edit rng)
-  common = any_ranges(areas, 4, edit rng)
-  tasks = List.filled_by(4, _ => admit_any_task(edit simulation, areas, common, edit rng))
-  for step in any_trace(tasks, 12, edit rng) {
+  (tasks, steps) = any_workload(edit simulation, has_rights: each(false, true), edit rng)
+  for step in steps {
     report = simulation.run([step])
     id = simulation.running else continue
     task = tasks[Int(id)]
@@ -522,11 +398,10 @@ test "after every step, the unit allows the stack, and each slot has its bytes' 
 // Tasks are admitted between runs, and a run may end in the middle of a turn.
 test "each run's report matches the plain version's" (seed: u64) {
   var rng = random.new(seed), simulation = Simulation(), model = PlainSimulation {}
-  areas = any_areas(each(false, true), edit rng)
-  common = any_ranges(areas, 4, edit rng)
+  memory = any_memory(has_rights: each(false, true), edit rng)
   var tasks = List<Task>()
   for turns in [1, 2, 3, 12] {
-    task = admit_any_task(edit simulation, areas, common, edit rng)
+    task = admit_any_task(edit simulation, memory, edit rng)
     model.tasks.push(PlainTask(task))
     tasks.push(task)
 
@@ -548,20 +423,6 @@ test "each run's report matches the plain version's" (seed: u64) {
   }
 }
 
-// The stack's neighbors lie within a few of its sizes, so that their blocks often overlap its own.
-// The pages leave the task too large to have them all pinned.
-fn any_crowded_task(edit rng: random.Rng) -> Task {
-  cells = 8 << rng.below(4)
-  nearby = List.filled_by(2 + rng.below(8), _ => {
-    size = 32 << rng.below(4)
-    start = 0x2000_0000 + size * rng.below(cells * 32 / size)
-    Range(start, start + size * (1 + rng.below(3)), if rng.chance(0.9) { :data } else { :open })
-  })
-
-  ranges = nearby[1..] + pages()
-  with_any_marks(Task { stack: nearby[0], ranges: rng.sample(ranges, ranges.size) }, edit rng)
-}
-
 test "with data near its stack, a task has the plain version's blocks pinned" (seed: u64) {
   var rng = random.new(seed), simulation = Simulation()
   for _ in 0..10 {
@@ -579,10 +440,8 @@ test "with data near its stack, a task has the plain version's blocks pinned" (s
 
 test "an access to pinned bytes only faults if it lacks the right" (seed: u64) {
   var rng = random.new(seed), simulation = Simulation()
-  areas = any_areas(each(false, true), edit rng)
-  common = any_ranges(areas, 4, edit rng)
-  tasks = List.filled_by(4, _ => admit_any_task(edit simulation, areas, common, edit rng))
-  for step in any_trace(tasks, 12, edit rng) {
+  (_, steps) = any_workload(edit simulation, has_rights: each(false, true), edit rng)
+  for step in steps {
     report = simulation.run([step])
     id = simulation.running else continue
     access = access_of(step) else continue
@@ -609,9 +468,8 @@ fn outcome_of(tasks: [Task], seed: u64) -> (List<Text>, List<Stop>) {
 
 test "hot marks change no refusal and no stop" (seed: u64) {
   var rng = random.new(seed)
-  areas = any_areas(each(false, true), edit rng)
-  common = any_ranges(areas, 4, edit rng)
-  tasks = List.filled_by(8, _ => any_task(areas, common, edit rng))
+  memory = any_memory(has_rights: each(false, true), edit rng)
+  tasks = List.filled_by(8, _ => any_task(memory, edit rng))
   unmarked = tasks.map(task => Task {
     ..task,
     stack: Range { ..task.stack, is_hot: false },
@@ -637,10 +495,8 @@ test "addresses alone stop just the stray accesses, at their first byte that lac
   seed: u64,
 ) {
   var rng = random.new(seed), simulation = Simulation()
-  areas = any_areas(true, edit rng)
-  common = any_ranges(areas, 4, edit rng)
-  tasks = List.filled_by(4, _ => admit_any_task(edit simulation, areas, common, edit rng))
-  for step in any_trace(tasks, 12, edit rng) {
+  (tasks, steps) = any_workload(edit simulation, has_rights: true, edit rng)
+  for step in steps {
     access = access_of(step) else {
       _ = simulation.run([step])
       continue
@@ -665,14 +521,12 @@ test "whatever the unit loses between steps, every task fares as if it had lost 
   seed: u64,
 ) {
   var rng = random.new(seed), steady = Simulation(), sleepy = Simulation()
-  areas = any_areas(each(false, true), edit rng)
-  common = any_ranges(areas, 4, edit rng)
-  tasks = List.filled_by(4, _ => admit_any_task(edit steady, areas, common, edit rng))
+  (tasks, steps) = any_workload(edit steady, has_rights: each(false, true), edit rng)
   for task in tasks { _ = sleepy.admit(task) }
 
   // The unit wakes up either cleared, or as it was at some earlier step.
   var earlier: List<[Block; 8]> = [steady.unit.slots]
-  for step in any_trace(tasks, 12, edit rng) {
+  for step in steps {
     if rng.chance(0.3) { sleepy.sleep_and_wake(earlier[rng.below(earlier.size)]) }
     expect sleepy.run([step]) == steady.run([step])
     expect sleepy.unit.slots == steady.unit.slots
