@@ -1,29 +1,25 @@
 import ./mpu { Mpu, SimulatedMpu }
-import ./src/cover { Cover }
 import ./tests/helpers/plain { bytes_of, first_stray }
-import ./src/range { Span }
 import ./tests/helpers/samples {
-  all_open, app, data_stack, devices, firmware, first_islands, five_block_stack, four_block_stack,
-  hot, island, islands, long_code, page, pages, screen, six_block_stack, small_stack, with_hot,
+  all_open, app, block_of, data_stack, devices, firmware, first_islands, five_block_stack,
+  four_block_stack, hot, island, islands, long_code, page, pages, screen, six_block_stack,
+  small_stack, with_hot,
+}
+import ./tests/helpers/unit {
+  faults_to_run, load_instruction, running_alone, with_writes, writes_in,
 }
 
 with Mpu = SimulatedMpu()
 
 const other_stack = Range(0x2000_0400, 0x2000_0800)
 
-fn Switcher.writes_to_switch(edit self, id: TaskId) -> Int {
-  before = Mpu.writes
-  @switch_to(id)
-  Mpu.writes - before
-}
-
 test "a switch takes away the last task's blocks, and keeps those that both have" {
   var switcher = Switcher()
   large = switcher.admit(Task { stack: small_stack, ranges: islands([0, 1, 2, 3]) })
   small = switcher.admit(Task { stack: other_stack, ranges: islands([2, 3]) })
-  expect switcher.writes_to_switch(large) == 5
-  expect switcher.writes_to_switch(large) == 0
-  expect switcher.writes_to_switch(small) == 3
+  expect writes_in(() => switcher.switch_to(large)) == 5
+  expect writes_in(() => switcher.switch_to(large)) == 0
+  expect writes_in(() => switcher.switch_to(small)) == 3
   expect switcher.running == small
   expect [0, 1, 2, 3].filter(n => Mpu.allows(island(n))) == [2, 3]
   expect Mpu.allows(other_stack.start) and not Mpu.allows(small_stack.end - 1)
@@ -44,9 +40,8 @@ test "a refused task gets no id, and can't be switched to" {
 
 test "a task can be admitted while another runs" {
   var switcher = running_alone(Task { stack: small_stack })
-  writes = Mpu.writes
-  expect switcher.admit(Task { stack: other_stack }) == TaskId(1)
-  expect switcher.running == TaskId(0) and Mpu.writes == writes
+  expect with_writes(() => switcher.admit(Task { stack: other_stack })) == (TaskId(1), 0)
+  expect switcher.running == TaskId(0)
 }
 
 test "of two invalid ranges, a stack with the wrong rights is named first, and any other last" {
@@ -79,12 +74,6 @@ test "a refused switch says whether its task is unknown or was stopped" {
   expect switcher.handle_fault(0) == :stopped(TaskId(0))
   expect switcher.switch_to(TaskId(0)) fails CannotRun(reason)
     and "{reason}" == "task 0 was stopped for a stray access"
-}
-
-fn running_alone(task: Task) -> Switcher {
-  var switcher = Switcher()
-  switcher.switch_to(switcher.admit(task))
-  switcher
 }
 
 fn reachable_islands() -> List<Int> {
@@ -130,23 +119,6 @@ test "an instruction gets through, if the stack leaves a slot for each block tha
   expect needed.all(address => Mpu.allows(address))
 }
 
-// The bytes that an instruction of 4 bytes touches, if it loads 4 more.
-fn load_instruction(at: u32, from: u32) -> List<u32> {
-  bytes_of(Access { kind: :fetch, address: at, size: 4 })
-    + bytes_of(Access { kind: :read, address: from, size: 4 })
-}
-
-// Starts an instruction again after each fault, as a processor does, and counts the faults. It
-// returns none if there seems to be no end to them.
-fn Switcher.faults_to_run(edit self, bytes: [u32]) -> Int? {
-  for faults in 0..100 {
-    refused = bytes.first_where(byte => not Mpu.allows(byte)) else return faults
-    expect @handle_fault(refused) == :retry
-  }
-
-  none
-}
-
 test "a large stack doesn't leave its task faulting forever on one load" {
   (stack, at) = each(
     (six_block_stack, u32(0x0800_0100)),
@@ -157,7 +129,7 @@ test "a large stack doesn't leave its task faulting forever on one load" {
     return
   }
 
-  expect switcher.faults_to_run(load_instruction(at, 0x2001_1ffe)) is some(0..=4)
+  expect faults_to_run(edit switcher, load_instruction(at, 0x2001_1ffe)) is some(0..=4)
 }
 
 test "a task that can fault is refused if its stack needs more than four slots" {
@@ -178,14 +150,16 @@ test "a task that can fault is refused if its stack needs more than four slots" 
 test "a stack of four blocks leaves room for a fetch and a load that both straddle" {
   var switcher = Switcher()
   task = switcher.admit(Task { stack: four_block_stack, ranges: firmware() })
-  expect switcher.writes_to_switch(task) == 4
-  expect switcher.faults_to_run(load_instruction(0x0800_fffe, 0x2001_1ffe)) == 4
+  expect writes_in(() => switcher.switch_to(task)) == 4
+  expect faults_to_run(edit switcher, load_instruction(0x0800_fffe, 0x2001_1ffe)) == 4
 }
 
 test "an instruction gets through with the slots full, though another task runs after each fault" {
   var switcher = running_alone(Task { stack: four_block_stack, ranges: firmware() })
   other = switcher.admit(Task { stack: Range(0x2000_8000, 0x2000_8400) })
-  for device in devices(4) { expect switcher.faults_to_run([u32(device.start)]) == 1 }
+  for device in devices(4) {
+    expect faults_to_run(edit switcher, [u32(device.start)]) == 1
+  }
 
   bytes = load_instruction(0x0800_fffe, 0x2001_1ffe)
   for _ in 0..4 {
@@ -195,13 +169,13 @@ test "an instruction gets through with the slots full, though another task runs 
     switcher.switch_to(TaskId(0))
   }
 
-  expect switcher.faults_to_run(bytes) == 0
+  expect faults_to_run(edit switcher, bytes) == 0
 }
 
 test "a stack may need more than four slots if eight blocks cover its task" {
   var switcher = Switcher()
   task = Task { stack: six_block_stack, ranges: devices(2), is_urgent: each(false, true) }
-  expect switcher.writes_to_switch(switcher.admit(task)) == 8
+  expect writes_in(() => switcher.switch_to(switcher.admit(task))) == 8
 
   larger = Task { stack: six_block_stack, ranges: devices(3) }
   expect switcher.admit(larger) fails TooManyBlocks.stack(6)
@@ -211,7 +185,10 @@ test "a stack may need more than four slots if eight blocks cover its task" {
 test "a range beside a stack can bring it down to four slots" {
   var switcher = Switcher()
   ranges = firmware() + [Range(0x2000_0000, 0x2000_0020)]
-  expect switcher.writes_to_switch(switcher.admit(Task { stack: six_block_stack, ranges })) == 4
+  expect writes_in(() => switcher.switch_to(switcher.admit(Task {
+    stack: six_block_stack,
+    ranges,
+  }))) == 4
 }
 
 test "a task gets back the blocks that it had faulted in" {
@@ -226,9 +203,8 @@ test "a task gets back the blocks that it had faulted in" {
 test "a fault on a byte that's already allowed writes nothing" {
   var switcher = running_alone(Task { stack: small_stack, ranges: first_islands(each(7, 20)) })
   expect switcher.handle_fault(island(3)) == :retry
-  writes = Mpu.writes
-  expect switcher.handle_fault(each(island(3), u32(small_stack.start))) == :retry
-  expect Mpu.writes == writes
+  address = each(island(3), u32(small_stack.start))
+  expect with_writes(() => switcher.handle_fault(address)) == (:retry, 0)
 }
 
 test "a stray access stops its task for good, and no other" {
@@ -256,7 +232,7 @@ test "a fault before the first switch is the kernel's" {
 test "ranges whose rights differ take a slot each" {
   (task, writes) = each((app(), 3), (all_open(app()), 2))
   var switcher = Switcher()
-  expect switcher.writes_to_switch(switcher.admit(task)) == writes
+  expect writes_in(() => switcher.switch_to(switcher.admit(task))) == writes
 }
 
 test "an urgent task's limit counts blocks that each have one set of rights" {
@@ -273,7 +249,7 @@ test "a stack's blocks can only take in bytes that have its rights" {
   var switcher = Switcher()
   stack = Range(0x2000_0020, 0x2000_7fe0, :data)
   in_data = Task { stack, ranges: devices(8, :data) + [Range(0x2000_0000, 0x2000_8000, :data)] }
-  expect switcher.writes_to_switch(switcher.admit(in_data)) == 1
+  expect writes_in(() => switcher.switch_to(switcher.admit(in_data))) == 1
 
   ranges = devices(8, :data) + [Range(0x2000_0000, 0x2000_8000, :read_only)]
   expect switcher.admit(Task { stack, ranges }) fails TooManyBlocks.stack(6)
@@ -292,7 +268,7 @@ test "data and code may only overlap where a range is open" {
   expect switcher.admit(half_open) fails Uncoverable.writable_and_executable(0x2001_0600)
 
   open = Task { ..mixed, ranges: both + [Range(0x2001_0400, 0x2001_0800)] }
-  expect switcher.writes_to_switch(switcher.admit(open)) == 4
+  expect writes_in(() => switcher.switch_to(switcher.admit(open))) == 4
 }
 
 test "a fault for a right that the byte lacks stops the task, and writes no slot" {
@@ -305,20 +281,15 @@ test "a fault for a right that the byte lacks stops the task, and writes no slot
     (u32(0x0800_8000), AccessKind.read),
   )
 
-  writes = Mpu.writes
-  expect switcher.handle_fault(address, kind) == :stopped(TaskId(0))
-  expect Mpu.writes == writes and switcher.running is none
+  expect with_writes(() => switcher.handle_fault(address, kind)) == (:stopped(TaskId(0)), 0)
+  expect switcher.running is none
 }
 
 test "an address alone brings its block in, and stops the task once a slot allows it" {
   var switcher = running_alone(app(6))
-  writes = Mpu.writes
-  expect switcher.handle_fault(0x0800_0100) == :retry
-  expect Mpu.writes == writes + 1
-  expect switcher.handle_fault(0x0800_0100, :fetch) == :retry
-  expect Mpu.writes == writes + 1
-  expect switcher.handle_fault(0x0800_0100) == :stopped(TaskId(0))
-  expect Mpu.writes == writes + 1
+  expect with_writes(() => switcher.handle_fault(0x0800_0100)) == (:retry, 1)
+  expect with_writes(() => switcher.handle_fault(0x0800_0100, :fetch)) == (:retry, 0)
+  expect with_writes(() => switcher.handle_fault(0x0800_0100)) == (:stopped(TaskId(0)), 0)
 }
 
 test "an address alone in a pinned block only gives a retry if the byte is open" {
@@ -345,8 +316,7 @@ test "what's pinned is the same whether a task is waiting, running or stopped" {
   // A block that a fault brought in is in the slots, but isn't pinned.
   switcher.switch_to(task)
   expect switcher.handle_fault(u32(page(0).start), :read) == :retry
-  writes = Mpu.writes
-  expect switcher.is_pinned(task, address) == is_pinned and Mpu.writes == writes
+  expect with_writes(() => switcher.is_pinned(task, address)) == (is_pinned, 0)
 
   expect switcher.handle_fault(0) == :stopped(task)
   expect switcher.is_pinned(task, address) == is_pinned
@@ -368,8 +338,7 @@ test "the first hot byte left out is the same whether a task is waiting, running
   // A fault brings the byte in, but doesn't pin it.
   switcher.switch_to(id)
   expect switcher.handle_fault(0x0801_2000, :fetch) == :retry
-  writes = Mpu.writes
-  expect switcher.first_hot_byte_left_out(id) == byte and Mpu.writes == writes
+  expect with_writes(() => switcher.first_hot_byte_left_out(id)) == (byte, 0)
 
   expect switcher.handle_fault(0) == :stopped(id)
   expect switcher.first_hot_byte_left_out(id) == byte
@@ -387,19 +356,7 @@ test "no fault evicts a hot block, and the others go oldest first" {
 test "hot ranges leave room for a fetch and a load that both straddle" {
   ranges = (devices(5) + firmware()).map(range => hot(range))
   var switcher = running_alone(Task { stack: each(Range(0, 0), small_stack), ranges })
-  expect switcher.faults_to_run(load_instruction(0x0800_fffe, 0x2001_1ffe)) == 4
-}
-
-// Gives a fault as an access, and returns the outcome and how many slots were written.
-fn Switcher.report(
-  edit self,
-  address: u32,
-  kind: AccessKind,
-  size: AccessSize = 4,
-) -> (FaultOutcome, Int) {
-  before = Mpu.writes
-  outcome = @handle_access_fault(address, kind, size)
-  (outcome, Mpu.writes - before)
+  expect faults_to_run(edit switcher, load_instruction(0x0800_fffe, 0x2001_1ffe)) == 4
 }
 
 test "an access across two blocks has both brought in, and then writes nothing" {
@@ -409,40 +366,44 @@ test "an access across two blocks has both brought in, and then writes nothing" 
   )
 
   var switcher = running_alone(Task { stack: data_stack, ranges: ranges + pages() })
-  expect switcher.report(address, kind) == (:retry, 1)
-  expect switcher.report(address, kind) == (:retry, 1)
+  expect with_writes(() => switcher.handle_access_fault(address, kind, 4)) == (:retry, 1)
+  expect with_writes(() => switcher.handle_access_fault(address, kind, 4)) == (:retry, 1)
   expect Access { kind, address, size: 4 }.is_let_through()
-  expect switcher.report(address, kind) == (:retry, 0)
+  expect with_writes(() => switcher.handle_access_fault(address, kind, 4)) == (:retry, 0)
 }
 
 test "an access only needs the next block, and its rights, if its last byte is there" {
   ranges = [Range(0x2001_0000, 0x2001_0400, :data), Range(0x2001_0400, 0x2001_0800, :read_only)]
   var switcher = running_alone(Task { stack: data_stack, ranges: ranges + pages() })
-  expect switcher.report(0x2001_03e1, :write, 31) == (:retry, 1)
-  expect switcher.report(0x2001_03e1, :write, 31) == (:retry, 0)
-  expect switcher.report(0x2001_03e1, :read, 32) == (:retry, 1)
-  expect switcher.report(0x2001_03e1, :read, 32) == (:retry, 0)
-  expect switcher.report(0x2001_03e1, :write, 32) == (:stopped(TaskId(0)), 0)
+  expect with_writes(() => switcher.handle_access_fault(0x2001_03e1, :write, 31)) == (:retry, 1)
+  expect with_writes(() => switcher.handle_access_fault(0x2001_03e1, :write, 31)) == (:retry, 0)
+  expect with_writes(() => switcher.handle_access_fault(0x2001_03e1, :read, 32)) == (:retry, 1)
+  expect with_writes(() => switcher.handle_access_fault(0x2001_03e1, :read, 32)) == (:retry, 0)
+  expect with_writes(() => switcher.handle_access_fault(0x2001_03e1, :write, 32))
+    == (:stopped(TaskId(0)), 0)
 }
 
 test "a fetch that runs off the end of the code stops its task, once its first block is in" {
   var switcher = running_alone(screen())
-  expect switcher.report(0x0800_5ffe, :fetch) == (:retry, 1)
+  expect with_writes(() => switcher.handle_access_fault(0x0800_5ffe, :fetch, 4)) == (:retry, 1)
 
   // So a last instruction of 2 bytes gets through, even though the kernel said 4.
   expect Mpu.permits(0x0800_5ffe, :fetch) and Mpu.permits(0x0800_5fff, :fetch)
-  expect switcher.report(0x0800_5ffe, :fetch) == (:stopped(TaskId(0)), 0)
+  expect with_writes(() => switcher.handle_access_fault(0x0800_5ffe, :fetch, 4))
+    == (:stopped(TaskId(0)), 0)
 }
 
 test "an urgent task that runs off the end of its code is stopped at once" {
   var switcher = running_alone(Task { ..screen(0), is_urgent: true })
-  expect switcher.report(0x0800_5ffe, :fetch) == (:stopped(TaskId(0)), 0)
+  expect with_writes(() => switcher.handle_access_fault(0x0800_5ffe, :fetch, 4))
+    == (:stopped(TaskId(0)), 0)
 }
 
 test "an access that's given while no task is running is the kernel's, whatever the slots allow" {
   var switcher = running_alone(screen())
   expect switcher.handle_fault(0) == :stopped(TaskId(0))
-  expect switcher.report(each(0x2000_0100, 0x0800_0100), :read) == (:no_task, 0)
+  expect with_writes(() => switcher.handle_access_fault(each(0x2000_0100, 0x0800_0100), :read, 4))
+    == (:no_task, 0)
 }
 
 // Each run of 32 bytes is a block of its own, and the runs meet at the top of memory too.
@@ -533,29 +494,21 @@ fn fill_unit(block: Block) {
   for slot in 0..slot_count { Mpu.write(slot, block) }
 }
 
-fn open_block() -> Block { Cover([Span { start: 0, end: 1 << 32 }]).blocks[0] }
-
-fn Switcher.writes_to_rewrite(self) -> Int {
-  before = Mpu.writes
-  @rewrite_slots()
-  Mpu.writes - before
-}
-
 test "writing the slots again puts the stack's block back in its slot, and disables the rest" {
   var switcher = running_alone(Task { stack: data_stack, is_urgent: true })
   slots = Mpu.slots
-  fill_unit(open_block())
-  expect switcher.writes_to_rewrite() == 8
+  fill_unit(block_of(0, 1 << 32, :open))
+  expect writes_in(() => switcher.rewrite_slots()) == 8
   expect Mpu.slots == slots and slots.count(block => block.eighths() == 0) == 7
   expect switcher.running == TaskId(0)
   expect Mpu.permits(0x2000_0100, :write) and not Mpu.permits(0x2000_0400, :read)
-  expect switcher.writes_to_switch(TaskId(0)) == 0
+  expect writes_in(() => switcher.switch_to(TaskId(0))) == 0
 }
 
 test "on a new switcher, writing the slots again disables all eight" {
   var switcher = Switcher()
-  fill_unit(open_block())
-  expect switcher.writes_to_rewrite() == 8
+  fill_unit(block_of(0, 1 << 32, :open))
+  expect writes_in(() => switcher.rewrite_slots()) == 8
   expect Mpu.slots == [Block.off(); 8]
 }
 
@@ -570,13 +523,13 @@ test "writing the slots again changes neither the next block to be evicted, nor 
   }
 
   fill_unit(Block.off())
-  expect switcher.writes_to_rewrite() == 8
+  expect writes_in(() => switcher.rewrite_slots()) == 8
   expect Mpu.allows(data_stack.start) and reachable_pages() == [0, 1, 2, 3, 4, 5, 6]
   expect switcher.handle_fault(u32(page(7).start), :read) == :retry
   expect reachable_pages() == [1, 2, 3, 4, 5, 6, 7]
 
   expect switcher.handle_fault(0) == :stopped(TaskId(0))
-  expect switcher.writes_to_rewrite() == 8
+  expect writes_in(() => switcher.rewrite_slots()) == 8
   expect switcher.running is none
   expect switcher.switch_to(TaskId(0)) fails CannotRun.stopped(TaskId(0))
 }
@@ -586,11 +539,11 @@ test "a block that two tasks share keeps its slot through switches and a deep sl
   other = switcher.admit(Task { stack: Range(0x2000_8000, 0x2000_8400, :data), ranges: pages(1) })
   expect switcher.handle_fault(0x9000_0000, :read) == :retry
   slot = Mpu.slots.find_where(block => block.allows(0x9000_0000)) else panic("it was brought in")
-  expect switcher.writes_to_switch(other) == 1
+  expect writes_in(() => switcher.switch_to(other)) == 1
 
   fill_unit(Block.off())
-  expect switcher.writes_to_rewrite() == 8
+  expect writes_in(() => switcher.rewrite_slots()) == 8
   expect Mpu.slots[slot].allows(0x9000_0000)
-  expect switcher.writes_to_switch(TaskId(0)) == 1
+  expect writes_in(() => switcher.switch_to(TaskId(0))) == 1
   expect Mpu.permits(0x9000_0000, :read)
 }

@@ -1,11 +1,6 @@
-import ./src/cover { Cover }
-import ./src/range { Span }
+import ./tests/helpers/samples { block_of }
 
 with Mpu = SimulatedMpu()
-
-fn block_of(start: Int, end: Int, rights: Rights) -> Block {
-  Cover([Span { start, end, rights }]).blocks[0]
-}
 
 fn permitted_at(address: Int) -> List<AccessKind> {
   AccessKind.all.filter(kind => Mpu.permits(address, kind))

@@ -1,4 +1,5 @@
 import ../mpu { SimulatedMpu }
+import ../tests/helpers/unit { writes_in }
 import ./block { Piece }
 
 with Mpu = SimulatedMpu()
@@ -25,9 +26,7 @@ test "clearing removes what was left in the unit" {
 test "the same blocks in another order take no writes" {
   var slots = Slots.cleared()
   slots.load(resident([0, 1, 2, 3, 4, 5, 6, 7]))
-  writes = Mpu.writes
-  slots.load(resident([7, 6, 5, 4, 3, 2, 1, 0]))
-  expect Mpu.writes == writes
+  expect writes_in(() => slots.load(resident([7, 6, 5, 4, 3, 2, 1, 0]))) == 0
 }
 
 test "a load writes once for each wanted block that the unit lacks" (
@@ -41,9 +40,7 @@ test "a load writes once for each wanted block that the unit lacks" (
       if lacking.find(block) is some(at) { _ = lacking.remove(at) }
     }
 
-    writes = Mpu.writes
-    slots.load(wanted)
-    expect Mpu.writes - writes == lacking.size
+    expect writes_in(() => slots.load(wanted)) == lacking.size
     for block in wanted {
       expect Mpu.slots.count(held => held == block) == wanted.count(other => other == block)
     }

@@ -1,8 +1,9 @@
-// Ranges for the tests to build tasks from.
+// Ranges, tasks and blocks for the tests to use.
 
-import ../../src/range { Range }
-import ../../src/rights { Rights }
-import ../../src/task { Task }
+import /eightslots { Range, Rights, Task }
+import /mpu { Block }
+import /src/cover { Cover }
+import /src/range { Span }
 
 pub const small_stack = Range(0x2000_0000, 0x2000_0400)
 pub const four_block_stack = Range(0x2000_0020, 0x2000_0fe0)
@@ -78,4 +79,9 @@ pub fn all_open(task: Task) -> Task {
     stack: Range(task.stack.start, task.stack.end),
     ranges: task.ranges.map(range => Range(range.start, range.end)),
   }
+}
+
+// The one block that allows just these bytes.
+pub fn block_of(start: Int, end: Int, rights: Rights) -> Block {
+  Cover([Span { start, end, rights }]).blocks[0]
 }
