@@ -1,12 +1,11 @@
 import ./mpu { Mpu, SimulatedMpu }
 import ./tests/helpers/plain { bytes_of, first_stray }
 import ./tests/helpers/samples {
-  all_open, app, block_of, data_stack, devices, firmware, first_islands, five_block_stack,
-  four_block_stack, hot, island, islands, long_code, page, pages, screen, six_block_stack,
-  small_stack, with_hot,
+  all_open, app, block_of, data_devices, data_stack, devices, firmware, five_block_stack,
+  four_block_stack, hot, islands, long_code, pages, screen, six_block_stack, small_stack, with_hot,
 }
 import ./tests/helpers/unit {
-  faults_to_run, load_instruction, running_alone, with_writes, writes_in,
+  faults_to_run, load_instruction, reachable, running_alone, with_writes, writes_in,
 }
 
 with Mpu = SimulatedMpu()
@@ -15,13 +14,13 @@ const other_stack = Range(0x2000_0400, 0x2000_0800)
 
 test "a switch takes away the last task's blocks, and keeps those that both have" {
   var switcher = Switcher()
-  large = switcher.admit(Task { stack: small_stack, ranges: islands([0, 1, 2, 3]) })
-  small = switcher.admit(Task { stack: other_stack, ranges: islands([2, 3]) })
+  large = switcher.admit(Task { stack: small_stack, ranges: islands.numbered([0, 1, 2, 3]) })
+  small = switcher.admit(Task { stack: other_stack, ranges: islands.numbered([2, 3]) })
   expect writes_in(() => switcher.switch_to(large)) == 5
   expect writes_in(() => switcher.switch_to(large)) == 0
   expect writes_in(() => switcher.switch_to(small)) == 3
   expect switcher.running == small
-  expect [0, 1, 2, 3].filter(n => Mpu.allows(island(n))) == [2, 3]
+  expect reachable(islands) == [2, 3]
   expect Mpu.allows(other_stack.start) and not Mpu.allows(small_stack.end - 1)
 }
 
@@ -30,7 +29,7 @@ test "a refused task gets no id, and can't be switched to" {
   expect switcher.admit(Task { stack: Range(0, 33) }) fails Uncoverable.ragged_edge(33)
   expect switcher.admit(Task {
     stack: small_stack,
-    ranges: first_islands(8),
+    ranges: islands.first(8),
     is_urgent: true,
   }) fails TooManyBlocks.urgent_task(9)
 
@@ -76,27 +75,23 @@ test "a refused switch says whether its task is unknown or was stopped" {
     and "{reason}" == "task 0 was stopped for a stray access"
 }
 
-fn reachable_islands() -> List<Int> {
-  List.filled_by(20, n => n).filter(n => Mpu.allows(island(n)))
-}
-
 test "faults fill the unused slots, and then evict the oldest block" {
-  var switcher = running_alone(Task { stack: small_stack, ranges: first_islands(20) })
-  expect reachable_islands().is_empty()
-  for n in 0..7 { expect switcher.handle_fault(island(n)) == :retry }
-  expect reachable_islands() == [0, 1, 2, 3, 4, 5, 6]
-  for n in 7..9 { expect switcher.handle_fault(island(n)) == :retry }
-  expect reachable_islands() == [2, 3, 4, 5, 6, 7, 8]
+  var switcher = running_alone(Task { stack: small_stack, ranges: islands.first(20) })
+  expect reachable(islands).is_empty()
+  for n in 0..7 { expect switcher.handle_fault(islands.start_of(n)) == :retry }
+  expect reachable(islands) == [0, 1, 2, 3, 4, 5, 6]
+  for n in 7..9 { expect switcher.handle_fault(islands.start_of(n)) == :retry }
+  expect reachable(islands) == [2, 3, 4, 5, 6, 7, 8]
 }
 
 test "no number of faults evicts a stack block" {
-  var switcher = running_alone(Task { stack: four_block_stack, ranges: first_islands(20) })
+  var switcher = running_alone(Task { stack: four_block_stack, ranges: islands.first(20) })
   for n in 0..20 {
-    expect switcher.handle_fault(island(n)) == :retry
+    expect switcher.handle_fault(islands.start_of(n)) == :retry
     for address in four_block_stack.start..four_block_stack.end by 32 { expect Mpu.allows(address) }
   }
 
-  expect reachable_islands() == [16, 17, 18, 19]
+  expect reachable(islands) == [16, 17, 18, 19]
 }
 
 type Island = Int where 0 <= it < 20
@@ -106,11 +101,11 @@ test "an instruction gets through, if the stack leaves a slot for each block tha
   first: Island,
 ) {
   (stack, free_slots) = each((four_block_stack, 4), (small_stack, 7))
-  var switcher = running_alone(Task { stack, ranges: first_islands(20) })
-  for n in earlier_faults { expect switcher.handle_fault(island(n)) == :retry }
+  var switcher = running_alone(Task { stack, ranges: islands.first(20) })
+  for n in earlier_faults { expect switcher.handle_fault(islands.start_of(n)) == :retry }
 
   // The processor starts the instruction again after each fault.
-  needed = List.filled_by(free_slots, n => island((first + n) % 20))
+  needed = List.filled_by(free_slots, n => islands.start_of((first + n) % 20))
   for _ in 0..free_slots {
     refused = needed.first_where(address => not Mpu.allows(address)) else break
     expect switcher.handle_fault(refused) == :retry
@@ -157,7 +152,7 @@ test "a stack of four blocks leaves room for a fetch and a load that both stradd
 test "an instruction gets through with the slots full, though another task runs after each fault" {
   var switcher = running_alone(Task { stack: four_block_stack, ranges: firmware() })
   other = switcher.admit(Task { stack: Range(0x2000_8000, 0x2000_8400) })
-  for device in devices(4) {
+  for device in devices.first(4) {
     expect faults_to_run(edit switcher, [u32(device.start)]) == 1
   }
 
@@ -174,10 +169,10 @@ test "an instruction gets through with the slots full, though another task runs 
 
 test "a stack may need more than four slots if eight blocks cover its task" {
   var switcher = Switcher()
-  task = Task { stack: six_block_stack, ranges: devices(2), is_urgent: each(false, true) }
+  task = Task { stack: six_block_stack, ranges: devices.first(2), is_urgent: each(false, true) }
   expect writes_in(() => switcher.switch_to(switcher.admit(task))) == 8
 
-  larger = Task { stack: six_block_stack, ranges: devices(3) }
+  larger = Task { stack: six_block_stack, ranges: devices.first(3) }
   expect switcher.admit(larger) fails TooManyBlocks.stack(6)
   expect switcher.admit(Task { ..larger, is_urgent: true }) fails TooManyBlocks.urgent_task(9)
 }
@@ -192,18 +187,18 @@ test "a range beside a stack can bring it down to four slots" {
 }
 
 test "a task gets back the blocks that it had faulted in" {
-  var switcher = running_alone(Task { stack: small_stack, ranges: first_islands(20) })
-  expect switcher.handle_fault(island(13)) == :retry
+  var switcher = running_alone(Task { stack: small_stack, ranges: islands.first(20) })
+  expect switcher.handle_fault(islands.start_of(13)) == :retry
   switcher.switch_to(switcher.admit(Task { stack: other_stack }))
-  expect reachable_islands().is_empty()
+  expect reachable(islands).is_empty()
   switcher.switch_to(TaskId(0))
-  expect reachable_islands() == [13]
+  expect reachable(islands) == [13]
 }
 
 test "a fault on a byte that's already allowed writes nothing" {
-  var switcher = running_alone(Task { stack: small_stack, ranges: first_islands(each(7, 20)) })
-  expect switcher.handle_fault(island(3)) == :retry
-  address = each(island(3), u32(small_stack.start))
+  var switcher = running_alone(Task { stack: small_stack, ranges: islands.first(each(7, 20)) })
+  expect switcher.handle_fault(islands.start_of(3)) == :retry
+  address = each(islands.start_of(3), u32(small_stack.start))
   expect with_writes(() => switcher.handle_fault(address)) == (:retry, 0)
 }
 
@@ -248,10 +243,10 @@ test "an urgent task's limit counts blocks that each have one set of rights" {
 test "a stack's blocks can only take in bytes that have its rights" {
   var switcher = Switcher()
   stack = Range(0x2000_0020, 0x2000_7fe0, :data)
-  in_data = Task { stack, ranges: devices(8, :data) + [Range(0x2000_0000, 0x2000_8000, :data)] }
+  in_data = Task { stack, ranges: data_devices.first(8) + [Range(0x2000_0000, 0x2000_8000, :data)] }
   expect writes_in(() => switcher.switch_to(switcher.admit(in_data))) == 1
 
-  ranges = devices(8, :data) + [Range(0x2000_0000, 0x2000_8000, :read_only)]
+  ranges = data_devices.first(8) + [Range(0x2000_0000, 0x2000_8000, :read_only)]
   expect switcher.admit(Task { stack, ranges }) fails TooManyBlocks.stack(6)
   expect "{TooManyBlocks.stack(6)}" == "the stack needs 6 slots, and faults leave it only 4"
 }
@@ -304,7 +299,7 @@ test "what's pinned is the same whether a task is waiting, running or stopped" {
     (data_stack.start, true),
     (data_stack.end - 1, true),
     (data_stack.end, false),
-    (page(0).start, false),
+    (pages.start_of(0), false),
     (data_stack.start + (1 << 32), false),
     (-1, false),
   )
@@ -315,7 +310,7 @@ test "what's pinned is the same whether a task is waiting, running or stopped" {
 
   // A block that a fault brought in is in the slots, but isn't pinned.
   switcher.switch_to(task)
-  expect switcher.handle_fault(u32(page(0).start), :read) == :retry
+  expect switcher.handle_fault(pages.start_of(0), :read) == :retry
   expect with_writes(() => switcher.is_pinned(task, address)) == (is_pinned, 0)
 
   expect switcher.handle_fault(0) == :stopped(task)
@@ -345,16 +340,16 @@ test "the first hot byte left out is the same whether a task is waiting, running
 }
 
 test "no fault evicts a hot block, and the others go oldest first" {
-  var switcher = running_alone(with_hot(2, Task { stack: small_stack, ranges: first_islands(20) }))
-  expect reachable_islands() == [0, 1]
+  var switcher = running_alone(with_hot(2, Task { stack: small_stack, ranges: islands.first(20) }))
+  expect reachable(islands) == [0, 1]
   for n in 2..20 {
-    expect switcher.handle_fault(island(n)) == :retry
-    expect reachable_islands() == [0, 1] + List.filled_by(min(n - 1, 5), i => n - i).reversed()
+    expect switcher.handle_fault(islands.start_of(n)) == :retry
+    expect reachable(islands) == [0, 1] + List.filled_by(min(n - 1, 5), i => n - i).reversed()
   }
 }
 
 test "hot ranges leave room for a fetch and a load that both straddle" {
-  ranges = (devices(5) + firmware()).map(range => hot(range))
+  ranges = (devices.first(5) + firmware()).map(range => hot(range))
   var switcher = running_alone(Task { stack: each(Range(0, 0), small_stack), ranges })
   expect faults_to_run(edit switcher, load_instruction(0x0800_fffe, 0x2001_1ffe)) == 4
 }
@@ -365,7 +360,7 @@ test "an access across two blocks has both brought in, and then writes nothing" 
     ([Range(0xffff_ffe0, 1 << 32, :read_only), Range(0, 0x20, :read_only)], 0xffff_fffe, :read),
   )
 
-  var switcher = running_alone(Task { stack: data_stack, ranges: ranges + pages() })
+  var switcher = running_alone(Task { stack: data_stack, ranges: ranges + pages.first(12) })
   expect with_writes(() => switcher.handle_access_fault(address, kind, 4)) == (:retry, 1)
   expect with_writes(() => switcher.handle_access_fault(address, kind, 4)) == (:retry, 1)
   expect Access { kind, address, size: 4 }.is_let_through()
@@ -374,7 +369,7 @@ test "an access across two blocks has both brought in, and then writes nothing" 
 
 test "an access only needs the next block, and its rights, if its last byte is there" {
   ranges = [Range(0x2001_0000, 0x2001_0400, :data), Range(0x2001_0400, 0x2001_0800, :read_only)]
-  var switcher = running_alone(Task { stack: data_stack, ranges: ranges + pages() })
+  var switcher = running_alone(Task { stack: data_stack, ranges: ranges + pages.first(12) })
   expect with_writes(() => switcher.handle_access_fault(0x2001_03e1, :write, 31)) == (:retry, 1)
   expect with_writes(() => switcher.handle_access_fault(0x2001_03e1, :write, 31)) == (:retry, 0)
   expect with_writes(() => switcher.handle_access_fault(0x2001_03e1, :read, 32)) == (:retry, 1)
@@ -415,7 +410,7 @@ fn striped_task(hot_count: Size) -> Task {
     Range(0x20, 0x40, :data),
   ]
 
-  with_hot(hot_count, Task { stack: data_stack, ranges: pages() + stripes })
+  with_hot(hot_count, Task { stack: data_stack, ranges: pages.first(12) + stripes })
 }
 
 // These are in the stripes, or just outside them.
@@ -433,7 +428,7 @@ test "an instruction whose faults are given as accesses gets through or stops, w
   task = striped_task(each(0, 3))
   var switcher = running_alone(task)
   for n in earlier_faults {
-    expect switcher.handle_fault(u32(page(n).start), :read) == :retry
+    expect switcher.handle_fault(pages.start_of(n), :read) == :retry
   }
 
   fetch = Access { kind: :fetch, address: u32.wrap(counter & ~1), size: each(2, 4) }
@@ -512,21 +507,17 @@ test "on a new switcher, writing the slots again disables all eight" {
   expect Mpu.slots == [Block.off(); 8]
 }
 
-fn reachable_pages() -> List<Int> {
-  List.filled_by(12, n => n).filter(n => Mpu.allows(page(n).start))
-}
-
 test "writing the slots again changes neither the next block to be evicted, nor a stop" {
-  var switcher = running_alone(Task { stack: data_stack, ranges: pages() })
+  var switcher = running_alone(Task { stack: data_stack, ranges: pages.first(12) })
   for n in 0..7 {
-    expect switcher.handle_fault(u32(page(n).start), :read) == :retry
+    expect switcher.handle_fault(pages.start_of(n), :read) == :retry
   }
 
   fill_unit(Block.off())
   expect writes_in(() => switcher.rewrite_slots()) == 8
-  expect Mpu.allows(data_stack.start) and reachable_pages() == [0, 1, 2, 3, 4, 5, 6]
-  expect switcher.handle_fault(u32(page(7).start), :read) == :retry
-  expect reachable_pages() == [1, 2, 3, 4, 5, 6, 7]
+  expect Mpu.allows(data_stack.start) and reachable(pages) == [0, 1, 2, 3, 4, 5, 6]
+  expect switcher.handle_fault(pages.start_of(7), :read) == :retry
+  expect reachable(pages) == [1, 2, 3, 4, 5, 6, 7]
 
   expect switcher.handle_fault(0) == :stopped(TaskId(0))
   expect writes_in(() => switcher.rewrite_slots()) == 8
@@ -535,8 +526,9 @@ test "writing the slots again changes neither the next block to be evicted, nor 
 }
 
 test "a block that two tasks share keeps its slot through switches and a deep sleep" {
-  var switcher = running_alone(Task { stack: data_stack, ranges: pages() })
-  other = switcher.admit(Task { stack: Range(0x2000_8000, 0x2000_8400, :data), ranges: pages(1) })
+  var switcher = running_alone(Task { stack: data_stack, ranges: pages.first(12) })
+  other =
+    switcher.admit(Task { stack: Range(0x2000_8000, 0x2000_8400, :data), ranges: pages.first(1) })
   expect switcher.handle_fault(0x9000_0000, :read) == :retry
   slot = Mpu.slots.find_where(block => block.allows(0x9000_0000)) else panic("it was brought in")
   expect writes_in(() => switcher.switch_to(other)) == 1

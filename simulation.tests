@@ -9,16 +9,21 @@ import ./tests/helpers/plain {
   kinds_at, kinds_of,
 }
 import ./tests/helpers/samples {
-  app, app_code, data_stack, first_islands, four_block_stack, hot, hot_pages, island, islands,
-  long_code, near_data, page, pages, screen, six_block_stack, small_stack, with_hot,
+  app, app_code, data_stack, four_block_stack, hot, hot_pages, islands, long_code, near_data, pages,
+  screen, six_block_stack, small_stack, with_hot,
 }
 
-fn touch(island_number: Int) -> Step { :access(island(island_number), 4) }
+fn touch(island_number: Int) -> Step { :access(islands.start_of(island_number), 4) }
 
 test "a run reports its slot writes, faults and stops" {
   var simulation = Simulation()
-  urgent = simulation.admit(Task { stack: small_stack, ranges: islands([0, 30]), is_urgent: true })
-  large = simulation.admit(Task { stack: Range(0, 1024), ranges: first_islands(9) })
+  urgent = simulation.admit(Task {
+    stack: small_stack,
+    ranges: islands.numbered([0, 30]),
+    is_urgent: true,
+  })
+
+  large = simulation.admit(Task { stack: Range(0, 1024), ranges: islands.first(9) })
   report = simulation.run([
     // It takes 1 write, and then 2 faults.
     :switch_to(large),
@@ -34,7 +39,7 @@ test "a run reports its slot writes, faults and stops" {
     touch(30),
   ])
 
-  stops: List<Stop> = [Stop { task: large, address: island(30), step: 9 }]
+  stops: List<Stop> = [Stop { task: large, address: islands.start_of(30), step: 9 }]
   expect report == Report { switch_writes: 5, fault_writes: 2, faults_by_task: [0, 3], stops }
   expect (report.slot_writes(), report.faults(), report.faults_of(urgent)) == (7, 3, 0)
 }
@@ -70,16 +75,16 @@ test "an access wraps around at the top of memory" {
 
 test "an access that wraps around gets through, if both ends of memory are declared" {
   var simulation = Simulation()
-  ranges = first_islands(7) + [Range(0, 32), Range(0xffff_ffe0, 1 << 32)]
+  ranges = islands.first(7) + [Range(0, 32), Range(0xffff_ffe0, 1 << 32)]
   task = simulation.admit(Task { stack: Range(0, 0), ranges })
   report = simulation.run([:switch_to(task), :access(0xffff_ffff, 32)])
   expect report == Report { fault_writes: 2, faults_by_task: [2] }
 }
 
 test "an access that straddles two blocks gets through, even if its first fault evicts one" {
-  edge = island(10)
+  edge = islands.start_of(10)
   var simulation = Simulation()
-  ranges = first_islands(3) + [Range(edge - 32, edge + 32)]
+  ranges = islands.first(3) + [Range(edge - 32, edge + 32)]
   task = simulation.admit(Task { stack: four_block_stack, ranges })
   _ = simulation.run([:switch_to(task), :access(edge - 2, 2), touch(0), touch(1), touch(2)])
   expect simulation.run([:access(edge - 2, 4)]) == Report { fault_writes: 2, faults_by_task: [2] }
@@ -87,7 +92,7 @@ test "an access that straddles two blocks gets through, even if its first fault 
 
 test "a stack inside a wider range leaves the other slots for faults" {
   var simulation = Simulation()
-  ranges = first_islands(8) + [Range(0x2000_0000, 0x2001_0000)]
+  ranges = islands.first(8) + [Range(0x2000_0000, 0x2001_0000)]
   task = simulation.admit(Task { stack: six_block_stack, ranges })
   expect simulation.run([:switch_to(task)]).slot_writes() == 1
   expect simulation.run(List.filled_by(70, n => touch(n % 7))).faults() == 7
@@ -105,7 +110,7 @@ test "a trace that names an unknown task isn't run at all" {
 
 test "a report gives no faults for a task that was admitted after its run, or is unknown" {
   var simulation = Simulation()
-  task = Task { stack: data_stack, ranges: pages() }
+  task = Task { stack: data_stack, ranges: pages.first(12) }
   early = simulation.admit(task)
   report = simulation.run([:switch_to(early), :read(0x9000_0000, 4)])
   late = simulation.admit(task)
@@ -204,8 +209,8 @@ test "a simulation says what's pinned, and nothing is for an unknown task" {
   expect not simulation.is_pinned(TaskId(0), data_stack.start)
   small = simulation.admit(screen(6))
   large = simulation.admit(screen())
-  expect simulation.is_pinned(small, page(5).start) and simulation.is_pinned(large, 0x2000_03ff)
-  expect not simulation.is_pinned(large, page(5).start)
+  expect simulation.is_pinned(small, pages.start_of(5)) and simulation.is_pinned(large, 0x2000_03ff)
+  expect not simulation.is_pinned(large, pages.start_of(5))
   expect not simulation.is_pinned(TaskId(each(-1, 2)), data_stack.start)
 }
 
@@ -213,7 +218,7 @@ fn hundred_rounds() -> List<Step> {
   var steps = List<Step>()
   for _ in 0..100 {
     for n in 0..12 {
-      steps.extend([:fetch(0x0800_0100, 4), :read(u32(page(n).start), 4)])
+      steps.extend([:fetch(0x0800_0100, 4), :read(pages.start_of(n), 4)])
     }
   }
 
@@ -306,8 +311,8 @@ test "hot data whose block allows the whole stack takes no slot of its own" {
   var simulation = Simulation()
   task = simulation.admit(Task { stack: data_stack, ranges })
   expect simulation.run([:switch_to(task)]).slot_writes() == 4
-  expect simulation.pinned_among(task, [data_stack, near_data] + pages())
-    == [data_stack, near_data] + pages(3)
+  expect simulation.pinned_among(task, [data_stack, near_data] + pages.first(12))
+    == [data_stack, near_data] + pages.first(3)
   expect simulation.first_hot_byte_left_out(task) == left_out
 }
 
@@ -323,7 +328,7 @@ test "a hot block takes the place of one of the stack's, even if the stack takes
   var simulation = Simulation()
   task = simulation.admit(Task { stack, ranges: hot_pages(1) + [hot(beside)] })
   expect simulation.run([:switch_to(task)]).slot_writes() == 4
-  expect simulation.pinned_among(task, [stack, beside] + pages()) == [stack, beside]
+  expect simulation.pinned_among(task, [stack, beside] + pages.first(12)) == [stack, beside]
   expect simulation.first_hot_byte_left_out(task) == 0x9000_0000
 }
 
@@ -334,8 +339,8 @@ test "two hot blocks can each take the place of one of the stack's" {
   var simulation = Simulation()
   task = simulation.admit(Task { stack, ranges: hot_pages(3) + [hot(below), hot(above)] })
   expect simulation.run([:switch_to(task)]).slot_writes() == 4
-  expect simulation.pinned_among(task, [stack, below, above] + pages())
-    == [stack, below, above] + pages(2)
+  expect simulation.pinned_among(task, [stack, below, above] + pages.first(12))
+    == [stack, below, above] + pages.first(2)
   expect not simulation.is_pinned(task, 0x2000_0020)
   expect simulation.first_hot_byte_left_out(task) == 0x9002_0000
 }

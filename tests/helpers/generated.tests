@@ -90,7 +90,7 @@ pub fn any_crowded_task(edit rng: random.Rng) -> Task {
     Range(start, start + size * (1 + rng.below(3)), if rng.chance(0.9) { :data } else { :open })
   })
 
-  ranges = nearby[1..] + pages()
+  ranges = nearby[1..] + pages.first(12)
   with_any_marks(Task { stack: nearby[0], ranges: rng.sample(ranges, ranges.size) }, edit rng)
 }
 

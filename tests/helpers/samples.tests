@@ -11,22 +11,29 @@ pub const five_block_stack = Range(0x2000_0020, 0x2000_1fe0)
 pub const six_block_stack = Range(0x2000_0020, 0x2000_7fe0)
 pub const seven_block_stack = Range(0x2000_0020, 0x2000_ffe0)
 
-// Each island is too far from the others to share a block with them.
-pub fn island(number: Int) -> u32 { u32(0x4000_0000 + number * 0x1000) }
+// Evenly spaced ranges, numbered from 0. Each is too far from the others to share a block with
+// them.
+pub type Row { lowest: Range, spacing: Int }
 
-pub fn islands(numbers: [Int]) -> List<Range> {
-  numbers.map(number => Range(island(number), island(number) + 32))
+pub const islands = Row { lowest: Range(0x4000_0000, 0x4000_0020), spacing: 0x1000 }
+pub const devices = Row { lowest: Range(0x4000_0000, 0x4000_0400), spacing: 0x1_0000 }
+pub const data_devices = Row { ..devices, lowest: Range { ..devices.lowest, rights: :data } }
+pub const pages = Row { lowest: Range(0x9000_0000, 0x9000_0400, :read_only), spacing: 0x1_0000 }
+
+pub fn Row.at(self, number: Int) -> Range {
+  offset = number * @spacing
+  Range { ..@lowest, start: @lowest.start + offset, end: @lowest.end + offset }
 }
 
-pub fn first_islands(count: Size) -> List<Range> { islands(List.filled_by(count, n => n)) }
+pub fn Row.start_of(self, number: Int) -> u32 { u32(@at(number).start) }
 
-pub fn devices(count: Size, rights: Rights = :open) -> List<Range> {
-  List.filled_by(count, n => Range(0x4000_0000 + n * 0x1_0000, 0x4000_0400 + n * 0x1_0000, rights))
-}
+pub fn Row.numbered(self, numbers: [Int]) -> List<Range> { numbers.map(number => @at(number)) }
+
+pub fn Row.first(self, count: Size) -> List<Range> { List.filled_by(count, number => @at(number)) }
 
 // Its code takes two blocks, which meet at 0x0801_0000, and its data two that meet at 0x2001_2000.
 pub fn firmware() -> List<Range> {
-  [Range(0x0800_0000, 0x0801_0400), Range(0x2001_0000, 0x2001_2020)] + devices(4)
+  [Range(0x0800_0000, 0x0801_0400), Range(0x2001_0000, 0x2001_2020)] + devices.first(4)
 }
 
 pub const data_stack = Range(0x2000_0000, 0x2000_0400, :data)
@@ -38,19 +45,13 @@ pub fn app(device_count: Size = 0) -> Task {
   variables = Range(0x2000_0400, 0x2000_0800, :data)
   Task {
     stack: data_stack,
-    ranges: [app_code, constants, variables] + devices(device_count, :data),
+    ranges: [app_code, constants, variables] + data_devices.first(device_count),
   }
 }
 
-pub fn page(number: Int) -> Range {
-  Range(0x9000_0000 + number * 0x1_0000, 0x9000_0400 + number * 0x1_0000, :read_only)
-}
-
-pub fn pages(count: Size = 12) -> List<Range> { List.filled_by(count, n => page(n)) }
-
 // Its stack, its code and each page take a block. The code is the first range in its list.
 pub fn screen(page_count: Size = 12) -> Task {
-  Task { stack: data_stack, ranges: [app_code] + pages(page_count) }
+  Task { stack: data_stack, ranges: [app_code] + pages.first(page_count) }
 }
 
 pub fn hot(range: Range) -> Range { Range { ..range, is_hot: true } }
@@ -64,13 +65,13 @@ pub fn with_hot(count: Size, task: Task) -> Task {
 pub const near_data = Range(0x2000_0800, 0x2000_0c00, :data)
 
 pub fn hot_pages(hot_count: Size) -> List<Range> {
-  List.filled_by(12, n => Range { ..page(n), is_hot: n < hot_count })
+  List.filled_by(12, n => Range { ..pages.at(n), is_hot: n < hot_count })
 }
 
 // Its stack takes two blocks and its code three, so the code's last isn't pinned unless all fit.
 pub fn long_code(is_hot: Bool = true, page_count: Size = 12) -> Task {
   code = Range(0x0800_0000, 0x0801_2340, :code, is_hot)
-  Task { stack: Range(0x2000_0000, 0x2000_03e0, :data), ranges: [code] + pages(page_count) }
+  Task { stack: Range(0x2000_0000, 0x2000_03e0, :data), ranges: [code] + pages.first(page_count) }
 }
 
 pub fn all_open(task: Task) -> Task {

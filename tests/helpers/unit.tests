@@ -4,6 +4,7 @@ import /eightslots { Switcher, Task }
 import /mpu { Mpu, SimulatedMpu }
 import /src/access { Access }
 import ./plain { bytes_of }
+import ./samples { Row }
 
 with Mpu = SimulatedMpu()
 
@@ -20,6 +21,11 @@ pub fn running_alone(task: Task) -> Switcher {
   var switcher = Switcher()
   switcher.switch_to(switcher.admit(task))
   switcher
+}
+
+// Which of the row's first twenty ranges the unit allows.
+pub fn reachable(row: Row) -> List<Int> {
+  List.filled_by(20, n => n).filter(n => Mpu.allows(row.start_of(n)))
 }
 
 // The bytes that an instruction of 4 bytes touches, if it loads 4 more.
