@@ -1,16 +1,14 @@
 import ./mpu { Mpu, SimulatedMpu }
 import ./tests/helpers/plain { bytes_of, first_stray }
 import ./tests/helpers/samples {
-  all_open, app, block_of, data_devices, data_stack, devices, firmware, five_block_stack,
-  four_block_stack, hot, islands, long_code, pages, screen, six_block_stack, small_stack, with_hot,
+  other_stack, app, block_of, data_stack, devices, firmware, five_block_stack, four_block_stack,
+  islands, pages, screen, six_block_stack, small_stack, with_hot,
 }
 import ./tests/helpers/unit {
   faults_to_run, load_instruction, reachable, running_alone, with_writes, writes_in,
 }
 
 with Mpu = SimulatedMpu()
-
-const other_stack = Range(0x2000_0400, 0x2000_0800)
 
 test "a switch takes away the last task's blocks, and keeps those that both have" {
   var switcher = Switcher()
@@ -22,46 +20,6 @@ test "a switch takes away the last task's blocks, and keeps those that both have
   expect switcher.running == small
   expect reachable(islands) == [2, 3]
   expect Mpu.allows(other_stack.start) and not Mpu.allows(small_stack.end - 1)
-}
-
-test "a refused task gets no id, and can't be switched to" {
-  var switcher = Switcher()
-  expect switcher.admit(Task { stack: Range(0, 33) }) fails Uncoverable.ragged_edge(33)
-  expect switcher.admit(Task {
-    stack: small_stack,
-    ranges: islands.first(8),
-    is_urgent: true,
-  }) fails TooManyBlocks.urgent_task(9)
-
-  expect switcher.switch_to(TaskId(each(0, -1))) fails :unknown_task(_)
-  expect switcher.running is none
-}
-
-test "a task can be admitted while another runs" {
-  var switcher = running_alone(Task { stack: small_stack })
-  expect with_writes(() => switcher.admit(Task { stack: other_stack })) == (TaskId(1), 0)
-  expect switcher.running == TaskId(0)
-}
-
-test "of two invalid ranges, a stack with the wrong rights is named first, and any other last" {
-  (stack, text) = each(
-    (
-      Range(0x2000_0000, 0x2000_0400, :code),
-      "the stack 0x20000000..0x20000400 is code, and has to be data or open",
-    ),
-    (
-      Range(0x2000_0400, 0x2000_0000, :data),
-      "0x30000400..0x30000000 isn't a range of 32-bit addresses",
-    ),
-    (
-      Range(0x2000_0400, 0x2000_0000, :code),
-      "0x20000400..0x20000000 isn't a range of 32-bit addresses",
-    ),
-  )
-
-  var switcher = Switcher()
-  task = Task { stack, ranges: [Range(0x3000_0400, 0x3000_0000)] }
-  expect switcher.admit(task) fails Uncoverable(reason) and "{reason}" == text
 }
 
 test "a refused switch says whether its task is unknown or was stopped" {
@@ -127,21 +85,6 @@ test "a large stack doesn't leave its task faulting forever on one load" {
   expect faults_to_run(edit switcher, load_instruction(at, 0x2001_1ffe)) is some(0..=4)
 }
 
-test "a task that can fault is refused if its stack needs more than four slots" {
-  var switcher = Switcher()
-  expect switcher.admit(Task {
-    stack: six_block_stack,
-    ranges: firmware(),
-  }) fails TooManyBlocks.stack(6)
-
-  expect switcher.admit(Task {
-    stack: five_block_stack,
-    ranges: firmware(),
-  }) fails TooManyBlocks.stack(5)
-
-  expect "{TooManyBlocks.stack(5)}" == "the stack needs 5 slots, and faults leave it only 4"
-}
-
 test "a stack of four blocks leaves room for a fetch and a load that both straddle" {
   var switcher = Switcher()
   task = switcher.admit(Task { stack: four_block_stack, ranges: firmware() })
@@ -165,25 +108,6 @@ test "an instruction gets through with the slots full, though another task runs 
   }
 
   expect faults_to_run(edit switcher, bytes) == 0
-}
-
-test "a stack may need more than four slots if eight blocks cover its task" {
-  var switcher = Switcher()
-  task = Task { stack: six_block_stack, ranges: devices.first(2), is_urgent: each(false, true) }
-  expect writes_in(() => switcher.switch_to(switcher.admit(task))) == 8
-
-  larger = Task { stack: six_block_stack, ranges: devices.first(3) }
-  expect switcher.admit(larger) fails TooManyBlocks.stack(6)
-  expect switcher.admit(Task { ..larger, is_urgent: true }) fails TooManyBlocks.urgent_task(9)
-}
-
-test "a range beside a stack can bring it down to four slots" {
-  var switcher = Switcher()
-  ranges = firmware() + [Range(0x2000_0000, 0x2000_0020)]
-  expect writes_in(() => switcher.switch_to(switcher.admit(Task {
-    stack: six_block_stack,
-    ranges,
-  }))) == 4
 }
 
 test "a task gets back the blocks that it had faulted in" {
@@ -224,48 +148,6 @@ test "a fault before the first switch is the kernel's" {
   expect switcher.running is none
 }
 
-test "ranges whose rights differ take a slot each" {
-  (task, writes) = each((app(), 3), (all_open(app()), 2))
-  var switcher = Switcher()
-  expect writes_in(() => switcher.switch_to(switcher.admit(task))) == writes
-}
-
-test "an urgent task's limit counts blocks that each have one set of rights" {
-  var switcher = Switcher()
-  expect switcher.admit(Task { ..app(5), is_urgent: true }) succeeds
-
-  larger = Task { ..app(6), is_urgent: true }
-  expect switcher.admit(larger) fails TooManyBlocks.urgent_task(9)
-  expect "{TooManyBlocks.urgent_task(9)}" == "an urgent task needs 9 slots, and there are only 8"
-  expect switcher.admit(all_open(larger)) succeeds
-}
-
-test "a stack's blocks can only take in bytes that have its rights" {
-  var switcher = Switcher()
-  stack = Range(0x2000_0020, 0x2000_7fe0, :data)
-  in_data = Task { stack, ranges: data_devices.first(8) + [Range(0x2000_0000, 0x2000_8000, :data)] }
-  expect writes_in(() => switcher.switch_to(switcher.admit(in_data))) == 1
-
-  ranges = data_devices.first(8) + [Range(0x2000_0000, 0x2000_8000, :read_only)]
-  expect switcher.admit(Task { stack, ranges }) fails TooManyBlocks.stack(6)
-  expect "{TooManyBlocks.stack(6)}" == "the stack needs 6 slots, and faults leave it only 4"
-}
-
-test "data and code may only overlap where a range is open" {
-  var switcher = Switcher()
-  both = [Range(0x2001_0000, 0x2001_0800, :data), Range(0x2001_0400, 0x2001_0c00, :code)]
-  mixed = Task { stack: data_stack, ranges: both }
-  expect switcher.admit(mixed) fails Uncoverable.writable_and_executable(0x2001_0400)
-  expect "{Uncoverable.writable_and_executable(0x2001_0400)}"
-    == "the byte at 0x20010400 would be both writable and executable"
-
-  half_open = Task { ..mixed, ranges: both + [Range(0x2001_0400, 0x2001_0600)] }
-  expect switcher.admit(half_open) fails Uncoverable.writable_and_executable(0x2001_0600)
-
-  open = Task { ..mixed, ranges: both + [Range(0x2001_0400, 0x2001_0800)] }
-  expect writes_in(() => switcher.switch_to(switcher.admit(open))) == 4
-}
-
 test "a fault for a right that the byte lacks stops the task, and writes no slot" {
   var switcher = running_alone(app(each(0, 6)))
   (address, kind) = each(
@@ -292,66 +174,6 @@ test "an address alone in a pinned block only gives a retry if the byte is open"
     running_alone(Task { ..app(6), ranges: app(6).ranges + [Range(0x2000_0000, 0x2000_0100)] })
   expect switcher.handle_fault(0x2000_00ff) == :retry
   expect switcher.handle_fault(0x2000_0100) == :stopped(TaskId(0))
-}
-
-test "what's pinned is the same whether a task is waiting, running or stopped" {
-  (address, is_pinned) = each(
-    (data_stack.start, true),
-    (data_stack.end - 1, true),
-    (data_stack.end, false),
-    (pages.start_of(0), false),
-    (data_stack.start + (1 << 32), false),
-    (-1, false),
-  )
-
-  var switcher = Switcher()
-  task = switcher.admit(screen())
-  expect switcher.is_pinned(task, address) == is_pinned
-
-  // A block that a fault brought in is in the slots, but isn't pinned.
-  switcher.switch_to(task)
-  expect switcher.handle_fault(pages.start_of(0), :read) == :retry
-  expect with_writes(() => switcher.is_pinned(task, address)) == (is_pinned, 0)
-
-  expect switcher.handle_fault(0) == :stopped(task)
-  expect switcher.is_pinned(task, address) == is_pinned
-}
-
-test "the first hot byte left out is the same whether a task is waiting, running or stopped" {
-  (task, byte) = each<(Task, u32?)>(
-    (long_code(), 0x0801_2000),
-    (long_code(is_hot: false), none),
-    (long_code(page_count: 0), none),
-  )
-
-  var switcher = Switcher()
-  expect switcher.first_hot_byte_left_out(TaskId(0)) is none
-  id = switcher.admit(task)
-  expect switcher.first_hot_byte_left_out(id) == byte
-  expect switcher.first_hot_byte_left_out(TaskId(each(-1, 1))) is none
-
-  // A fault brings the byte in, but doesn't pin it.
-  switcher.switch_to(id)
-  expect switcher.handle_fault(0x0801_2000, :fetch) == :retry
-  expect with_writes(() => switcher.first_hot_byte_left_out(id)) == (byte, 0)
-
-  expect switcher.handle_fault(0) == :stopped(id)
-  expect switcher.first_hot_byte_left_out(id) == byte
-}
-
-test "no fault evicts a hot block, and the others go oldest first" {
-  var switcher = running_alone(with_hot(2, Task { stack: small_stack, ranges: islands.first(20) }))
-  expect reachable(islands) == [0, 1]
-  for n in 2..20 {
-    expect switcher.handle_fault(islands.start_of(n)) == :retry
-    expect reachable(islands) == [0, 1] + List.filled_by(min(n - 1, 5), i => n - i).reversed()
-  }
-}
-
-test "hot ranges leave room for a fetch and a load that both straddle" {
-  ranges = (devices.first(5) + firmware()).map(range => hot(range))
-  var switcher = running_alone(Task { stack: each(Range(0, 0), small_stack), ranges })
-  expect faults_to_run(edit switcher, load_instruction(0x0800_fffe, 0x2001_1ffe)) == 4
 }
 
 test "an access across two blocks has both brought in, and then writes nothing" {

@@ -6,6 +6,7 @@ import /src/cover { Cover }
 import /src/range { Span }
 
 pub const small_stack = Range(0x2000_0000, 0x2000_0400)
+pub const other_stack = Range(0x2000_0400, 0x2000_0800)
 pub const four_block_stack = Range(0x2000_0020, 0x2000_0fe0)
 pub const five_block_stack = Range(0x2000_0020, 0x2000_1fe0)
 pub const six_block_stack = Range(0x2000_0020, 0x2000_7fe0)
