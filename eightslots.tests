@@ -1,37 +1,14 @@
 import ./mpu { Mpu, SimulatedMpu }
 import ./tests/helpers/plain { bytes_of, first_stray }
 import ./tests/helpers/samples {
-  other_stack, app, block_of, data_stack, devices, firmware, five_block_stack, four_block_stack,
-  islands, pages, screen, six_block_stack, small_stack, with_hot,
+  app, data_stack, devices, firmware, five_block_stack, four_block_stack, islands, other_stack,
+  pages, screen, six_block_stack, small_stack, with_hot,
 }
 import ./tests/helpers/unit {
   faults_to_run, load_instruction, reachable, running_alone, with_writes, writes_in,
 }
 
 with Mpu = SimulatedMpu()
-
-test "a switch takes away the last task's blocks, and keeps those that both have" {
-  var switcher = Switcher()
-  large = switcher.admit(Task { stack: small_stack, ranges: islands.numbered([0, 1, 2, 3]) })
-  small = switcher.admit(Task { stack: other_stack, ranges: islands.numbered([2, 3]) })
-  expect writes_in(() => switcher.switch_to(large)) == 5
-  expect writes_in(() => switcher.switch_to(large)) == 0
-  expect writes_in(() => switcher.switch_to(small)) == 3
-  expect switcher.running == small
-  expect reachable(islands) == [2, 3]
-  expect Mpu.allows(other_stack.start) and not Mpu.allows(small_stack.end - 1)
-}
-
-test "a refused switch says whether its task is unknown or was stopped" {
-  var switcher = Switcher()
-  expect switcher.switch_to(TaskId(5)) fails CannotRun(reason)
-    and "{reason}" == "no task 5 has been admitted"
-
-  switcher.switch_to(switcher.admit(Task { stack: data_stack }))
-  expect switcher.handle_fault(0) == :stopped(TaskId(0))
-  expect switcher.switch_to(TaskId(0)) fails CannotRun(reason)
-    and "{reason}" == "task 0 was stopped for a stray access"
-}
 
 test "faults fill the unused slots, and then evict the oldest block" {
   var switcher = running_alone(Task { stack: small_stack, ranges: islands.first(20) })
@@ -108,15 +85,6 @@ test "an instruction gets through with the slots full, though another task runs 
   }
 
   expect faults_to_run(edit switcher, bytes) == 0
-}
-
-test "a task gets back the blocks that it had faulted in" {
-  var switcher = running_alone(Task { stack: small_stack, ranges: islands.first(20) })
-  expect switcher.handle_fault(islands.start_of(13)) == :retry
-  switcher.switch_to(switcher.admit(Task { stack: other_stack }))
-  expect reachable(islands).is_empty()
-  switcher.switch_to(TaskId(0))
-  expect reachable(islands) == [13]
 }
 
 test "a fault on a byte that's already allowed writes nothing" {
@@ -305,59 +273,4 @@ test "an access is handled just as a fault on its first byte that the slots don'
       bytes_of(access).first_where(byte => not Mpu.permits(byte, access.kind)) else return :retry
     switcher.handle_fault(byte, access.kind)
   })
-}
-
-fn fill_unit(block: Block) {
-  for slot in 0..slot_count { Mpu.write(slot, block) }
-}
-
-test "writing the slots again puts the stack's block back in its slot, and disables the rest" {
-  var switcher = running_alone(Task { stack: data_stack, is_urgent: true })
-  slots = Mpu.slots
-  fill_unit(block_of(0, 1 << 32, :open))
-  expect writes_in(() => switcher.rewrite_slots()) == 8
-  expect Mpu.slots == slots and slots.count(block => block.eighths() == 0) == 7
-  expect switcher.running == TaskId(0)
-  expect Mpu.permits(0x2000_0100, :write) and not Mpu.permits(0x2000_0400, :read)
-  expect writes_in(() => switcher.switch_to(TaskId(0))) == 0
-}
-
-test "on a new switcher, writing the slots again disables all eight" {
-  var switcher = Switcher()
-  fill_unit(block_of(0, 1 << 32, :open))
-  expect writes_in(() => switcher.rewrite_slots()) == 8
-  expect Mpu.slots == [Block.off(); 8]
-}
-
-test "writing the slots again changes neither the next block to be evicted, nor a stop" {
-  var switcher = running_alone(Task { stack: data_stack, ranges: pages.first(12) })
-  for n in 0..7 {
-    expect switcher.handle_fault(pages.start_of(n), :read) == :retry
-  }
-
-  fill_unit(Block.off())
-  expect writes_in(() => switcher.rewrite_slots()) == 8
-  expect Mpu.allows(data_stack.start) and reachable(pages) == [0, 1, 2, 3, 4, 5, 6]
-  expect switcher.handle_fault(pages.start_of(7), :read) == :retry
-  expect reachable(pages) == [1, 2, 3, 4, 5, 6, 7]
-
-  expect switcher.handle_fault(0) == :stopped(TaskId(0))
-  expect writes_in(() => switcher.rewrite_slots()) == 8
-  expect switcher.running is none
-  expect switcher.switch_to(TaskId(0)) fails CannotRun.stopped(TaskId(0))
-}
-
-test "a block that two tasks share keeps its slot through switches and a deep sleep" {
-  var switcher = running_alone(Task { stack: data_stack, ranges: pages.first(12) })
-  other =
-    switcher.admit(Task { stack: Range(0x2000_8000, 0x2000_8400, :data), ranges: pages.first(1) })
-  expect switcher.handle_fault(0x9000_0000, :read) == :retry
-  slot = Mpu.slots.find_where(block => block.allows(0x9000_0000)) else panic("it was brought in")
-  expect writes_in(() => switcher.switch_to(other)) == 1
-
-  fill_unit(Block.off())
-  expect writes_in(() => switcher.rewrite_slots()) == 8
-  expect Mpu.slots[slot].allows(0x9000_0000)
-  expect writes_in(() => switcher.switch_to(TaskId(0))) == 1
-  expect Mpu.permits(0x9000_0000, :read)
 }

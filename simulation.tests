@@ -1,12 +1,10 @@
 import random
-import ./eightslots { Range, Rights }
+import ./eightslots { Range }
 import ./mpu { Block }
 import ./tests/helpers/generated { admit_any_task, any_memory, any_trace, any_workload }
 import ./tests/helpers/plain { PlainSimulation, PlainTask, access_of, edges_in, first_stray }
 import ./tests/helpers/simulated { run_alone, stopped_at, touch }
-import ./tests/helpers/samples {
-  app, app_code, data_stack, four_block_stack, islands, pages, small_stack,
-}
+import ./tests/helpers/samples { app, data_stack, four_block_stack, islands, pages, small_stack }
 
 test "a run reports its slot writes, faults and stops" {
   var simulation = Simulation()
@@ -116,24 +114,6 @@ test "a forbidden access brings in the block of its permitted bytes, and no othe
     == Report { ..stopped_at(0x0800_6000, :fetch), fault_writes: 1, faults_by_task: [2] }
 }
 
-test "a switch writes a block that differs only in its rights" {
-  mailbox = Range(0x2001_0000, 0x2001_0400, :data)
-  (rights, writes) = each((Rights.read_only, 2), (Rights.data, 1))
-  var simulation = Simulation()
-  first = simulation.admit(Task { stack: data_stack, ranges: [app_code, mailbox] })
-  second = simulation.admit(Task {
-    stack: Range(0x2000_8000, 0x2000_8400, :data),
-    ranges: [app_code, Range { ..mailbox, rights }],
-  })
-
-  _ = simulation.run([:switch_to(first)])
-  expect simulation.run([:switch_to(second), :read(0x2001_0000, 4)])
-    == Report { switch_writes: writes, faults_by_task: [0, 0] }
-
-  stop = Stop { task: second, address: 0x2001_0000, step: 0, kind: :write }
-  expect simulation.run([:write(0x2001_0000, 4)]).stops == if rights == :data { [] } else { [stop] }
-}
-
 // Tasks are admitted between runs, and a run may end in the middle of a turn.
 test "each run's report matches the plain version's" (seed: u64) {
   var rng = random.new(seed), simulation = Simulation(), model = PlainSimulation {}
@@ -164,11 +144,14 @@ test "each run's report matches the plain version's" (seed: u64) {
 
 // Starts an access again after each fault, and gives the switcher only the address. It returns the
 // byte that stopped the task, if one did.
-fn Simulation.access_by_address(edit self, access: Access) -> u32? {
+pub fn access_by_address(edit simulation: Simulation, access: Access) -> u32? {
   for _ in 0..=2 {
-    refused = try first_refused(@unit.slots, access)
-    outcome = with Mpu = edit @unit { @switcher.handle_fault(refused) }
-    if outcome != :retry { return refused }
+    refused = try first_refused(simulation.unit.slots, access)
+    outcome = with Mpu = edit simulation.unit { simulation.switcher.handle_fault(refused) }
+    if outcome != :retry {
+      simulation.running = none
+      return refused
+    }
   }
 
   panic("an access of two blocks was retried three times")
@@ -187,33 +170,15 @@ test "addresses alone stop just the stray accesses, at their first byte that lac
 
     task = tasks[Int(simulation.running else continue)]
     stray = first_stray(task.ranges + [task.stack], access)
-    expect simulation.access_by_address(access) == stray
-    if stray is not none { simulation.running = none }
+    expect access_by_address(edit simulation, access) == stray
   }
 }
 
 // Leaves these blocks in the unit, as a deep sleep might, and then gets the slots back.
-fn Simulation.sleep_and_wake(edit self, left: [Block; 8]) {
-  with Mpu = edit @unit {
+pub fn sleep_and_wake(edit simulation: Simulation, left: [Block; 8]) {
+  with Mpu = edit simulation.unit {
     for slot, block in left { Mpu.write(slot, block) }
-    @switcher.rewrite_slots()
-  }
-}
-
-test "whatever the unit loses between steps, every task fares as if it had lost nothing" (
-  seed: u64,
-) {
-  var rng = random.new(seed), steady = Simulation(), sleepy = Simulation()
-  (tasks, steps) = any_workload(edit steady, has_rights: each(false, true), edit rng)
-  for task in tasks { _ = sleepy.admit(task) }
-
-  // The unit wakes up either cleared, or as it was at some earlier step.
-  var earlier: List<[Block; 8]> = [steady.unit.slots]
-  for step in steps {
-    if rng.chance(0.3) { sleepy.sleep_and_wake(earlier[rng.below(earlier.size)]) }
-    expect sleepy.run([step]) == steady.run([step])
-    expect sleepy.unit.slots == steady.unit.slots
-    earlier.push_unique(steady.unit.slots)
+    simulation.switcher.rewrite_slots()
   }
 }
 
