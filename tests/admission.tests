@@ -4,11 +4,11 @@ import /eightslots { Range, Rights, Switcher, Task, TaskId, TooManyBlocks, Uncov
 import /mpu { Mpu, SimulatedMpu }
 import /simulation { Simulation }
 import /src/task { Plan }
-import ./helpers/simulated { touch }
 import ./helpers/samples {
   devices, firmware, five_block_stack, four_block_stack, islands, other_stack, seven_block_stack,
   six_block_stack, small_stack,
 }
+import ./helpers/simulated { touch }
 import ./helpers/unit { running_alone, with_writes, writes_in }
 
 with Mpu = SimulatedMpu()

@@ -5,13 +5,13 @@ import /eightslots { Range, Switcher, Task, TaskId, TooManyBlocks, Uncoverable }
 import /mpu { Mpu, SimulatedMpu }
 import /simulation { Report, Simulation, Step, Stop, running_in, slots_in }
 import /src/task { Plan }
-import ./helpers/simulated { run_alone, stopped_at }
 import ./helpers/generated { any_crowded_task, any_memory, any_task, any_trace, any_workload }
 import ./helpers/plain { PlainTask, access_of, bytes_of, edges_in }
 import ./helpers/samples {
   data_stack, devices, firmware, four_block_stack, hot, hot_pages, islands, long_code, near_data,
   pages, screen, small_stack, with_hot,
 }
+import ./helpers/simulated { run_alone, stopped_at }
 import ./helpers/unit { faults_to_run, load_instruction, reachable, running_alone, with_writes }
 
 with Mpu = SimulatedMpu()

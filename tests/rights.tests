@@ -5,10 +5,10 @@ import /eightslots { Range, Rights, Switcher, Task, TooManyBlocks, Uncoverable }
 import /mpu { Mpu, SimulatedMpu }
 import /simulation { Report, Simulation, running_in, slots_in }
 import /src/task { Plan }
-import ./helpers/simulated { run_alone, stopped_at }
 import ./helpers/generated { any_workload }
 import ./helpers/plain { allowed_ranges, edges_in, is_all_in, kinds_at, kinds_of }
 import ./helpers/samples { all_open, app, data_devices, data_stack, islands }
+import ./helpers/simulated { run_alone, stopped_at }
 import ./helpers/unit { writes_in }
 
 with Mpu = SimulatedMpu()

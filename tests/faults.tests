@@ -1,14 +1,25 @@
-import ./mpu { Mpu, SimulatedMpu }
-import ./tests/helpers/plain { bytes_of, first_stray }
-import ./tests/helpers/samples {
+// Faults that are given by the byte that the unit refused, or as a whole access.
+
+import random
+import /eightslots {
+  AccessKind, AccessSize, CannotRun, FaultOutcome, Range, Switcher, Task, TaskId, TooManyBlocks,
+}
+import /mpu { Block, Mpu, SimulatedMpu, slot_count }
+import /simulation { Simulation, access_by_address, running_in }
+import /src/access { Access }
+import ./helpers/generated { any_workload }
+import ./helpers/plain { access_of, bytes_of, first_stray }
+import ./helpers/samples {
   app, data_stack, devices, firmware, five_block_stack, four_block_stack, islands, other_stack,
   pages, screen, six_block_stack, small_stack, with_hot,
 }
-import ./tests/helpers/unit {
+import ./helpers/unit {
   faults_to_run, load_instruction, reachable, running_alone, with_writes, writes_in,
 }
 
 with Mpu = SimulatedMpu()
+
+// Which block a fault evicts.
 
 test "faults fill the unused slots, and then evict the oldest block" {
   var switcher = running_alone(Task { stack: small_stack, ranges: islands.first(20) })
@@ -28,6 +39,15 @@ test "no number of faults evicts a stack block" {
 
   expect reachable(islands) == [16, 17, 18, 19]
 }
+
+test "a fault on a byte that's already allowed writes nothing" {
+  var switcher = running_alone(Task { stack: small_stack, ranges: islands.first(each(7, 20)) })
+  expect switcher.handle_fault(islands.start_of(3)) == :retry
+  address = each(islands.start_of(3), u32(small_stack.start))
+  expect with_writes(() => switcher.handle_fault(address)) == (:retry, 0)
+}
+
+// No instruction faults forever.
 
 type Island = Int where 0 <= it < 20
 
@@ -87,12 +107,7 @@ test "an instruction gets through with the slots full, though another task runs 
   expect faults_to_run(edit switcher, bytes) == 0
 }
 
-test "a fault on a byte that's already allowed writes nothing" {
-  var switcher = running_alone(Task { stack: small_stack, ranges: islands.first(each(7, 20)) })
-  expect switcher.handle_fault(islands.start_of(3)) == :retry
-  address = each(islands.start_of(3), u32(small_stack.start))
-  expect with_writes(() => switcher.handle_fault(address)) == (:retry, 0)
-}
+// Which faults stop a task.
 
 test "a stray access stops its task for good, and no other" {
   var switcher = Switcher()
@@ -143,6 +158,25 @@ test "an address alone in a pinned block only gives a retry if the byte is open"
   expect switcher.handle_fault(0x2000_00ff) == :retry
   expect switcher.handle_fault(0x2000_0100) == :stopped(TaskId(0))
 }
+
+test "addresses alone stop just the stray accesses, at their first byte that lacks the right" (
+  seed: u64,
+) {
+  var rng = random.new(seed), simulation = Simulation()
+  (tasks, steps) = any_workload(edit simulation, has_rights: true, edit rng)
+  for step in steps {
+    access = access_of(step) else {
+      _ = simulation.run([step])
+      continue
+    }
+
+    task = tasks[Int(running_in(simulation) else continue)]
+    stray = first_stray(task.ranges + [task.stack], access)
+    expect access_by_address(edit simulation, access) == stray
+  }
+}
+
+// Faults that are given as accesses.
 
 test "an access across two blocks has both brought in, and then writes nothing" {
   (ranges, address, kind) = each<(List<Range>, u32, AccessKind)>(
