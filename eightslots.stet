@@ -200,8 +200,11 @@ pub fn Switcher.rewrite_slots(self) uses Mpu {
   claim Mpu.write.calls.size == 8
   claim every Mpu.write(slot, block) returned _ { block == @block_in(slot) }
   claim before Mpu.write(slot, _) { not Mpu.write(slot, _) called }
-  claim never panics except [mpu.SimulatedMpu.write]  // Its count of writes has a guard.
   claim terminates
+
+  // The simulated unit's count of writes has a guard. `stet prove` may say that this list isn't
+  // needed, but proved.stet makes this call on that unit.
+  claim never panics except [mpu.SimulatedMpu.write]
 
   @slots.rewrite()
 }
@@ -254,8 +257,11 @@ pub fn Switcher.handle_access_fault(
   }
 
   claim Mpu.write.calls.size == Int(result == :retry and refused is not none)
-  claim never panics except [mpu.SimulatedMpu.write]  // Its count of writes has a guard.
   claim terminates
+
+  // The simulated unit's count of writes has a guard. `stet prove` may say that this list isn't
+  // needed, but proved.stet makes this call on that unit.
+  claim never panics except [mpu.SimulatedMpu.write]
 
   id = @running else return :no_task
   first = first_refused(@slots.held, Access { kind, address, size }) else return :retry

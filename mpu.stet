@@ -11,7 +11,7 @@ pub type Block = block.Block
 pub type Order = block.Order
 pub type Rights = rights.Rights
 
-pub const slot_count = 8
+pub const slot_count = block.slot_count
 
 pub type Slot = Int where 0 <= it < slot_count
 

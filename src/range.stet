@@ -30,8 +30,6 @@ pub fn Range.is_in_memory(self) -> Bool { 0 <= @start <= @end <= memory_size }
 pub data Span { start: Int, end: Int, rights: Rights = :open }
   where 0 <= start < end <= memory_size and start % granule == 0 and end % granule == 0
 
-pub fn Span.has(self, address: Int) -> Bool { @start <= address < @end }
-
 pub spec fn in_ranges(ranges: [Range], address: Int) -> Bool {
   any range in ranges { range.start <= address < range.end }
 }

@@ -36,6 +36,8 @@ test "a refusal says where the trouble is" {
     == "-1..0x00000020 isn't a range of 32-bit addresses"
 }
 
+fn Span.has(self, address: Int) -> Bool { @start <= address < @end }
+
 // Half granules, so that generated ranges often meet, both on and off a granule's edge.
 type HalfGranule = Int where 0 <= it <= 12
 

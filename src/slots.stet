@@ -1,7 +1,7 @@
 // Remembers what the unit holds, so that as few slots as possible are written.
 
 import ../mpu { Mpu, Slot, slot_count }
-import ./block { Block, in_blocks }
+import ./block { Block }
 
 // The blocks that a task has in the unit. Their positions aren't slot numbers, since a block that
 // two tasks share stays in its slot wherever each of them lists it.
@@ -39,12 +39,6 @@ pub spec fn moves_no_block(earlier: Slots, later: Slots) -> Bool {
       }
     }
   }
-}
-
-pub proof fn matching_unit_allows_the_same(slots: Slots, unit: [Block; slot_count], address: Int) {
-  require slots.matches(unit)
-
-  claim in_blocks(unit, address) == in_blocks(slots.held, address)
 }
 
 // Switches every slot off, since a boot loader may have left anything in them.

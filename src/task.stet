@@ -1,11 +1,10 @@
 // What a task declares, whether it's admitted, and which of its blocks are pinned.
 
-import ../mpu { slot_count }
-import ./block { Block, in_blocks, in_blocks_as }
+import ./block { Block, in_blocks, in_blocks_as, slot_count }
 import ./cover { Cover, covers }
 import ./range {
-  Range, Span, Uncoverable, all_memory, in_ranges, in_ranges_as, in_spans, is_first_mixed,
-  mixes_data_and_code, ranges_permit, rights_in, to_spans,
+  Range, Span, Uncoverable, all_memory, in_ranges, in_spans, is_first_mixed, mixes_data_and_code,
+  ranges_permit, rights_in, to_spans,
 }
 import ./rights { AccessKind, Rights }
 
