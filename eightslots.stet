@@ -7,11 +7,13 @@ pub module
 
 import ./mpu { Block, Mpu, SimulatedMpu, Slot, slot_count }
 import ./src/access as accesses { Access, first_refused, slots_permit }
-import ./src/block { in_blocks }
+import ./src/block { blocks_split_no_granule, in_blocks }
 import ./src/range as ranges
 import ./src/rights
 import ./src/slots { Position, Resident, Slots, moves_no_block }
 import ./src/task as tasks { Plan }
+
+part src/specs/eightslots, src/proofs/eightslots
 
 // Every write goes through the record of the slots, even in a method that's added later.
 claim never uses Mpu except [Slots.cleared, Slots.put, Slots.rewrite]
@@ -50,13 +52,6 @@ type Admitted { plan: Plan, resident: Resident, next_victim: Position, is_stoppe
   claim every position, block in @plan.pinned { @resident[position] == block }
   claim @plan.task.agrees_with(@resident)
   claim @next_victim >= @plan.pinned.size or @plan.pinned.size == slot_count
-
-// Whether the block at this position is sure to stay there for this many more faults.
-spec fn Admitted.keeps(self, position: Int, faults: Int) -> Bool {
-  pinned = @plan.pinned.size
-  ahead = @next_victim - position
-  position < pinned or faults <= if ahead >= 0 { ahead } else { ahead + slot_count - pinned }
-}
 
 pub unique type Switcher { tasks: List<Admitted>, slots: Slots, pub readonly running: TaskId? }
   claim if @running is some(id) {
@@ -274,199 +269,4 @@ pub fn Switcher.handle_access_fault(
 // Whether a fault on a byte with these rights can have come from an access that they permit.
 fn may_retry(rights: Rights, kind: AccessKind?, is_held: Bool) -> Bool {
   if kind is some(known) { rights.permits(known) } else { not is_held or rights == :open }
-}
-
-// What a fault on this byte does to a switcher, however the fault is given.
-pub spec fn Switcher.has_handled(
-  self,
-  before: Switcher,
-  address: u32,
-  kind: AccessKind?,
-  outcome: FaultOutcome,
-) -> Bool {
-  is_outcome_right = if before.running is some(id) and before.declared(id) is some(declared) {
-    is_retried = if kind is some(known) {
-      declared.permits(address, known)
-    } else if before.allows(address) {
-      declared.permits(address, :write) and declared.permits(address, :fetch)
-    } else {
-      declared.declares(address)
-    }
-
-    if is_retried {
-      outcome == :retry and @running == id and @allows(address)
-    } else {
-      outcome == :stopped(id) and @running is none
-    }
-  } else {
-    outcome == :no_task and identical(self, before)
-  }
-
-  // The block that a fault brings in outlasts the next three, so four blocks can't evict each
-  // other.
-  keeps_new_block = if @running is some(id) and not before.allows(address) {
-    @outlasts(id, address, 3) and every block in @blocks_of(id) {
-      every other: Int {
-        if block.allows(address) and block.allows(other) { @outlasts(id, other, 3) }
-      }
-    }
-  } else {
-    true
-  }
-
-  // It brings only the running task's blocks nearer to being evicted, and only by one fault.
-  keeps_old_blocks = every id: TaskId {
-    every other: Int {
-      every faults in 0..=3 {
-        if before.outlasts(id, other, faults + Int(before.running == id)) {
-          @outlasts(id, other, faults)
-        }
-      }
-    }
-  }
-
-  is_outcome_right and keeps_new_block and keeps_old_blocks and every id: TaskId {
-    @is_stopped(id) == (before.is_stopped(id) or outcome == :stopped(id))
-  }
-}
-
-// The task that was admitted under this id.
-pub spec fn Switcher.declared(self, id: TaskId) -> Task? {
-  if @tasks.get(Int(id)) is some(task) { task.plan.task } else { none }
-}
-
-// Whether every byte of those of the ranges that are hot is pinned for the task.
-pub spec fn Switcher.pins_hot_bytes(self, id: TaskId, some_ranges: [Range]) -> Bool {
-  every range in some_ranges {
-    every byte in range.start..range.end {
-      if range.is_hot { @is_pinned(id, byte) }
-    }
-  }
-}
-
-// Whether one of the blocks that the switcher has put in the slots allows this address.
-pub spec fn Switcher.allows(self, address: Int) -> Bool { in_blocks(@slots.held, address) }
-
-// The blocks that this task may have in the slots. A stack's needn't be among its cover's.
-pub spec fn Switcher.blocks_of(self, id: TaskId) -> [Block] {
-  if @tasks.get(Int(id)) is some(task) { task.plan.cover.blocks + task.plan.pinned } else { [] }
-}
-
-// Whether the slots allow this address whenever the task runs, even after this many more of its
-// faults.
-pub spec fn Switcher.outlasts(self, id: TaskId, address: Int, faults: Int) -> Bool {
-  claim if result and @running == id { @allows(address) }
-
-  @tasks.get(Int(id)) is some(task) and any position, block in task.resident {
-    block.allows(address) and task.keeps(position, faults)
-  }
-}
-
-// What the switcher remembers putting in this slot.
-pub spec fn Switcher.block_in(self, slot: Slot) -> Block { @slots.block_in(slot) }
-
-// Whether a unit's slots hold just what the switcher remembers putting there.
-pub spec fn Switcher.matches(self, unit: [Block; slot_count]) -> Bool {
-  claim result == every slot, block in unit { block == @block_in(slot) }
-  claim if result {
-    every address: Int { in_blocks(unit, address) == @allows(address) }
-  }
-
-  @slots.matches(unit)
-}
-
-// The running task can touch nothing that it didn't declare, and can always touch its stack. If
-// it's urgent, or its blocks all fit, the slots allow all that it declared.
-pub proof fn running_task_is_protected(switcher: Switcher, address: Int) {
-  claim if switcher.running is some(id) {
-    switcher.declared(id) is some(task)
-      and not switcher.is_stopped(id)
-      and (if switcher.allows(address) { task.declares(address) })
-      and (if task.stack.start <= address < task.stack.end { switcher.allows(address) })
-      and (if (task.is_urgent or task.fits_in(8)) and task.declares(address) {
-        switcher.allows(address)
-      })
-  }
-
-  // Each byte that has to be allowed is a pinned one.
-  if switcher.running is some(id) {
-    prove if switcher.is_pinned(id, address) { switcher.allows(address) }
-  }
-}
-
-// Whichever slot decides about a byte, it lets through just what the running task's ranges permit.
-// None lets a byte be both written and executed, unless the task declared it open.
-pub proof fn every_slot_has_the_bytes_rights(switcher: Switcher, slot: Slot, address: Int) {
-  spec block = switcher.block_in(slot)
-  claim if switcher.running is some(id)
-      and switcher.declared(id) is some(task)
-      and block.allows(address) {
-    (every kind: AccessKind { block.rights().permits(kind) == task.permits(address, kind) })
-      and if block.rights().permits(:write) and block.rights().permits(:fetch) {
-        any range in task.ranges + [task.stack] { range.has(address) and range.rights == :open }
-      }
-  }
-
-  // Both claims follow from this, which otherwise takes a long search.
-  prove if switcher.running is some(id)
-      and switcher.declared(id) is some(task)
-      and block.allows(address) {
-    task.rights_at(address) == block.rights()
-  }
-}
-
-// So a unit only refuses what the task's rights permit if no slot allows the byte.
-pub proof fn unit_enforces_the_rights(
-  switcher: Switcher,
-  unit: SimulatedMpu,
-  address: Int,
-  kind: AccessKind,
-) {
-  require switcher.matches(unit.slots)
-
-  claim if switcher.running is some(id) and switcher.declared(id) is some(task) {
-    unit.permits(address, kind) == (switcher.allows(address) and task.permits(address, kind))
-  }
-
-  if unit.slots.find_last_where(block => block.allows(address)) is some(slot) {
-    every_slot_has_the_bytes_rights(switcher, slot, address)
-  }
-}
-
-// The switcher has the blocks in another order than the unit, but finds the byte that it refused.
-internal proof fn switcher_finds_the_refused_byte(
-  switcher: Switcher,
-  unit: SimulatedMpu,
-  access: Access,
-) {
-  require switcher.matches(unit.slots)
-
-  claim if switcher.running is not none {
-    first_refused(switcher.slots.held, access) == first_refused(unit.slots, access)
-  }
-
-  if switcher.running is none { return }
-  prove every address: Int {
-    slots_permit(switcher.slots.held, address, access.kind) == unit.permits(address, access.kind)
-  } by {
-    unit_enforces_the_rights(switcher, unit, address, access.kind)
-  }
-}
-
-// A task never faults on a permitted access to a byte that's said to be pinned for it.
-pub proof fn pinned_bytes_never_fault(
-  switcher: Switcher,
-  unit: SimulatedMpu,
-  address: Int,
-  kind: AccessKind,
-) {
-  require switcher.matches(unit.slots)
-
-  claim if switcher.running is some(id)
-      and switcher.declared(id) is some(task)
-      and switcher.is_pinned(id, address) {
-    unit.permits(address, kind) == task.permits(address, kind)
-  }
-
-  unit_enforces_the_rights(switcher, unit, address, kind)
 }

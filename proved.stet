@@ -1,6 +1,8 @@
+// Claims about several calls, on functions that make those calls and are only here to be proved.
+//
 // The switcher's own claims are about what it remembers of the slots. These show that its writes
 // keep a unit equal to that, whatever the unit held at first, and then that no instruction faults
-// forever and no question panics. They're only here for their proofs.
+// forever and no question panics.
 
 import ./eightslots {
   AccessKind, FaultOutcome, Switcher, Task, TaskId, switcher_finds_the_refused_byte,
@@ -9,7 +11,6 @@ import ./eightslots {
 import ./mpu { Block, Mpu, SimulatedMpu }
 import ./simulation { Report, Simulation }
 import ./src/access { Access, AccessSize, first_refused }
-import ./src/block { blocks_split_no_granule }
 
 pub fn start(edit unit: SimulatedMpu) -> Switcher {
   claim result.matches(unit.slots)
@@ -180,24 +181,4 @@ pub fn ask_about(
   _ = (switcher.is_stopped(id), switcher.is_pinned(id, address))
   _ = (simulation.is_pinned(id, address), report.faults_of(id))
   _ = (switcher.first_hot_byte_left_out(id), simulation.first_hot_byte_left_out(id))
-}
-
-// A declared run of 32 aligned bytes is all in one block, so an instruction that touches four such
-// runs needs at most four blocks.
-pub proof fn one_block_has_each_run(switcher: Switcher, id: TaskId, address: u32) {
-  claim if switcher.declared(id) is some(task) and task.declares(address) {
-    any block in switcher.blocks_of(id) {
-      every other: u32 {
-        if other / 32 == address / 32 { block.allows(other) }
-      }
-    }
-  }
-
-  if switcher.blocks_of(id).first_where(block => block.allows(address)) is some(block) {
-    prove every other: u32 {
-      if other / 32 == address / 32 { block.allows(other) }
-    } by {
-      blocks_split_no_granule([block], address, other)
-    }
-  }
 }
