@@ -211,7 +211,10 @@ pub fn Switcher.rewrite_slots(self) uses Mpu {
 // to have refused it for lack of a right.
 pub fn Switcher.handle_fault(edit self, address: u32, kind: AccessKind? = none) -> FaultOutcome
     uses Mpu {
-  claim @has_handled(old self, address, kind, result)
+  claim @retries_or_stops_by_rights(old self, address, kind, result)
+  claim @stops_only_as_reported(old self, result)
+  claim @keeps_new_block(old self, address)
+  claim @ages_blocks_by_one_fault(old self)
   claim Mpu.write.calls.size == Int(result == :retry and not (old self).allows(address))
   claim never panics except [mpu.SimulatedMpu.write]  // Its count of writes has a guard.
   claim terminates
