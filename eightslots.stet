@@ -9,6 +9,7 @@ import ./mpu { Block, Mpu, SimulatedMpu, Slot, slot_count }
 import ./src/access as accesses { Access, first_refused, slots_permit }
 import ./src/block { blocks_split_no_granule, in_blocks }
 import ./src/range as ranges
+import ./src/refusal
 import ./src/rights
 import ./src/slots { Position, Resident, Slots, moves_no_block }
 import ./src/task as tasks { Plan }
@@ -23,8 +24,8 @@ pub type AccessSize = accesses.AccessSize
 pub type Range = ranges.Range
 pub type Rights = rights.Rights
 pub type Task = tasks.Task
-pub type TooManyBlocks = tasks.TooManyBlocks
-pub type Uncoverable = ranges.Uncoverable
+pub type TooManyBlocks = refusal.TooManyBlocks
+pub type Uncoverable = refusal.Uncoverable
 
 // Tasks are numbered from 0, in the order that they were admitted.
 pub type TaskId = distinct Int

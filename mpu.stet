@@ -4,6 +4,7 @@ pub module
 
 import ./src/access { slots_permit }
 import ./src/block
+import ./src/limits
 import ./src/rights
 
 pub type AccessKind = rights.AccessKind
@@ -11,7 +12,7 @@ pub type Block = block.Block
 pub type Order = block.Order
 pub type Rights = rights.Rights
 
-pub const slot_count = block.slot_count
+pub const slot_count = limits.slot_count
 
 pub type Slot = Int where 0 <= it < slot_count
 

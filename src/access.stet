@@ -1,6 +1,7 @@
 // An access of a few bytes, and how far some slots let it through.
 
-import ./block { Block, blocks_split_no_granule, slot_count }
+import ./block { Block, blocks_split_no_granule }
+import ./limits { slot_count }
 import ./range { granule }
 import ./rights { AccessKind }
 

@@ -3,9 +3,6 @@
 import ./range { Range, in_ranges, memory_size }
 import ./rights { Rights }
 
-// The unit has this many slots, and each holds one block.
-pub const slot_count = 8
-
 // A power of two that's given by its exponent, from one granule to the whole address space.
 pub type Order = Int where 5 <= it <= 32
 

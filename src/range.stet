@@ -1,5 +1,6 @@
 // Byte ranges, and the test of whether blocks can cover them exactly.
 
+import ./refusal { Uncoverable }
 import ./rights { AccessKind, Rights }
 
 // Addresses have 32 bits.
@@ -82,25 +83,6 @@ pub spec fn are_in_order(spans: [Span]) -> Bool {
   }
 }
 
-// Why some ranges can't be given blocks that allow exactly their bytes, with their rights.
-pub type Uncoverable =
-  | invalid_range(Range)  // It runs backward, leaves the address space or is an unwritable stack.
-  | ragged_edge(Int)  // The bytes on the two sides have different rights, inside a granule.
-  | writable_and_executable(Int)  // The lowest byte that's in data and code, and in nothing open.
-
-pub Uncoverable is Shown {
-  fn text(self) -> Text {
-    match self {
-      :invalid_range(range) if range.is_in_memory() =>
-        "the stack {range} is {range.rights.label}, and has to be data or open"
-      :invalid_range(range) => "{range} isn't a range of 32-bit addresses"
-      :ragged_edge(edge) => "the edge at {address_text(edge)} isn't a multiple of {granule} bytes"
-      :writable_and_executable(byte) =>
-        "the byte at {address_text(byte)} would be both writable and executable"
-    }
-  }
-}
-
 pub fn address_text(address: Int) -> Text {
   if address < 0 { "{address}" } else { "0x{address.hex(8)}" }
 }
@@ -109,6 +91,8 @@ pub fn address_text(address: Int) -> Text {
 // are only tested after merging, since two ranges that meet inside a granule can still be covered
 // together.
 pub fn to_spans(ranges: [Range]) -> List<Span> fails Uncoverable {
+  proved require every range in ranges { range.is_in_memory() }
+
   claim if succeeds {
     every address: Int {
       every rights: Rights {
@@ -118,8 +102,7 @@ pub fn to_spans(ranges: [Range]) -> List<Span> fails Uncoverable {
   }
 
   claim if succeeds { are_in_order(result) }
-  claim (fails :invalid_range(_)) == ranges.any(range => not range.is_in_memory())
-  claim if fails :invalid_range(range) { ranges.has(range) and not range.is_in_memory() }
+  claim never fails :invalid_range(_)
   claim if fails :writable_and_executable(byte) { is_first_mixed(ranges, byte) }
   claim if succeeds or fails :ragged_edge(_) {
     every address: Int { not mixes_data_and_code(ranges, address) }
@@ -127,10 +110,6 @@ pub fn to_spans(ranges: [Range]) -> List<Span> fails Uncoverable {
 
   claim if fails :ragged_edge(edge) {
     0 < edge < 1 << 32 and edge % 32 != 0 and rights_in(ranges, edge - 1) != rights_in(ranges, edge)
-  }
-
-  if ranges.first_where(range => not range.is_in_memory()) is some(range) {
-    fail :invalid_range(range)
   }
 
   var spans = List<Span>()

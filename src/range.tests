@@ -18,24 +18,6 @@ test "an empty range declares nothing" {
   expect to_spans([Range(7, 7)]).is_empty()
 }
 
-test "a range that runs backward or leaves the address space is refused" {
-  range = each(
-    Range(64, 32),
-    Range(-32, 32),
-    Range(0, memory_size + 32),
-    Range(Int.min_value(), Int.max_value()),
-  )
-
-  expect to_spans([Range(0, 128), range]) fails Uncoverable.invalid_range(range)
-}
-
-test "a refusal says where the trouble is" {
-  expect "{Uncoverable.ragged_edge(0x2001)}"
-    == "the edge at 0x00002001 isn't a multiple of 32 bytes"
-  expect "{Uncoverable.invalid_range(Range(-1, 32))}"
-    == "-1..0x00000020 isn't a range of 32-bit addresses"
-}
-
 fn Span.has(self, address: Int) -> Bool { @start <= address < @end }
 
 // Half granules, so that generated ranges often meet, both on and off a granule's edge.
@@ -73,12 +55,6 @@ test "an edge between different rights is ragged inside a granule" {
   expect to_spans([Range(0, 40, :data), Range(40, 64, :read_only)]) fails :ragged_edge(40)
   expect to_spans([Range(0, 64, :data), Range(8, 40, :read_only)])
     == [Span { start: 0, end: 64, rights: :data }]
-}
-
-test "a byte in data and code is reported after an invalid range, and before a ragged edge" {
-  ranges = [Range(1, 100, :data), Range(99, 128, :code)]
-  expect to_spans(ranges) fails :writable_and_executable(99)
-  expect to_spans(ranges + [Range(512, 256)]) fails :invalid_range(_)
 }
 
 test "spans and refusals follow from each byte's rights" (

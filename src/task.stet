@@ -1,11 +1,13 @@
 // What a task declares, whether it's admitted, and which of its blocks are pinned.
 
-import ./block { Block, in_blocks, in_blocks_as, slot_count }
+import ./block { Block, in_blocks, in_blocks_as }
 import ./cover { Cover, covers }
+import ./limits { max_pinned, slot_count }
 import ./range {
-  Range, Span, Uncoverable, all_memory, in_ranges, in_spans, is_first_mixed, mixes_data_and_code,
-  ranges_permit, rights_in, to_spans,
+  Range, Span, all_memory, in_ranges, in_spans, is_first_mixed, mixes_data_and_code, ranges_permit,
+  rights_in, to_spans,
 }
+import ./refusal { TooManyBlocks, Uncoverable, first_invalid_range }
 import ./rights { AccessKind, Rights }
 
 part proofs/marks
@@ -191,22 +193,6 @@ spec fn adds_hot_byte(block: Block, others: [Block], ranges: [Range]) -> Bool {
   }
 }
 
-// An instruction's fetch and its access can each straddle two blocks, and it would fault forever if
-// those four had to share fewer slots. So a task that can fault has only this many blocks pinned.
-const max_pinned = slot_count - 4
-
-// Why a task's blocks can't be given slots. Each case has the number that would have to be pinned.
-pub type TooManyBlocks = urgent_task(Int) | stack(Int)
-
-pub TooManyBlocks is Shown {
-  fn text(self) -> Text {
-    match self {
-      :urgent_task(blocks) => "an urgent task needs {blocks} slots, and there are only {slot_count}"
-      :stack(blocks) => "the stack needs {blocks} slots, and faults leave it only {max_pinned}"
-    }
-  }
-}
-
 // The blocks of an admitted task. Those that are pinned are in the slots whenever it runs, and any
 // other part of its cover is brought in by a fault.
 pub type Plan {
@@ -243,7 +229,9 @@ pub fn Plan.new(task: Task) -> Plan fails Uncoverable | TooManyBlocks {
   claim if succeeds { identical(result.task, task) }
   claim succeeds == task.is_admissible()
 
-  if not task.stack.rights.can_write { fail Uncoverable.invalid_range(task.stack) }
+  if first_invalid_range(task.stack, task.ranges) is some(range) {
+    fail Uncoverable.invalid_range(range)
+  }
 
   spans = to_spans(task.ranges + [task.stack])
   cover = Cover(spans)

@@ -64,6 +64,24 @@ test "a refusal names the range that's invalid, or the edge that's ragged" {
   }) fails Uncoverable.ragged_edge(100)
 }
 
+test "a range that runs backward or leaves the address space is refused" {
+  range = each(
+    Range(64, 32),
+    Range(-32, 32),
+    Range(0, (1 << 32) + 32),
+    Range(Int.min_value(), Int.max_value()),
+  )
+
+  expect Plan(Task { stack: Range(0, 128), ranges: [range] }) fails Uncoverable.invalid_range(range)
+}
+
+test "a refusal says where the trouble is" {
+  expect "{Uncoverable.ragged_edge(0x2001)}"
+    == "the edge at 0x00002001 isn't a multiple of 32 bytes"
+  expect "{Uncoverable.invalid_range(Range(-1, 32))}"
+    == "-1..0x00000020 isn't a range of 32-bit addresses"
+}
+
 test "of two invalid ranges, a stack with the wrong rights is named first, and any other last" {
   (stack, text) = each(
     (
@@ -83,6 +101,15 @@ test "of two invalid ranges, a stack with the wrong rights is named first, and a
   var switcher = Switcher()
   task = Task { stack, ranges: [Range(0x3000_0400, 0x3000_0000)] }
   expect switcher.admit(task) fails Uncoverable(reason) and "{reason}" == text
+}
+
+test "a byte in data and code is reported after an invalid range, and before a ragged edge" {
+  ranges = [Range(1, 100, :data), Range(99, 128, :code)]
+  expect Plan(Task { stack: small_stack, ranges }) fails Uncoverable.writable_and_executable(99)
+  expect Plan(Task {
+    stack: small_stack,
+    ranges: ranges + [Range(512, 256)],
+  }) fails Uncoverable.invalid_range(_)
 }
 
 test "a stack that isn't data or open is an invalid range" {
