@@ -7,8 +7,9 @@
 // block.
 
 import ./block { Block, Order, Piece, in_blocks, in_blocks_as, pieces_nest }
-import ./range { Range, Span, all_memory, are_in_order, granule, in_spans }
+import ./range { Range, all_memory, granule }
 import ./rights { Rights }
+import ./span { Span, are_in_order, in_spans }
 
 part proofs/fewest
 

@@ -1,6 +1,7 @@
 import random
 import ../tests/helpers/plain { allowed_ranges }
-import ./range { Range, memory_size, to_spans }
+import ./range { Range, memory_size }
+import ./span { to_spans }
 
 fn cover_of(ranges: [Range]) -> Cover { Cover(to_spans(ranges)) }
 

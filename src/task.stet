@@ -4,11 +4,11 @@ import ./block { Block, in_blocks, in_blocks_as }
 import ./cover { Cover, covers }
 import ./limits { max_pinned, slot_count }
 import ./range {
-  Range, Span, all_memory, in_ranges, in_spans, is_first_mixed, mixes_data_and_code, ranges_permit,
-  rights_in, to_spans,
+  Range, all_memory, in_ranges, is_first_mixed, mixes_data_and_code, ranges_permit, rights_in,
 }
 import ./refusal { TooManyBlocks, Uncoverable, first_invalid_range }
 import ./rights { AccessKind, Rights }
+import ./span { Span, in_spans, to_spans }
 
 part proofs/marks
 

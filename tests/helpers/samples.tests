@@ -3,7 +3,7 @@
 import /eightslots { Range, Rights, Task }
 import /mpu { Block }
 import /src/cover { Cover }
-import /src/range { Span }
+import /src/span { Span }
 
 pub const small_stack = Range(0x2000_0000, 0x2000_0400)
 pub const other_stack = Range(0x2000_0400, 0x2000_0800)

@@ -1,3 +1,5 @@
+import ./rights { AccessKind }
+
 test "ranges are sorted, and joined where they overlap or touch" {
   ranges = [Range(512, 1024), Range(0, 64), Range(640, 672), Range(64, 96), Range(0, 64)]
   expect to_spans(ranges) == [Span { start: 0, end: 96 }, Span { start: 512, end: 1024 }]
