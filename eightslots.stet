@@ -133,7 +133,7 @@ pub fn Switcher.first_hot_byte_left_out(self, id: TaskId) -> u32? {
   }
 
   task = try @tasks.get(Int(id))
-  task.plan.first_hot_left_out
+  task.plan.first_hot_byte_left_out
 }
 
 // Works out a task's blocks. It doesn't touch the unit, so a task can be added while another runs.

@@ -142,21 +142,21 @@ spec fn is_next_hot_block(block: Block, pinned: [Block], cover: [Block], ranges:
   opaque
 
   cover.has(block) and any byte: Int {
-    block.allows(byte) and is_next_hot_byte(byte, pinned, ranges)
+    block.allows(byte) and is_first_hot_byte_left_out(byte, pinned, ranges)
   }
 }
 
 // Whether this is the first hot byte that the blocks leave out, by range and then by address.
-spec fn is_next_hot_byte(byte: Int, blocks: [Block], ranges: [Range]) -> Bool {
+spec fn is_first_hot_byte_left_out(byte: Int, blocks: [Block], ranges: [Range]) -> Bool {
   not in_blocks(blocks, byte) and any at, range in ranges {
     range.is_hot
       and range.start <= byte < range.end
-      and has_hot_bytes(blocks, ranges[..at])
+      and allows_every_hot_byte(blocks, ranges[..at])
       and every lower in range.start..byte { in_blocks(blocks, lower) }
   }
 }
 
-spec fn has_hot_bytes(blocks: [Block], ranges: [Range]) -> Bool {
+spec fn allows_every_hot_byte(blocks: [Block], ranges: [Range]) -> Bool {
   every range in ranges {
     every byte in range.start..range.end {
       if range.is_hot { in_blocks(blocks, byte) }
@@ -198,7 +198,7 @@ spec fn adds_hot_byte(block: Block, others: [Block], ranges: [Range]) -> Bool {
 pub type Plan {
   pub readonly pinned: List<Block>,
   pub readonly cover: Cover,
-  pub readonly first_hot_left_out: u32?,
+  pub readonly first_hot_byte_left_out: u32?,
   pub readonly task: ProofOnly<Task>,
 } where pinned.size <= slot_count
   claim every address: Int { in_blocks(@cover.blocks, address) == @task.declares(address) }
@@ -214,15 +214,15 @@ pub type Plan {
     or any count: Size { @task.pins_stack_then_hot(@pinned, count, @cover.blocks) }
 
   // A hot byte is only left to a fault if there's no room for another block.
-  claim @pinned.size == 4 or has_hot_bytes(@pinned, @task.ranges)
+  claim @pinned.size == 4 or allows_every_hot_byte(@pinned, @task.ranges)
 
   // Nor is it if its block could have the slot of a pinned one, with no byte lost.
   claim wastes_no_slot(@pinned, @cover.blocks, @task.ranges)
 
-  claim if @first_hot_left_out is some(byte) {
-    is_next_hot_byte(byte, @pinned, @task.ranges)
+  claim if @first_hot_byte_left_out is some(byte) {
+    is_first_hot_byte_left_out(byte, @pinned, @task.ranges)
   } else {
-    has_hot_bytes(@pinned, @task.ranges)
+    allows_every_hot_byte(@pinned, @task.ranges)
   }
 
 pub fn Plan.new(task: Task) -> Plan fails Uncoverable | TooManyBlocks {
@@ -251,7 +251,12 @@ pub fn Plan.new(task: Task) -> Plan fails Uncoverable | TooManyBlocks {
   // No cover has fewer blocks, so counting this one's settles whether the task fits.
   prove every count: Int { task.fits_in(count) == (cover.blocks.size <= count) }
   if cover.blocks.size <= slot_count {
-    return Plan { pinned: cover.blocks, cover, first_hot_left_out: none, task: proof_only(task) }
+    return Plan {
+      pinned: cover.blocks,
+      cover,
+      first_hot_byte_left_out: none,
+      task: proof_only(task),
+    }
   }
 
   if task.is_urgent { fail TooManyBlocks.urgent_task(cover.blocks.size) }
@@ -277,8 +282,8 @@ pub fn Plan.new(task: Task) -> Plan fails Uncoverable | TooManyBlocks {
   prove pinned[..stack_blocks.size] == stack_blocks
   proof hot_blocks_waste_no_slot(stack_blocks, pinned, cover, task.ranges)
   prove task.pins_stack_then_hot(pinned, stack_blocks.size, cover.blocks)
-  first_hot_left_out = next_hot_byte(task.ranges, pinned).map(byte => u32(byte))
-  Plan { pinned, cover, first_hot_left_out, task: proof_only(task) }
+  first_hot_left_out = first_hot_byte_left_out(task.ranges, pinned).map(byte => u32(byte))
+  Plan { pinned, cover, first_hot_byte_left_out: first_hot_left_out, task: proof_only(task) }
 }
 
 // Puts a hot block in the place of each of the stack's that it encloses, which takes no more room.
@@ -322,7 +327,7 @@ fn replacement_for(block: Block, stack: [Block], ranges: [Range], cover: Cover) 
 
   // The cover often has the stack's own block, and then there's no need to search the ranges.
   if stack.has(wider) { return none }
-  if eighths.any(eighth => first_left_out(eighth, [wider]) is not none) { return none }
+  if eighths.any(eighth => first_byte_outside(eighth, [wider]) is not none) { return none }
   if brings_hot_byte(wider, stack, ranges) { wider } else { none }
 }
 
@@ -334,7 +339,7 @@ fn brings_hot_byte(block: Block, others: [Block], ranges: [Range]) -> Bool {
     if not range.is_hot { continue }
     for eighth in eighths {
       both = Range(max(range.start, eighth.start), min(range.end, eighth.end))
-      if first_left_out(both, others) is not none { return true }
+      if first_byte_outside(both, others) is not none { return true }
     }
   }
 
@@ -349,13 +354,13 @@ fn add_hot_blocks(edit pinned: List<Block>, ranges: [Range], cover: Cover) {
   }
 
   claim (old pinned).is_prefix_of(pinned)
-  claim pinned.size == 4 or pinned.size < 4 and has_hot_bytes(pinned, ranges)
+  claim pinned.size == 4 or pinned.size < 4 and allows_every_hot_byte(pinned, ranges)
   claim every at in old pinned.size..pinned.size {
     cover.blocks.has(pinned[at])
       and is_next_hot_block(pinned[at], pinned[..at], cover.blocks, ranges)
   }
 
-  while pinned.size < max_pinned and next_hot_byte(ranges, pinned) is some(byte) {
+  while pinned.size < max_pinned and first_hot_byte_left_out(ranges, pinned) is some(byte) {
     decreases max_pinned - pinned.size
 
     pinned.push(cover.block_at(u32(byte)) else panic("a hot byte is a declared one"))
@@ -363,24 +368,24 @@ fn add_hot_blocks(edit pinned: List<Block>, ranges: [Range], cover: Cover) {
 }
 
 // The lowest byte that no pinned block allows, in the first hot range that has one.
-fn next_hot_byte(ranges: [Range], pinned: [Block]) -> Int? {
+fn first_hot_byte_left_out(ranges: [Range], pinned: [Block]) -> Int? {
   claim if result is some(byte) {
-    is_next_hot_byte(byte, pinned, ranges)
+    is_first_hot_byte_left_out(byte, pinned, ranges)
   } else {
-    has_hot_bytes(pinned, ranges)
+    allows_every_hot_byte(pinned, ranges)
   }
 
   for at, range in ranges {
-    invariant has_hot_bytes(pinned, ranges[..at])
+    invariant allows_every_hot_byte(pinned, ranges[..at])
 
-    if range.is_hot and first_left_out(range, pinned) is some(byte) { return byte }
+    if range.is_hot and first_byte_outside(range, pinned) is some(byte) { return byte }
   }
 
   none
 }
 
 // This skips an eighth at a time, so the range's size makes no difference to how long it takes.
-fn first_left_out(range: Range, blocks: [Block]) -> Int? {
+fn first_byte_outside(range: Range, blocks: [Block]) -> Int? {
   claim if result is some(byte) { range.has(byte) and not in_blocks(blocks, byte) }
   claim every lower in range.start..(result else range.end) { in_blocks(blocks, lower) }
 
