@@ -3,6 +3,10 @@
 import ./block { Block, in_blocks, in_blocks_as }
 import ./cover { Cover, covers }
 import ./limits { max_pinned, slot_count }
+import ./pinning {
+  allows_every_hot_byte, first_hot_byte_left_out, is_first_hot_byte_left_out, pins_stack_then_hot,
+  wastes_no_slot, with_hot_blocks,
+}
 import ./range {
   Range, all_memory, in_ranges, is_first_mixed, mixes_data_and_code, ranges_permit, rights_in,
 }
@@ -113,84 +117,14 @@ pub spec fn Task.agrees_with(self, blocks: [Block]) -> Bool {
   }
 }
 
-spec fn Task.is_covered_by(self, blocks: [Block]) -> Bool {
+internal spec fn Task.is_covered_by(self, blocks: [Block]) -> Bool {
   @agrees_with(blocks) and every address: Int {
     if @declares(address) { in_blocks(blocks, address) }
   }
 }
 
-spec fn Task.has_stack_in(self, blocks: [Block]) -> Bool {
+internal spec fn Task.has_stack_in(self, blocks: [Block]) -> Bool {
   @agrees_with(blocks) and every address in @stack.start..@stack.end { in_blocks(blocks, address) }
-}
-
-// Whether the first so many pinned blocks are the fewest for the stack, and no hot block could
-// replace one. The rest have to be just those that faults would bring in for the hot bytes that are
-// left out, in order.
-spec fn Task.pins_stack_then_hot(self, pinned: [Block], count: Size, cover: [Block]) -> Bool {
-  opaque
-
-  count <= pinned.size
-    and @has_stack_in(pinned[..count])
-    and not @stack_fits_in(count - 1)
-    and wastes_no_slot(pinned[..count], cover, @ranges)
-    and every at in count..pinned.size {
-      is_next_hot_block(pinned[at], pinned[..at], cover, @ranges)
-    }
-}
-
-spec fn is_next_hot_block(block: Block, pinned: [Block], cover: [Block], ranges: [Range]) -> Bool {
-  opaque
-
-  cover.has(block) and any byte: Int {
-    block.allows(byte) and is_first_hot_byte_left_out(byte, pinned, ranges)
-  }
-}
-
-// Whether this is the first hot byte that the blocks leave out, by range and then by address.
-spec fn is_first_hot_byte_left_out(byte: Int, blocks: [Block], ranges: [Range]) -> Bool {
-  not in_blocks(blocks, byte) and any at, range in ranges {
-    range.is_hot
-      and range.start <= byte < range.end
-      and allows_every_hot_byte(blocks, ranges[..at])
-      and every lower in range.start..byte { in_blocks(blocks, lower) }
-  }
-}
-
-spec fn allows_every_hot_byte(blocks: [Block], ranges: [Range]) -> Bool {
-  every range in ranges {
-    every byte in range.start..range.end {
-      if range.is_hot { in_blocks(blocks, byte) }
-    }
-  }
-}
-
-spec fn wastes_no_slot(pinned: [Block], cover: [Block], ranges: [Range]) -> Bool {
-  every block in cover {
-    every held in pinned { not can_replace(block, held, pinned, ranges) }
-  }
-}
-
-spec fn can_replace(block: Block, held: Block, pinned: [Block], ranges: [Range]) -> Bool {
-  encloses(block, held) and adds_hot_byte(block, pinned, ranges)
-}
-
-// Whether the inner block allows some bytes, and the outer one allows all of them.
-spec fn encloses(outer: Block, inner: Block) -> Bool {
-  opaque
-
-  (any byte: Int { inner.allows(byte) }) and every byte: Int {
-    if inner.allows(byte) { outer.allows(byte) }
-  }
-}
-
-// Whether the block allows a hot byte that none of the others does.
-spec fn adds_hot_byte(block: Block, others: [Block], ranges: [Range]) -> Bool {
-  opaque
-
-  any range in ranges {
-    range.is_hot
-      and any byte in range.start..range.end { block.allows(byte) and not in_blocks(others, byte) }
-  }
 }
 
 // The blocks of an admitted task. Those that are pinned are in the slots whenever it runs, and any
@@ -211,7 +145,7 @@ pub type Plan {
   // A task that can fault has as many slots left for that as its stack and hot ranges could leave
   // it.
   claim @task.fits_in(8)
-    or any count: Size { @task.pins_stack_then_hot(@pinned, count, @cover.blocks) }
+    or any count: Size { pins_stack_then_hot(@task, @pinned, count, @cover.blocks) }
 
   // A hot byte is only left to a fault if there's no room for another block.
   claim @pinned.size == 4 or allows_every_hot_byte(@pinned, @task.ranges)
@@ -262,7 +196,7 @@ pub fn Plan.new(task: Task) -> Plan fails Uncoverable | TooManyBlocks {
   if task.is_urgent { fail TooManyBlocks.urgent_task(cover.blocks.size) }
 
   // The whole cover may spread the stack over more blocks than it needs.
-  var pinned = Cover(spans, wanted: task.stack).blocks
+  stack = Cover(spans, wanted: task.stack).blocks
   prove every blocks: List<Block> {
     task.has_stack_in(blocks) == covers(blocks, spans, task.stack)
   } by {
@@ -270,152 +204,13 @@ pub fn Plan.new(task: Task) -> Plan fails Uncoverable | TooManyBlocks {
     covers_the_task(task, spans, blocks)
   }
 
-  prove task.has_stack_in(pinned)
-  prove every count: Int { task.stack_fits_in(count) == (pinned.size <= count) }
-  if pinned.size > max_pinned { fail TooManyBlocks.stack(pinned.size) }
+  prove task.has_stack_in(stack)
+  prove every count: Int { task.stack_fits_in(count) == (stack.size <= count) }
+  if stack.size > max_pinned { fail TooManyBlocks.stack(stack.size) }
 
-  pinned = widen_for_hot_bytes(pinned, task.ranges, cover)
-  prove task.has_stack_in(pinned)
-
-  spec stack_blocks = pinned
-  add_hot_blocks(edit pinned, task.ranges, cover)
-  prove pinned[..stack_blocks.size] == stack_blocks
-  proof hot_blocks_waste_no_slot(stack_blocks, pinned, cover, task.ranges)
-  prove task.pins_stack_then_hot(pinned, stack_blocks.size, cover.blocks)
-  first_hot_left_out = first_hot_byte_left_out(task.ranges, pinned).map(byte => u32(byte))
-  Plan { pinned, cover, first_hot_byte_left_out: first_hot_left_out, task: proof_only(task) }
-}
-
-// Puts a hot block in the place of each of the stack's that it encloses, which takes no more room.
-fn widen_for_hot_bytes(stack: [Block], ranges: [Range], cover: Cover) -> List<Block> {
-  claim result.size == stack.size
-  claim every at, block in result {
-    block == stack[at] or cover.blocks.has(block) and can_replace(block, stack[at], stack, ranges)
-  }
-
-  claim every byte: Int {
-    if in_blocks(stack, byte) { in_blocks(result, byte) }
-  }
-
-  claim wastes_no_slot(result, cover.blocks, ranges)
-
-  widened = stack.map(block => replacement_for(block, stack, ranges, cover) else block)
-  prove every byte: Int {
-    if in_blocks(stack, byte) { in_blocks(widened, byte) }
-  }
-
-  prove every block in cover.blocks {
-    every at, held in widened {
-      if can_replace(block, held, widened, ranges) {
-        can_replace(block, stack[at], stack, ranges) and block != held
-      }
-    }
-  }
-
-  widened
-}
-
-// No byte is in two of the cover's blocks, so only the one with this block's first byte can do.
-fn replacement_for(block: Block, stack: [Block], ranges: [Range], cover: Cover) -> Block? {
-  claim every other: Block {
-    (result == other) == (cover.blocks.has(other) and can_replace(other, block, stack, ranges))
-  }
-
-  eighths = block.ranges()
-  first = try eighths.first()
-  wider = try cover.block_at(u32(first.start))
-
-  // The cover often has the stack's own block, and then there's no need to search the ranges.
-  if stack.has(wider) { return none }
-  if eighths.any(eighth => first_byte_outside(eighth, [wider]) is not none) { return none }
-  if brings_hot_byte(wider, stack, ranges) { wider } else { none }
-}
-
-fn brings_hot_byte(block: Block, others: [Block], ranges: [Range]) -> Bool {
-  claim result == adds_hot_byte(block, others, ranges)
-
-  eighths = block.ranges()
-  for range in ranges {
-    if not range.is_hot { continue }
-    for eighth in eighths {
-      both = Range(max(range.start, eighth.start), min(range.end, eighth.end))
-      if first_byte_outside(both, others) is not none { return true }
-    }
-  }
-
-  false
-}
-
-// Adds the blocks that faults on hot bytes would bring in, for as long as there's room.
-fn add_hot_blocks(edit pinned: List<Block>, ranges: [Range], cover: Cover) {
-  proved require pinned.size <= max_pinned
-  proved require every byte: Int {
-    if in_ranges(ranges, byte) { in_blocks(cover.blocks, byte) }
-  }
-
-  claim (old pinned).is_prefix_of(pinned)
-  claim pinned.size == 4 or pinned.size < 4 and allows_every_hot_byte(pinned, ranges)
-  claim every at in old pinned.size..pinned.size {
-    cover.blocks.has(pinned[at])
-      and is_next_hot_block(pinned[at], pinned[..at], cover.blocks, ranges)
-  }
-
-  while pinned.size < max_pinned and first_hot_byte_left_out(ranges, pinned) is some(byte) {
-    decreases max_pinned - pinned.size
-
-    pinned.push(cover.block_at(u32(byte)) else panic("a hot byte is a declared one"))
-  }
-}
-
-// The lowest byte that no pinned block allows, in the first hot range that has one.
-fn first_hot_byte_left_out(ranges: [Range], pinned: [Block]) -> Int? {
-  claim if result is some(byte) {
-    is_first_hot_byte_left_out(byte, pinned, ranges)
-  } else {
-    allows_every_hot_byte(pinned, ranges)
-  }
-
-  for at, range in ranges {
-    invariant allows_every_hot_byte(pinned, ranges[..at])
-
-    if range.is_hot and first_byte_outside(range, pinned) is some(byte) { return byte }
-  }
-
-  none
-}
-
-// This skips an eighth at a time, so the range's size makes no difference to how long it takes.
-fn first_byte_outside(range: Range, blocks: [Block]) -> Int? {
-  claim if result is some(byte) { range.has(byte) and not in_blocks(blocks, byte) }
-  claim every lower in range.start..(result else range.end) { in_blocks(blocks, lower) }
-
-  var byte = range.start
-  while byte < range.end {
-    decreases range.end - byte
-
-    block = blocks.first_where(block => block.allows(byte)) else return byte
-    byte = block.eighth_at(u32(byte)).end()
-  }
-
-  none
-}
-
-// No block of the cover encloses another, so pinning more of them wastes no slot.
-proof fn hot_blocks_waste_no_slot(stack: [Block], pinned: [Block], cover: Cover, ranges: [Range]) {
-  require stack.is_prefix_of(pinned), wastes_no_slot(stack, cover.blocks, ranges)
-  require every at in stack.size..pinned.size { cover.blocks.has(pinned[at]) }
-
-  claim wastes_no_slot(pinned, cover.blocks, ranges)
-
-  prove every byte: Int {
-    if in_blocks(stack, byte) { in_blocks(pinned, byte) }
-  }
-
-  prove every block in cover.blocks {
-    if adds_hot_byte(block, pinned, ranges) {
-      adds_hot_byte(block, stack, ranges) and not pinned.has(block)
-    }
-  }
+  pinned = with_hot_blocks(stack, task, cover)
+  left_out = first_hot_byte_left_out(task.ranges, pinned)
+  Plan { pinned, cover, first_hot_byte_left_out: left_out, task: proof_only(task) }
 }
 
 spec fn Task.has_rights_of(self, spans: [Span]) -> Bool {
