@@ -8,11 +8,12 @@ pub module
 import ./mpu { Block, Mpu, SimulatedMpu, Slot, slot_count }
 import ./src/access as accesses { Access, first_refused, slots_permit }
 import ./src/block { blocks_split_no_granule, in_blocks }
+import ./src/plan { Plan }
 import ./src/range as ranges
 import ./src/refusal
 import ./src/rights
 import ./src/slots { Position, Resident, Slots, moves_no_block }
-import ./src/task as tasks { Plan }
+import ./src/task as tasks
 
 part src/specs/eightslots, src/proofs/eightslots
 

@@ -3,7 +3,7 @@
 import /eightslots { Range, Rights, Switcher, Task, TaskId, TooManyBlocks, Uncoverable }
 import /mpu { Mpu, SimulatedMpu }
 import /simulation { Simulation }
-import /src/task { Plan }
+import /src/plan { Plan }
 import ./helpers/samples {
   devices, firmware, five_block_stack, four_block_stack, islands, other_stack, seven_block_stack,
   six_block_stack, small_stack,

@@ -4,7 +4,7 @@ import random
 import /eightslots { Range, Switcher, Task, TaskId, TooManyBlocks, Uncoverable }
 import /mpu { Mpu, SimulatedMpu }
 import /simulation { Report, Simulation, Step, Stop, running_in, slots_in }
-import /src/task { Plan }
+import /src/plan { Plan }
 import ./helpers/generated { any_crowded_task, any_memory, any_task, any_trace, any_workload }
 import ./helpers/plain { PlainTask, access_of, bytes_of, edges_in }
 import ./helpers/samples {

@@ -4,7 +4,7 @@ import random
 import /eightslots { Range, Rights, Switcher, Task, TooManyBlocks, Uncoverable }
 import /mpu { Mpu, SimulatedMpu }
 import /simulation { Report, Simulation, running_in, slots_in }
-import /src/task { Plan }
+import /src/plan { Plan }
 import ./helpers/generated { any_workload }
 import ./helpers/plain { allowed_ranges, edges_in, is_all_in, kinds_at, kinds_of }
 import ./helpers/samples { all_open, app, data_devices, data_stack, islands }

@@ -2,16 +2,6 @@
 
 part of task
 
-// Whether the two tasks are the same, apart from which of their ranges are hot.
-pub spec fn Task.differs_only_in_marks(self, other: Task) -> Bool {
-  @is_urgent == other.is_urgent
-    and unmarked(@stack) == unmarked(other.stack)
-    and @ranges.size == other.ranges.size
-    and every at, range in @ranges { unmarked(range) == unmarked(other.ranges[at]) }
-}
-
-spec fn unmarked(range: Range) -> Range { Range { ..range, is_hot: false } }
-
 // Hot marks change no byte's rights, nor whether a task is admitted, nor the reasons that can be
 // given for refusing it. An invalid range is named with its mark.
 pub proof fn marks_change_no_rights_or_refusal(task: Task, other: Task) {
