@@ -29,36 +29,50 @@ pub proof fn pieces_nest(inner: Piece, outer: Piece) {
   piece_is_aligned(outer)
 }
 
+// Eight is 2 to this power, so a block's order is this much more than that of its eighths.
+const order_of_eight = 3
+
+// A block is at least eight granules, and at most the whole address space.
+const min_block_order = 8
+const max_block_order = 32
+
+// A task switch mostly compares blocks, so each is packed into one word. From the lowest bit, that
+// has 8 bits for the eighths, the base's top 24 bits, 2 bits for the rights, and then the order.
+const eighths_mask = 0xff
+const base_mask = 0xffff_ff00
+const rights_shift = 32
+const rights_mask = 0b11
+const order_shift = 34
+
 // An aligned block of 256 bytes to 4 GiB, whose eighths are each switched on or off. There's no
 // need for smaller blocks, since one of 256 bytes can allow any of its granules. Its rights
 // apply to every byte that it allows.
-//
-// A task switch mostly compares blocks, so each is packed into one word. From the lowest bit, that
-// has 8 bits for the eighths, the base's top 24 bits, 2 bits for the rights, and then the order.
-pub type Block { word: u64 } where 8 <= word >> 34 <= 32
-  claim (@word & 0xffff_ff00) % (1 << (@word >> 34)) == 0
+pub type Block { word: u64 } where min_block_order <= word >> order_shift <= max_block_order
+  claim (@word & base_mask) % (1 << (@word >> order_shift)) == 0
 
 // What an unused slot holds. It allows nothing.
 pub fn Block.off() -> Block {
   claim every address: Int { not result.allows(address) }
 
-  Block { word: 8 << 34 }
+  Block { word: min_block_order << order_shift }
 }
 
 // The block's first address, which is a multiple of its size.
-pub fn Block.base(self) -> u32 { u32(@word & 0xffff_ff00) }
+pub fn Block.base(self) -> u32 { u32(@word & base_mask) }
 
 // The block's size is 2 to this power.
-pub fn Block.order(self) -> Order { Int(@word >> 34) }
+pub fn Block.order(self) -> Order { Int(@word >> order_shift) }
 
-pub fn Block.rights(self) -> Rights { Rights.all[Int((@word >> 32) & 3)] }
+internal fn Block.eighth_order(self) -> Order { @order() - order_of_eight }
+
+pub fn Block.rights(self) -> Rights { Rights.all[Int((@word >> rights_shift) & rights_mask)] }
 
 // Bit n is set if eighth n is switched on. Eighth 0 starts at the base.
-pub fn Block.eighths(self) -> u8 { u8(@word & 0xff) }
+pub fn Block.eighths(self) -> u8 { u8(@word & eighths_mask) }
 
 pub fn Block.allows(self, address: Int) -> Bool {
   if address < 0 or address >= memory_size { return false }
-  eighth = (address - Int(@base())) >> (@order() - 3)
+  eighth = (address - Int(@base())) >> @eighth_order()
   0 <= eighth < 8 and is_on(@eighths(), eighth)
 }
 
@@ -95,12 +109,12 @@ internal spec fn Block.extent(self) -> Piece {
 internal fn Block.eighth_at(self, address: u32) -> Piece {
   require @allows(address)
 
-  claim result.has(address) and result.order == @order() - 3 and result.rights == @rights()
+  claim result.has(address) and result.order == @eighth_order() and result.rights == @rights()
   claim every other: Int {
     if result.has(other) { @allows(other) }
   }
 
-  order = @order() - 3
+  order = @eighth_order()
   eighth = Piece { start: (address >> order) << order, order, rights: @rights() }
   prove every other: Int {
     if eighth.has(other) {
@@ -136,7 +150,7 @@ internal fn Block.ranges(self) -> List<Range> {
 fn Block.eighth_start(self, n: Size) -> Int {
   require n <= 8
 
-  Int(@base()) + (n << (@order() - 3))
+  Int(@base()) + (n << @eighth_order())
 }
 
 proof fn is_one_eighth(block: Block, n: Size) {
@@ -167,14 +181,20 @@ pub Block is Shown {
   }
 }
 
+// The order of the largest block whose eighths are no larger than this piece.
+internal fn order_around(piece: Piece) -> Order {
+  min(piece.order + order_of_eight, max_block_order)
+}
+
 // The largest block that can allow just this piece.
 internal fn Block.around(piece: Piece) -> Block {
   claim every address: Int { result.allows(address) == piece.has(address) }
-  claim result.order() == min(piece.order + 3, 32) and result.rights() == piece.rights
+  claim result.order() == order_around(piece) and result.rights() == piece.rights
 
-  order = min(piece.order + 3, 32)
+  order = order_around(piece)
   base = (u64(piece.start) >> order) << order
-  Block { word: (u64(order) << 34) | (u64(Int(piece.rights)) << 32) | base }.including(piece)
+  word = (u64(order) << order_shift) | (u64(Int(piece.rights)) << rights_shift) | base
+  Block { word }.including(piece)
 }
 
 // Whether the address is in one of the block's eighths, be it on or off.
@@ -184,7 +204,7 @@ internal fn Block.reaches(self, address: u32) -> Bool {
 
 // Whether the piece is made of whole eighths of this block, and has its rights.
 internal fn Block.can_include(self, piece: Piece) -> Bool {
-  @reaches(piece.start) and @order() - 3 <= piece.order <= @order() and piece.rights == @rights()
+  @reaches(piece.start) and @eighth_order() <= piece.order <= @order() and piece.rights == @rights()
 }
 
 // Switches on the piece's eighths.
@@ -212,12 +232,12 @@ fn Block.eighths_of(self, piece: Piece) -> u8 {
 
   claim every address: Int {
     piece.has(address)
-      == (@base() <= address < memory_size and is_on(result, (address - @base()) >> (@order() - 3)))
+      == (@base() <= address < memory_size
+        and is_on(result, (address - @base()) >> @eighth_order()))
   }
 
-  eighth_order = @order() - 3
-  first = Int(piece.start - @base()) >> eighth_order
-  count = 1 << (piece.order - eighth_order)
+  first = Int(piece.start - @base()) >> @eighth_order()
+  count = 1 << (piece.order - @eighth_order())
   proof piece_is_aligned(piece)
   proof piece_is_whole_eighths(@base(), @order(), piece.start, piece.order)
 
@@ -229,21 +249,26 @@ proof fn piece_is_aligned(piece: Piece) {
 }
 
 proof fn piece_is_whole_eighths(base: Int, order: Order, start: Int, piece_order: Order) {
-  require order >= 8, order - 3 <= piece_order <= order, 0 <= base <= start < base + (1 << order)
+  spec eighth_order = order - order_of_eight
+
+  require order >= min_block_order, eighth_order <= piece_order <= order
+  require 0 <= base <= start < base + (1 << order)
   require base % (1 << order) == 0, start % (1 << piece_order) == 0
 
-  spec first = (start - base) >> (order - 3)
-  spec count = 1 << (piece_order - (order - 3))
+  spec first = (start - base) >> eighth_order
+  spec count = 1 << (piece_order - eighth_order)
   claim first + count <= 8
-    and start == base + (first << (order - 3))
-    and start + (1 << piece_order) == base + ((first + count) << (order - 3))
+    and start == base + (first << eighth_order)
+    and start + (1 << piece_order) == base + ((first + count) << eighth_order)
 }
 
 proof fn same_eighth(base: Int, order: Order, address: Int, other: Int) {
-  require order >= 8, 0 <= base <= address, base % (1 << order) == 0
-  require 0 <= other - ((address >> (order - 3)) << (order - 3)) < 1 << (order - 3)
+  spec eighth_order = order - order_of_eight
 
-  claim base <= other and (other - base) >> (order - 3) == (address - base) >> (order - 3)
+  require order >= min_block_order, 0 <= base <= address, base % (1 << order) == 0
+  require 0 <= other - ((address >> eighth_order) << eighth_order) < 1 << eighth_order
+
+  claim base <= other and (other - base) >> eighth_order == (address - base) >> eighth_order
 }
 
 fn run_of_eighths(first: Size, count: Size) -> u8 {

@@ -6,7 +6,7 @@
 // include every uncovered piece that the other three can. Pieces whose rights differ never share a
 // block.
 
-import ./block { Block, Order, Piece, in_blocks, in_blocks_as, pieces_nest }
+import ./block { Block, Order, Piece, in_blocks, in_blocks_as, order_around, pieces_nest }
 import ./range { Range, all_memory, granule }
 import ./rights { Rights }
 import ./span { Span, are_in_order, in_spans }
@@ -170,7 +170,7 @@ fn gather(pieces: [Piece], seed: Size, owner: Size, edit owners: [Size?]) -> Blo
     owners[i] == (old owners)[i] or owners[i] == owner and holds(result, piece)
   }
 
-  claim result.order() == min(pieces[seed].order + 3, 32) and result.allows(pieces[seed].start)
+  claim result.order() == order_around(pieces[seed]) and result.allows(pieces[seed].start)
   claim result.rights() == pieces[seed].rights
   claim every i, piece in pieces {
     if result.can_include(piece) { owners[i] is not none }

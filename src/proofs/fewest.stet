@@ -79,7 +79,7 @@ proof fn first_piece_is_largest(spans: [Span], at: Size, piece: Piece) {
 
 // A block that allows the seed has an eighth inside it, so it lies within the block that was made.
 proof fn no_block_does_better(made: Block, seed: Piece, left_out: Piece, spans: [Span]) {
-  require is_largest(seed, spans), made.allows(seed.start), made.order() == min(seed.order + 3, 32)
+  require is_largest(seed, spans), made.allows(seed.start), made.order() == order_around(seed)
   require seed.order <= left_out.order, not left_out.has(seed.start), not made.can_include(left_out)
   require are_in_order(spans), lies_within(seed, spans), lies_within(left_out, spans)
   require made.rights() == seed.rights
