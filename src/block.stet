@@ -1,6 +1,6 @@
 // What one protection slot holds.
 
-import ./range { Range, in_ranges, memory_size }
+import ./range { Range, memory_size }
 import ./rights { Rights }
 
 // A power of two that's given by its exponent, from one granule to the whole address space.
@@ -127,24 +127,27 @@ internal fn Block.eighth_at(self, address: u32) -> Piece {
   eighth
 }
 
-// The bytes of each eighth that's switched on.
-internal fn Block.ranges(self) -> List<Range> {
-  claim every range in result { 0 <= range.start < range.end <= memory_size }
-  claim every address: Int { in_ranges(result, address) == @allows(address) }
+// The eighths that are switched on, from the lowest.
+internal fn Block.eighths_on(self) -> List<Piece> {
+  claim every address: Int { in_any_piece(result, address) == @allows(address) }
 
-  var ranges = List<Range>()
+  var eighths = List<Piece>()
   for n in 0..8 {
     invariant every address: Int {
-      in_ranges(ranges, address) == (@allows(address) and address < @eighth_start(n))
+      in_any_piece(eighths, address) == (@allows(address) and address < @eighth_start(n))
     }
 
     proof is_one_eighth(self, n)
     if is_on(@eighths(), n) {
-      ranges.push(Range(@eighth_start(n), @eighth_start(n + 1), @rights()))
+      eighths.push(Piece {
+        start: u32(@eighth_start(n)),
+        order: @eighth_order(),
+        rights: @rights(),
+      })
     }
   }
 
-  ranges
+  eighths
 }
 
 fn Block.eighth_start(self, n: Size) -> Int {
@@ -157,6 +160,8 @@ proof fn is_one_eighth(block: Block, n: Size) {
   require n < 8
 
   claim block.eighth_start(n) < block.eighth_start(n + 1) <= memory_size
+  claim block.eighth_start(n + 1) == block.eighth_start(n) + (1 << block.eighth_order())
+  claim u32(block.eighth_start(n)).trailing_zeros() >= block.eighth_order()
   claim every address in block.eighth_start(n)..block.eighth_start(n + 1) {
     block.allows(address) == is_on(block.eighths(), n)
   }
@@ -169,6 +174,10 @@ pub spec fn in_blocks(blocks: [Block], address: Int) -> Bool {
 // Whether one of the blocks allows the byte, with just these rights.
 pub spec fn in_blocks_as(blocks: [Block], address: Int, rights: Rights) -> Bool {
   any block in blocks { block.allows(address) and block.rights() == rights }
+}
+
+internal spec fn in_any_piece(pieces: [Piece], address: Int) -> Bool {
+  any piece in pieces { piece.has(address) }
 }
 
 pub Block is Equal

@@ -20,6 +20,13 @@ test "a larger piece switches on several eighths" {
   expect block.including(Piece { start: 0x180, order: 7 }).eighths() == 0b1111_0010
 }
 
+test "the eighths that are on are the ones through which a block allows its bytes" {
+  block = Block.around(Piece { start: 0x120, order: 5, rights: :code })
+    .including(Piece { start: 0x1c0, order: 6, rights: :code })
+  expect block.eighths_on() == [0x13f, 0x1c0, 0x1e1].map(address => block.eighth_at(u32(address)))
+  expect Block.off().eighths_on().is_empty()
+}
+
 test "a block can't include a piece that's outside it, or smaller than its eighths" {
   block = Block.around(Piece { start: 0x200, order: 6 })
   expect not block.can_include(Piece { start: each(0x1c0, 0x400), order: 6 })

@@ -65,25 +65,28 @@ fn replacement_for(block: Block, stack: [Block], ranges: [Range], cover: Cover) 
     (result == other) == (cover.blocks.has(other) and can_replace(other, block, stack, ranges))
   }
 
-  eighths = block.ranges()
+  eighths = block.eighths_on()
   first = try eighths.first()
-  wider = try cover.block_at(u32(first.start))
+  wider = try cover.block_at(first.start)
 
   // The cover often has the stack's own block, and then there's no need to search the ranges.
   if stack.has(wider) { return none }
-  if eighths.any(eighth => first_byte_outside(eighth, [wider]) is not none) { return none }
+  if eighths.any(eighth => first_byte_outside([wider], eighth.start, eighth.end()) is not none) {
+    return none
+  }
+
   if brings_hot_byte(wider, stack, ranges) { wider } else { none }
 }
 
 fn brings_hot_byte(block: Block, others: [Block], ranges: [Range]) -> Bool {
   claim result == adds_hot_byte(block, others, ranges)
 
-  eighths = block.ranges()
+  eighths = block.eighths_on()
   for range in ranges {
     if not range.is_hot { continue }
     for eighth in eighths {
-      both = Range(max(range.start, eighth.start), min(range.end, eighth.end))
-      if first_byte_outside(both, others) is not none { return true }
+      start = max(range.start, Int(eighth.start))
+      if first_byte_outside(others, start, min(range.end, eighth.end())) is not none { return true }
     }
   }
 
@@ -122,21 +125,23 @@ pub fn first_hot_byte_left_out(ranges: [Range], pinned: [Block]) -> u32? {
   for at, range in ranges {
     invariant allows_every_hot_byte(pinned, ranges[..at])
 
-    if range.is_hot and first_byte_outside(range, pinned) is some(byte) { return u32(byte) }
+    if range.is_hot and first_byte_outside(pinned, range.start, range.end) is some(byte) {
+      return u32(byte)
+    }
   }
 
   none
 }
 
-// The range's lowest byte that none of the blocks allows. This skips an eighth at a time, so the
-// range's size makes no difference to how long it takes.
-fn first_byte_outside(range: Range, blocks: [Block]) -> Int? {
-  claim if result is some(byte) { range.has(byte) and not in_blocks(blocks, byte) }
-  claim every lower in range.start..(result else range.end) { in_blocks(blocks, lower) }
+// The lowest byte from start up to end that none of the blocks allows. This skips an eighth at a
+// time, so the number of bytes makes no difference to how long it takes.
+fn first_byte_outside(blocks: [Block], start: Int, end: Int) -> Int? {
+  claim if result is some(byte) { start <= byte < end and not in_blocks(blocks, byte) }
+  claim every lower in start..(result else end) { in_blocks(blocks, lower) }
 
-  var byte = range.start
-  while byte < range.end {
-    decreases range.end - byte
+  var byte = start
+  while byte < end {
+    decreases end - byte
 
     block = blocks.first_where(block => block.allows(byte)) else return byte
     byte = block.eighth_at(u32(byte)).end()
