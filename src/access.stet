@@ -5,6 +5,8 @@ import ./limits { slot_count }
 import ./range { granule }
 import ./rights { AccessKind }
 
+part specs/access, proofs/access
+
 // The bytes in one read, write or fetch. That's at most a granule, so it needs at most two blocks.
 pub type AccessSize = u8 where 1 <= it <= granule
 
@@ -45,36 +47,4 @@ pub fn first_refused(slots: [Block; slot_count], access: Access) -> u32? {
   }
 
   if size > left_in_granule and not slots_permit(slots, next, kind) { next } else { none }
-}
-
-proof fn slots_split_no_granule(
-  slots: [Block; slot_count],
-  address: u32,
-  other: Int,
-  kind: AccessKind,
-) {
-  require 0 <= other < 1 << 32
-
-  claim if other / 32 == address / 32 {
-    slots_permit(slots, other, kind) == slots_permit(slots, address, kind)
-  }
-
-  prove every block in slots {
-    if other / 32 == address / 32 { block.allows(other) == block.allows(address) }
-  } by {
-    blocks_split_no_granule([block], address, other)
-    blocks_split_no_granule([block], u32(other), address)
-  }
-}
-
-pub spec fn byte_at(address: u32, offset: Int) -> Int { (address + offset) % (1 << 32) }
-
-pub spec fn distance(from: u32, to: u32) -> Int { (Int(to) - from).floor_mod(1 << 32) }
-
-pub spec fn next_granule(address: u32) -> Int { byte_at(address, 32 - address % 32) }
-
-pub spec fn lets_through(slots: [Block; slot_count], access: Access, size: Int) -> Bool {
-  every offset in 0..size {
-    slots_permit(slots, byte_at(access.address, offset), access.kind)
-  }
 }

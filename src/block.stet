@@ -3,6 +3,8 @@
 import ./range { Range, memory_size }
 import ./rights { Rights }
 
+part specs/block, proofs/block
+
 // A power of two that's given by its exponent, from one granule to the whole address space.
 pub type Order = Int where 5 <= it <= 32
 
@@ -17,16 +19,6 @@ pub fn Piece.has(self, address: Int) -> Bool { @start <= address < @end() }
 
 pub fn Piece.overlaps(self, range: Range) -> Bool {
   max(Int(@start), range.start) < min(@end(), range.end)
-}
-
-// Two pieces never overlap in part.
-pub proof fn pieces_nest(inner: Piece, outer: Piece) {
-  claim if inner.order <= outer.order and inner.start < outer.end() and outer.start < inner.end() {
-    outer.start <= inner.start and inner.end() <= outer.end()
-  }
-
-  piece_is_aligned(inner)
-  piece_is_aligned(outer)
 }
 
 // Eight is 2 to this power, so a block's order is this much more than that of its eighths.
@@ -74,35 +66,6 @@ pub fn Block.allows(self, address: Int) -> Bool {
   if address < 0 or address >= memory_size { return false }
   eighth = (address - Int(@base())) >> @eighth_order()
   0 <= eighth < 8 and is_on(@eighths(), eighth)
-}
-
-// Every other claim is in terms of `allows`, so this ties it to how hardware reads a block.
-pub proof fn allows_just_its_eighths(block: Block, address: Int) {
-  spec size = 1 << block.order()
-  claim block.base() % size == 0 and block.base() + size <= 1 << 32 by { cases block.order() }
-  claim block.allows(address)
-    == (block.base() <= address < block.base() + size
-      and (block.eighths() >> ((address - block.base()) / (size / 8))) & 1 == 1)
-}
-
-pub proof fn blocks_split_no_granule(blocks: [Block], address: u32, other: Int) {
-  claim if other >= 0 and other / 32 == address / 32 and in_blocks(blocks, address) {
-    in_blocks(blocks, other)
-  }
-
-  if blocks.first_where(block => block.allows(address)) is some(block) {
-    pieces_nest(Piece { start: (address >> 5) << 5, order: 5 }, block.eighth_at(address))
-  }
-}
-
-// All of the block's eighths, be they on or off.
-internal spec fn Block.extent(self) -> Piece {
-  claim result.start == @base() and result.order == @order() and result.rights == @rights()
-  claim every address: Int {
-    if @allows(address) { result.has(address) }
-  }
-
-  Piece { start: @base(), order: @order(), rights: @rights() }
 }
 
 // The eighth through which the block allows this address.
@@ -154,30 +117,6 @@ fn Block.eighth_start(self, n: Size) -> Int {
   require n <= 8
 
   Int(@base()) + (n << @eighth_order())
-}
-
-proof fn is_one_eighth(block: Block, n: Size) {
-  require n < 8
-
-  claim block.eighth_start(n) < block.eighth_start(n + 1) <= memory_size
-  claim block.eighth_start(n + 1) == block.eighth_start(n) + (1 << block.eighth_order())
-  claim u32(block.eighth_start(n)).trailing_zeros() >= block.eighth_order()
-  claim every address in block.eighth_start(n)..block.eighth_start(n + 1) {
-    block.allows(address) == is_on(block.eighths(), n)
-  }
-}
-
-pub spec fn in_blocks(blocks: [Block], address: Int) -> Bool {
-  any block in blocks { block.allows(address) }
-}
-
-// Whether one of the blocks allows the byte, with just these rights.
-pub spec fn in_blocks_as(blocks: [Block], address: Int, rights: Rights) -> Bool {
-  any block in blocks { block.allows(address) and block.rights() == rights }
-}
-
-internal spec fn in_any_piece(pieces: [Piece], address: Int) -> Bool {
-  any piece in pieces { piece.has(address) }
 }
 
 pub Block is Equal
@@ -251,33 +190,6 @@ fn Block.eighths_of(self, piece: Piece) -> u8 {
   proof piece_is_whole_eighths(@base(), @order(), piece.start, piece.order)
 
   run_of_eighths(first, count)
-}
-
-proof fn piece_is_aligned(piece: Piece) {
-  claim piece.start % (1 << piece.order) == 0 and piece.end() <= memory_size
-}
-
-proof fn piece_is_whole_eighths(base: Int, order: Order, start: Int, piece_order: Order) {
-  spec eighth_order = order - order_of_eight
-
-  require order >= min_block_order, eighth_order <= piece_order <= order
-  require 0 <= base <= start < base + (1 << order)
-  require base % (1 << order) == 0, start % (1 << piece_order) == 0
-
-  spec first = (start - base) >> eighth_order
-  spec count = 1 << (piece_order - eighth_order)
-  claim first + count <= 8
-    and start == base + (first << eighth_order)
-    and start + (1 << piece_order) == base + ((first + count) << eighth_order)
-}
-
-proof fn same_eighth(base: Int, order: Order, address: Int, other: Int) {
-  spec eighth_order = order - order_of_eight
-
-  require order >= min_block_order, 0 <= base <= address, base % (1 << order) == 0
-  require 0 <= other - ((address >> eighth_order) << eighth_order) < 1 << eighth_order
-
-  claim base <= other and (other - base) >> eighth_order == (address - base) >> eighth_order
 }
 
 fn run_of_eighths(first: Size, count: Size) -> u8 {
