@@ -11,7 +11,7 @@ import ./range { Range, all_memory, granule }
 import ./rights { Rights }
 import ./span { Span, are_in_order, in_spans }
 
-part proofs/fewest
+part specs/cover, proofs/cover
 
 // The pieces are in order of address, and owners says which block each of them went into.
 pub type Cover { pub readonly blocks: List<Block>, pieces: List<Piece>, owners: List<Size?> }
@@ -199,61 +199,4 @@ fn gather(pieces: [Piece], seed: Size, owner: Size, edit owners: [Size?]) -> Blo
   }
 
   block
-}
-
-// Whether the blocks allow each wanted byte of the spans, no byte outside the spans, and no byte
-// with other rights than its span's.
-pub spec fn covers(blocks: [Block], spans: [Span], wanted: Range) -> Bool {
-  every address: Int {
-    every rights: Rights {
-      if in_blocks_as(blocks, address, rights) {
-        in_spans(spans, address, rights)
-      } else {
-        not (in_spans(spans, address, rights) and wanted.start <= address < wanted.end)
-      }
-    }
-  }
-}
-
-spec fn in_pieces(pieces: [Piece], address: Int, rights: Rights) -> Bool {
-  any piece in pieces { piece.has(address) and piece.rights == rights }
-}
-
-spec fn are_sorted(pieces: [Piece]) -> Bool {
-  every i, piece in pieces {
-    every j in 0..i { pieces[j].end() <= piece.start }
-  }
-}
-
-spec fn holds(block: Block, piece: Piece) -> Bool {
-  block.rights() == piece.rights and every address: Int {
-    if piece.has(address) { block.allows(address) }
-  }
-}
-
-spec fn leaves_out(block: Block, piece: Piece) -> Bool {
-  every address: Int {
-    if piece.has(address) { not block.allows(address) }
-  }
-}
-
-// Whether no byte is in two of the blocks.
-spec fn are_disjoint(blocks: [Block]) -> Bool {
-  every i, block in blocks {
-    every j in 0..i {
-      every address: Int { not (block.allows(address) and blocks[j].allows(address)) }
-    }
-  }
-}
-
-spec fn is_made_of(block: Block, pieces: [Piece]) -> Bool {
-  every address: Int {
-    if block.allows(address) { in_pieces(pieces, address, block.rights()) }
-  }
-}
-
-spec fn are_owned_by(blocks: [Block], pieces: [Piece], owners: [Size?]) -> Bool {
-  owners.size == pieces.size and every i, piece in pieces {
-    if owners[i] is some(owner) { owner < blocks.size and holds(blocks[owner], piece) }
-  }
 }

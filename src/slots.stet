@@ -3,6 +3,8 @@
 import ../mpu { Mpu, Slot, slot_count }
 import ./block { Block }
 
+part specs/slots
+
 // The blocks that a task has in the unit. Their positions aren't slot numbers, since a block that
 // two tasks share stays in its slot wherever each of them lists it.
 pub type Resident = [Block; slot_count]
@@ -15,31 +17,6 @@ pub unique type Slots { pub readonly held: Resident, slot_of: [Slot; slot_count]
   claim every i, slot in @slot_of {
     every j in 0..i { @slot_of[j] != slot }
   }
-
-pub spec fn Slots.block_in(self, slot: Slot) -> Block {
-  opaque
-
-  claim every position, block in @held {
-    if @slot_of[position] == slot { result == block }
-  }
-
-  @held[@slot_of.find(slot) else 0]
-}
-
-pub spec fn Slots.matches(self, unit: [Block; slot_count]) -> Bool {
-  every position, slot in @slot_of { unit[slot] == @held[position] }
-}
-
-// Whether no slot has gained a block that another slot has lost.
-pub spec fn moves_no_block(earlier: Slots, later: Slots) -> Bool {
-  every from: Slot {
-    every to: Slot {
-      if later.block_in(to) == earlier.block_in(from) {
-        later.block_in(from) == earlier.block_in(from) or later.block_in(to) == earlier.block_in(to)
-      }
-    }
-  }
-}
 
 // Switches every slot off, since a boot loader may have left anything in them.
 pub fn Slots.cleared() -> Slots {
@@ -115,15 +92,6 @@ fn Slots.line_up(edit self, wanted: Resident) {
         @slot_of.swap(from, to)
         break
       }
-    }
-  }
-}
-
-// Whether none of the first positions lacks a block that another position has to spare.
-spec fn is_lined_up(held: Resident, wanted: Resident, count: Int) -> Bool {
-  every to, lacking in wanted {
-    every from, spare in held {
-      if to < count and held[to] != lacking and wanted[from] != spare { spare != lacking }
     }
   }
 }

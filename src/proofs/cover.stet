@@ -4,55 +4,6 @@
 
 part of cover
 
-spec fn lies_within(piece: Piece, spans: [Span]) -> Bool {
-  every address: Int {
-    if piece.has(address) { in_spans(spans, address, piece.rights) }
-  }
-}
-
-spec fn stays_within(block: Block, spans: [Span]) -> Bool {
-  every address: Int {
-    if block.allows(address) { in_spans(spans, address, block.rights()) }
-  }
-}
-
-// Whether the spans hold no larger piece around this one.
-spec fn is_largest(piece: Piece, spans: [Span]) -> Bool {
-  opaque
-
-  every other: Piece {
-    if other.has(piece.start) and lies_within(other, spans) { other.order <= piece.order }
-  }
-}
-
-spec fn splits_no_piece(span: Span, cut: Int) -> Bool {
-  every piece: Piece {
-    not span.start <= piece.start < cut < piece.end() <= span.end
-  }
-}
-
-spec fn share_no_block(a: Piece, b: Piece, spans: [Span]) -> Bool {
-  opaque
-
-  every block: Block {
-    not (stays_within(block, spans) and allows_some_of(block, a) and allows_some_of(block, b))
-  }
-}
-
-spec fn allows_some_of(block: Block, piece: Piece) -> Bool {
-  any address: u32 { piece.has(address) and block.allows(address) }
-}
-
-spec fn first_wanted(piece: Piece, wanted: Range) -> Int { max(Int(piece.start), wanted.start) }
-
-spec fn need_a_block_each(seeds: [Piece], spans: [Span], wanted: Range) -> Bool {
-  every i, seed in seeds {
-    lies_within(seed, spans)
-      and seed.overlaps(wanted)
-      and every j in 0..i { share_no_block(seeds[j], seed, spans) }
-  }
-}
-
 proof fn first_piece_is_largest(spans: [Span], at: Size, piece: Piece) {
   require are_in_order(spans), at < spans.size
   require spans[at].start <= piece.start, piece.end() <= spans[at].end
@@ -106,14 +57,6 @@ proof fn no_block_does_better(made: Block, seed: Piece, left_out: Piece, spans: 
     pieces_nest(seed, block.eighth_at(address))
     pieces_nest(block.extent(), extent)
   }
-}
-
-spec fn index_allowing(blocks: [Block], address: Int) -> Int {
-  claim if in_blocks(blocks, address) {
-    0 <= result < blocks.size and blocks[result].allows(address)
-  }
-
-  blocks.find_where(block => block.allows(address)) else 0
 }
 
 proof fn each_seed_takes_a_block(seeds: [Piece], spans: [Span], wanted: Range, blocks: [Block]) {
