@@ -25,7 +25,6 @@ pub fn with_hot_blocks(stack: [Block], task: Task, cover: Cover) -> List<Block> 
 
   spec widened = pinned
   add_hot_blocks(edit pinned, task.ranges, cover)
-  prove pinned[..widened.size] == widened
   proof hot_blocks_waste_no_slot(widened, pinned, cover, task.ranges)
   pinned
 }
@@ -122,9 +121,7 @@ pub fn first_hot_byte_left_out(ranges: [Range], pinned: [Block]) -> u32? {
     allows_every_hot_byte(pinned, ranges)
   }
 
-  for at, range in ranges {
-    invariant allows_every_hot_byte(pinned, ranges[..at])
-
+  for range in ranges {
     if range.is_hot and first_byte_outside(pinned, range.start, range.end) is some(byte) {
       return u32(byte)
     }

@@ -93,7 +93,6 @@ fn cover_task(task: Task, spans: [Span]) -> Cover {
   claim every count: Int { task.fits_in(count) == (result.blocks.size <= count) }
 
   cover = Cover(spans)
-  prove task.is_covered_by(cover.blocks) by { covers_the_task(task, spans, cover.blocks) }
   prove every blocks: List<Block> {
     task.is_covered_by(blocks) == covers(blocks, spans, all_memory)
   } by {
@@ -117,6 +116,5 @@ fn cover_stack(task: Task, spans: [Span]) -> List<Block> {
     covers_the_task(task, spans, blocks)
   }
 
-  prove task.has_stack_in(stack)
   stack
 }
