@@ -18,6 +18,7 @@
 - An empty range declares nothing, and an empty stack pins nothing.
 - A read-only or code stack is refused even if it's empty, or other ranges make its bytes writable.
 - Of several invalid ranges, a refusal names a read-only or code stack first, then the earliest in the task's list, and then the stack. It gives the range as it was declared, with its hot mark, which its text doesn't show.
+- Of several bytes that would be both writable and executable, a refusal names the lowest.
 
 **Slots**
 - An eighth that's switched off doesn't forbid what another slot allows.
@@ -28,13 +29,15 @@
 **Hot ranges**
 - A hot byte that no pinned block allows asks for the block that a fault on it would bring in. So marking the stack, an empty range or the same bytes twice adds nothing.
 - That block takes the place of one of the stack's if it alone allows all of that one's bytes, even those outside the stack. It does so wherever its range is in the list, and even if the stack takes four blocks. If two hot blocks only allow those bytes between them, the stack's block keeps its slot.
+- Nothing is pinned for an unknown task, and it has no hot byte left out.
 
 **Faults**
-- A fault that's given as a read, a write or a fetch stops the task if the byte lacks that right, even if no slot allows the byte yet.
+- An access wraps around at the top of memory, whether it's given as a fault or simulated.
+- A fault that's given as an access is retried if the slots let all of it through.
 - A fault while no task is running is the kernel's own, even if it's given as an access that the slots let through.
 
 **Simulated runs**
 - A `TaskId` only means something to the switcher or simulation that gave it. A report gives 0 faults for a task that's unknown, or was admitted after its run.
-- An access is one read, write or fetch of 1 to 32 bytes, and wraps around at the top of memory. A plain `access` is a read. The unit reports each fault with its kind.
+- The step `:access` is a read. The unit reports each fault with its kind.
 - A run's fault counts include stray accesses. Its writes leave out the eight that clear the unit at the start.
 - A run skips, and counts, each switch to a stopped task and each access while no task is running.

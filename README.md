@@ -1,12 +1,14 @@
 # eightslots
 
-A task switcher for a small processor with no paging and eight memory protection slots. Each slot guards an aligned power-of-two block, whose eighths can be switched off.
+This package switches tasks on a small processor that has no paging and eight memory protection slots, as ARMv7-M does. Each slot guards an aligned power-of-two block, whose eighths can be switched off. Addresses have 32 bits, and the smallest eighth is 32 bytes.
 
-You give it each task's byte ranges, and its rights to read, write and execute them. It covers them exactly with the fewest blocks, and at a switch it writes only the slots that differ. If a task's blocks all fit, they're all pinned, and it never faults on an access that its rights permit. An urgent task is admitted only then. Any other task has its stack pinned, with as many blocks of its hot ranges as there's room for, and its other blocks are brought in on faults.
+You give it each task's byte ranges and rights. It covers them exactly with the fewest blocks, and at a switch it writes only the slots that differ. A task that touches anything else is stopped.
 
-Add it to a program with `stet add DIR terminal/eightslots`, where DIR is this folder.
+If a task's blocks all fit in the slots, they're all *pinned*, which means that they're there whenever it runs. An urgent task is admitted only then. A larger task starts with only its stack and its hot ranges pinned. Faults bring in its other blocks, and evict the oldest that isn't pinned.
 
 ## Simulate a run
+
+Add the package to a program with `stet add DIR terminal/eightslots`, where DIR is this folder. Then put this in src/main.stet, and type `stet run`.
 
 ```stet
 import terminal/eightslots { Range, Task }
@@ -40,64 +42,38 @@ fn main() {
 }
 ```
 
-The step `:access` counts as a read. A stop's `address` is the access's first byte that lacks the right. `report.faults_of(task)` gives one task's faults in that run, and 0 for a task that's unknown or was admitted afterwards.
+In this folder, `stet run demo/main.stet` runs a larger example.
 
-demo/main.stet is a larger example, which `stet run demo/main.stet` runs.
-
-## Rights
+## Declare a task
 
 | A range that's | can be read | written | executed |
 |-|-|-|-|
 | `:read_only` | yes | | |
 | `:data` | yes | yes | |
 | `:code` | yes | | yes |
-| `:open` | yes | yes | yes |
+| `:open`, the default | yes | yes | yes |
 
-A range that gives no rights is open. A stack has to be data or open.
+Where a task's ranges overlap, its stack included, a byte has every right that any of them gives. So a read-only range inside a data range protects nothing. Bytes whose rights differ take separate blocks.
 
-Where a task's ranges overlap, its stack included, a byte has every right that any of them gives. So a read-only range inside a data range protects nothing. Other tasks make no difference, so one task can write a mailbox that another can only read. A byte is never both writable and executable unless it's in an open range, since a task whose data and code overlap anywhere else is refused.
+`admit` refuses a task for the first of these reasons that holds.
 
-A block's rights are exactly those of every byte that it allows. So bytes whose rights differ take separate blocks, and a task can need more slots than it would if it were all open. An access that lacks its right is a stray one, and stops the task.
+| It fails with | When |
+|-|-|
+| `Uncoverable.invalid_range` | A range runs backward or leaves the address space, or the stack is read-only or code. |
+| `Uncoverable.writable_and_executable` | A byte is in both data and code, and in nothing open. |
+| `Uncoverable.ragged_edge` | The rights change, begin or end at an address that isn't a multiple of 32. |
+| `TooManyBlocks.urgent_task` | An urgent task needs more than eight blocks. |
+| `TooManyBlocks.stack` | Another task needs more than eight blocks, and its stack more than four. |
 
-## Hot ranges
+To avoid the last, align the stack and give all of its bytes the same rights. It then needs at most four blocks if it has up to 16 KiB and both ends are multiples of 256. It needs just one if it's an aligned power of two.
 
-A task of more than eight blocks loses its oldest block to a fault, even if that's the code that it's running. Mark a range hot to keep it in the slots. The blocks that faults on its bytes would bring in are then pinned along with the stack's, so they're there from the task's first switch, and no fault evicts them. The other blocks take turns in the remaining slots.
+To have a range pinned in a task of more than eight blocks, mark it hot, as in `Range(0x8000, 0xc000, :code, is_hot: true)`. Such a task has at most four blocks pinned, since one instruction can need the other four slots. The stack's blocks come first, then earlier hot ranges, and within a range, lower bytes.
 
-```stet
-import terminal/eightslots { Range, Task }
-import terminal/eightslots/simulation { Simulation }
-
-fn main() {
-  var board = Simulation()
-  code = Range(0x8000, 0xc000, :code, is_hot: true)
-  pages = List.filled_by(12, n => Range(0x10_0000 + n * 0x1_0000, 0x10_0400 + n * 0x1_0000, :data))
-  screen = board.admit(Task { stack: Range(0x1000, 0x1400, :data), ranges: [code] + pages })
-
-  // This prints "code: true, page: false".
-  is_code_pinned = board.is_pinned(screen, code.start)
-  Console.print("code: {is_code_pinned}, page: {board.is_pinned(screen, pages[0].start)}")
-
-  // This prints nothing, since all of the code is pinned.
-  if board.first_hot_byte_left_out(screen) is some(byte) {
-    Console.print("the hot byte at 0x{byte.hex(8)} can fault")
-  }
-}
-```
-
-**Such a task has at most four blocks pinned, its stack's included,** since one instruction can need the other four slots. They're chosen like this:
-1. The stack gets as few blocks as it can.
-2. Take a hot byte that those don't allow. If the block that a fault on it would bring in allows every byte of one of them, it's pinned in that one's place. So hot data near the stack often takes no slot of its own, wherever it is in the list, and even if the stack takes four.
-3. The other hot blocks fill what room is left. Ranges that come earlier in the task's list go first, and within a range, its lower bytes.
-
-Those that are left over are brought in on faults. That's no error, so **to find out whether a hot range was left out, call `first_hot_byte_left_out(task)`** on a switcher or a simulation. It gives the lowest byte that isn't pinned, in the earliest hot range that has one. It gives none if all of the task's hot bytes are pinned, or the task is unknown. Asking changes nothing, and the answer never changes once the task is admitted.
-
-A hot byte that a pinned block already allows needs no other, so marking the stack, an empty range or the same bytes twice adds nothing. The mark changes no byte's rights, never gets a task refused, and changes nothing for a task whose blocks all fit.
-
-To ask about any other byte, call `is_pinned(task, address)` on a switcher or a simulation. It says whether one of the task's pinned blocks allows the address, and the task never faults on a permitted access to such bytes. Asking changes nothing, and the answer is the same whether the task is running, waiting or stopped. For an unknown task it's false. It's about one byte, and a range can be pinned in part, so ask about one byte in each aligned run of 32 that matters.
+A hot range that doesn't fit is no error, so ask a switcher or a simulation. `first_hot_byte_left_out(task)` gives the lowest byte that isn't pinned in the earliest hot range that has one, or none. `is_pinned(task, address)` answers for any one byte.
 
 ## Drive a protection unit
 
-A kernel provides the `Mpu` port, which has one operation. This provider prints what an ARMv7-M unit's registers would be given.
+A kernel provides the `Mpu` port, and calls a `Switcher`. Choosing the next task and saving its registers are the kernel's jobs. This provider prints what an ARMv7-M unit's registers would be given.
 
 ```stet
 import terminal/eightslots { Range, Switcher, Task }
@@ -123,7 +99,7 @@ fn main() {
     task = switcher.admit(Task { stack: Range(0x2000_0000, 0x2000_0600, :data) })
     switcher.switch_to(task)
 
-    // For a fetch, the kernel only has the program counter, and an instruction has up to 4 bytes.
+    // This task jumps into its stack, so it's stopped.
     program_counter: u32 = 0x2000_0100
     match switcher.handle_access_fault(program_counter, :fetch, 4) {
       :retry => Console.print("resume the task, and let it repeat the access")
@@ -134,102 +110,79 @@ fn main() {
 }
 ```
 
-`handle_fault` takes the address of the byte that the unit refused, and whether that was for a `:read`, a `:write` or a `:fetch`. If the byte lacks that right, the task is stopped and no slot is written. Otherwise the byte's block is brought in, unless a slot already allows it, and the task retries.
+If the unit may have lost its slots, as in a deep sleep, call `switcher.rewrite_slots()` before you resume a task. A switch won't restore them.
 
-**Report a fetch with `handle_access_fault`,** as the example does. ARMv7-M gives no fault address for a fetch, and if the instruction straddles two blocks, the program counter may not be the byte that was refused. The call takes an access's first byte, its kind, and a size of 1 to 32 bytes, which wraps around at the top of memory. It's handled just as a fault of that kind on the first byte that the slots don't let through. If they let all of it through, the task retries and nothing is written.
+### Which fault call to use
 
-You can say 4 bytes for every fetch, since a last instruction of 2 bytes gets through as soon as its own block is in. But then report each fault only once. A second report would go on to bytes that the task never asked for, and could stop it.
+| If the kernel knows | It calls |
+|-|-|
+| only the program counter, as for a fetch on ARMv7-M | `handle_access_fault(program_counter, :fetch, 4)` |
+| only the refused byte, as for a load or a store on ARMv7-M | `handle_fault(address)` |
+| the refused byte, and whether it was a `:read`, a `:write` or a `:fetch` | `handle_fault(address, kind)` |
+| an access's first byte, its kind and its size of 1 to 32 bytes | `handle_access_fault(address, kind, size)` |
 
-ARMv7-M doesn't tell a load from a store, so you can give `handle_fault` the address alone. Then an undeclared byte stops the task, and a declared byte that no slot allows is brought in. A byte that a slot already allows gives a retry if it has all three rights, and otherwise stops the task.
+**Report each fault only once,** since with the first two calls a second report can stop a task that did nothing wrong. **Give `handle_fault` only the byte that was refused,** which may not be an access's first. Otherwise a permitted instruction can be retried forever, or stop its task.
 
-**Report a fault only once if you give its address alone.** A second report finds the byte's block in a slot, and stops a task that may have done nothing wrong. For the same reason, give the byte that was refused. If an access straddles two blocks, that may not be its first.
+## Limits
 
-If the unit may have lost its slots, as in a deep sleep, call `switcher.rewrite_slots()` before you resume a task. A switch won't do, since it only writes the slots that the switcher believes to differ. `rewrite_slots` writes all eight, each once, with what the switcher last wrote there, disabled ones included. You can call it whether or not a task is running. Nothing else changes, not even which block is evicted next.
+- An instruction that needs more than four blocks isn't provided for, and may be told to retry forever.
+- Hot ranges leave fewer slots for faults. That can multiply a task's faults (in one run, 5 became 500), and can hang an instruction of five blocks that got through without them.
+- Adding a range that isn't hot can unpin a hot one.
+- Nothing keeps one task from listing another's code or stack as its own data.
+- In a program that imports the package, `stet prove` can't yet repeat a few of the package's proofs, though `stet prove deps` passes.
+- Stet has no 32-bit target yet, so the package has only run against a simulated unit.
 
-| Call | It fails with | When, in the order that they're reported |
-|-|-|-|
-| `admit` | `Uncoverable.invalid_range` | A range runs backward or leaves the 32-bit address space, or the stack is read-only or code. |
-| | `Uncoverable.writable_and_executable` | A byte is in both data and code, and in nothing open. It names the lowest. |
-| | `Uncoverable.ragged_edge` | The bytes on the two sides of an address have different rights, and it isn't a multiple of 32. An undeclared byte has none. |
-| | `TooManyBlocks.urgent_task` | An urgent task needs more than eight blocks. |
-| | `TooManyBlocks.stack` | A task that isn't urgent needs more than eight blocks, and its stack more than four. |
-| `switch_to` | `CannotRun` | The task is unknown, or was stopped. |
-
-One instruction can need four blocks at once, two for its fetch and two for its access. So in a task of more than eight blocks, the stack and the hot ranges may take only four of the slots between them. An instruction that needs more than four blocks isn't provided for, and may be told to `:retry` forever.
-
-If a task is refused with `TooManyBlocks.stack`, align its stack. A stack of up to 16 KiB that starts and ends on multiples of 256 never needs more than four blocks. A larger one needs just one block if its size is a power of two, and it's aligned to that size. Both hold only if all of the stack's bytes have the same rights, so don't put an open range over part of a data stack.
-
-A call that fails changes nothing. Choosing the next task, and saving its registers, are the kernel's jobs. Stet has no 32-bit target yet, so the package has only run against a simulated unit.
-
-## Speed
-
-On a desktop-class processor, a simulated switch between tasks of eight blocks takes about 50 ns, and a fault in a task of 64 blocks about 35 ns. Admission takes about 0.4 µs a range. A task of a million ranges is admitted in half a second, and a fault among a million blocks takes 1.3 µs. To time them, build the benchmark with `stet build bench/main.stet -o tmp/bench`.
+On a desktop processor, a simulated switch takes about 50 ns, a fault among 64 blocks about 35 ns, and admission about 0.4 µs a range. `stet build bench/main.stet -o tmp/bench` builds the benchmark.
 
 ## What's proved
 
-These hold for any tasks, and after any sequence of calls. They assume that:
-- The unit stores each block that it's given, with its rights, and reads it as `allows_just_its_eighths` in src/block.stet says. If it loses them, or anything else writes to it, `rewrite_slots` is called before a task runs again.
-- The kernel runs only the task that `running` names, and only between calls.
+These hold for any tasks, after any sequence of calls. They assume that the kernel runs only the task that `running` names, and only between calls. They also assume that the unit keeps each block that it's given, or has its slots written again, and reads it as `allows_just_its_eighths` in src/proofs/block.stet says.
 
 **Protection**
-- The slots allow the running task no byte outside its declared ranges.
-- Every slot that allows a byte has exactly the rights that the task's ranges give that byte, so it doesn't matter which slot decides. None lets a byte be both written and executed unless it's in an open range.
-- The slots always allow all of the running task's stack. If the task is urgent, or eight blocks can cover it, they allow every byte that it declared.
-- A fault that's given with its kind stops the task just when the byte lacks that right. One that's given by its address alone stops the task just when the byte is undeclared, or is already in a slot and isn't open. After any other fault, the slots allow the byte.
-- A fault that's given as an access obeys the rules for a fault of that kind on its first byte that the slots don't let through. If they let all of it through, the task retries and nothing changes.
-- Nothing but a fault stops a task, and a stopped task can't be switched to again.
-- A switch is refused just when its task is unknown or stopped, and says which. A refused switch changes nothing, and nor does a fault while no task is running.
-
-**Faults**
-- The block that a fault brings in outlasts its task's next three faults.
-- An instruction that needs at most four of its task's blocks is retried at most four times. Then it gets through if it's permitted, and stops its task if it isn't. It makes no difference whether faults are given by address, with their kinds or as accesses, what the task faulted on before, what other tasks do in between, or whether the slots are lost and written again.
-- That needs the kernel to report each fault once, either at the byte that was refused, or as an access whose first refused byte that is. If it gives `handle_fault` a straddling access's first byte instead, a permitted instruction can be retried forever, or stop its task.
-- An aligned run of 32 declared bytes is all in one block. So an instruction that touches only four such runs needs at most four blocks.
+- Every slot that allows a byte has exactly the rights that the running task's ranges give it, and none allows an undeclared byte. No byte can be both written and executed unless it's in an open range.
+- The slots always allow the running task's stack, and all of its bytes if it's urgent or eight blocks can cover it.
+- Only a fault stops a task. A switch is refused just when its task is unknown or stopped, and says which.
 
 **Admission**
-- An admitted task's cover allows exactly its bytes with exactly their rights, and no such cover has fewer blocks. No byte is in two of the cover's blocks. Slots can still overlap, since a task of more than eight blocks has its stack's blocks worked out separately.
-- A task is refused if one of the five reasons in the table of failures holds, and is admitted otherwise. It's only refused for too many blocks if no other choice of blocks with exact rights would do.
-- A refusal gives the first reason in that table that holds, from a switcher and from a simulation alike. The range, byte, edge or number of blocks that it names is true too.
-- Admitting a task leaves the others' ranges and stops alone, and a refusal changes nothing.
+- An admitted task's cover is exact, and no exact cover has fewer blocks.
+- A task is refused just when a reason in the table holds, however its blocks are chosen. The first such reason is given, and what it names is true.
+- Admitting a task leaves the others alone. A refused admission or switch changes nothing.
+
+**Faults**
+- A fault that has a kind stops its task just when the byte lacks that right. An address alone stops it just when the byte is undeclared, or is already in a slot and isn't open. After any other fault of a running task, the slots allow the byte.
+- An access is handled as a fault on its first byte that the slots don't let through. If there's no such byte, or no task is running, nothing changes.
+- If its faults are reported as above, an instruction that needs at most four blocks is retried at most four times, whatever other tasks do in between. Then it gets through if it's permitted, and stops its task if it isn't. An aligned run of 32 declared bytes needs only one block.
 
 **Pinned bytes**
-- A task of more than eight blocks has at most four pinned, and they're in the slots whenever it runs. Its stack takes as few as it can. The rest are the blocks that faults on its hot bytes would bring in, earlier ranges first, and then lower bytes. A hot byte is only left out if four blocks are pinned.
-- A hot byte is never left out if its block allows every byte of a pinned one. Such a block takes the place of the stack's, and uses up none of the room for other hot blocks.
-- If a switcher's `is_pinned` says yes for a byte, the task never faults on that byte in an access that its rights permit.
-- A switcher's `is_pinned` says yes for a task's stack, and for all of its bytes if its blocks all fit. It says no for an undeclared byte or an unknown task, and its answers for an admitted task never change.
-- A switcher's `first_hot_byte_left_out` gives none just when the task is unknown, or `is_pinned` says yes for all of its hot bytes. Otherwise it gives the lowest byte for which that says no, in the earliest hot range that has one. Its answer for an admitted task never changes.
+- A task of more than eight blocks has at most four pinned, in the order given above, and its stack takes as few as it can. A hot byte is only left out if four are pinned, and its block doesn't allow all of any one of them.
+- A task never faults on a permitted access to bytes for which a switcher's `is_pinned` says yes. Its `first_hot_byte_left_out` gives the byte described above, and none just when `is_pinned` says yes for every hot byte or the task is unknown. Neither answer changes once the task is admitted.
 - Hot marks change no byte's rights, nor whether a task is admitted, nor which of the five reasons it's refused for.
 
 **Writes**
-- A switch writes only the slots that end up different, and each of them once. It never takes a block out of one slot to write it to another.
+- A switch writes only the slots that end up different, each of them once, and moves no block to another slot.
 - A fault writes one slot if it brings a block in, and otherwise none.
-- `rewrite_slots` writes each of the eight slots once, and leaves the switcher as it was. Whatever the unit held, it then holds just what it would have if it had lost nothing.
+- `rewrite_slots` writes each slot once, and leaves the unit as if it had lost nothing. It doesn't change the switcher.
 
 **Simulated runs**
-- Every run ends, and it fails just when its trace names an unknown task. The failure names such a task.
-- An access that the task's rights permit gets through, even if it straddles two blocks or wraps around memory.
-- Each stop names an access that its task made, its kind, and the first byte of it that lacks the right.
-- Each stray access gives a stop, unless its task was already stopped. The stops are in order, and no task has two.
-- An urgent task has one fault if the run stopped it, and otherwise none.
-- The report's writes add up to those that the unit was given. Its faults add up to its fault writes plus its stops.
+- Every run ends, and it fails just when it names an unknown task.
+- Permitted accesses get through. Each task's first stray access gives a stop, which has its kind and its first byte that lacks the right, and there are no other stops.
+- An urgent task's only fault is one that stops it. A report's writes add up to those that the unit was given, and its faults to its fault writes plus its stops.
 
 **Ending**
-- A switcher's `admit`, `switch_to`, `handle_fault`, `handle_access_fault` and `rewrite_slots` always end and never panic, and all but `admit` never allocate. That assumes the same of your `Mpu` provider.
-- `is_stopped`, `is_pinned`, `first_hot_byte_left_out` and a report's `faults_of` never panic, whatever id they're given.
-
-The switcher keeps a record of the slots, which most of these proofs are about. proved.stet shows, on the simulated unit, that each of today's calls keeps the unit equal to that record. A new call would need a few lines there.
+- A switcher's `admit`, `switch_to`, `rewrite_slots` and two fault calls always end and never panic, and only `admit` allocates. That assumes the same of your `Mpu` provider.
+- No question about a task panics, whatever id it's given.
 
 ## What's only tested
 
-- That a fault evicts the oldest unpinned block, and that a task keeps its blocks from one turn to the next.
-- That an instruction of more than four blocks gets through if the pinned blocks leave a slot for each.
-- That a stack of up to 16 KiB on multiples of 256 needs at most four blocks, and an aligned power of two needs one, if its bytes have the same rights.
-- That the ragged edge which a refusal names is the lowest, and that the simulated unit lets the highest-numbered slot decide.
-- That a task of more than eight blocks starts with only its pinned blocks, and that unused slots are switched off.
-- Which of the ways to give a stack its fewest blocks is chosen, and so which hot blocks can take their places.
-- That `is_pinned` says yes for just the bytes of a task's pinned blocks, and that a simulation gives its switcher's answers to that and to `first_hot_byte_left_out`.
-- That where one reason is true of several ranges or edges, hot marks don't change which is named.
-- A run's exact counts of writes, of each ordinary task's faults, and of skipped steps, and the report's three methods that read them.
-- That a run doesn't panic. Its counts are checked for overflow at run time.
+- A fault evicts the oldest unpinned block, and a task keeps its blocks from one turn to the next.
+- A task of more than eight blocks starts with only its pinned blocks, and unused slots are switched off.
+- An instruction of more than four blocks gets through if the pinned blocks leave a slot for each.
+- An aligned stack needs no more blocks than is said above. Which blocks a stack gets is only tested too, and so which hot blocks can take their places.
+- A refusal has the right text, names the lowest ragged edge, and names the same range or edge with hot marks as without.
+- `is_pinned` says yes for just the bytes of the pinned blocks, and a simulation gives its switcher's answers about them.
+- The simulated unit lets the highest-numbered slot that allows a byte decide.
+- A run's exact counts of writes, faults and skipped steps are right, as are the report's methods that read them. A run doesn't panic, though its counts are checked for overflow.
 
-Generated runs are compared with a plain version that shares no logic with the package. They have ranges with any rights, hot or not, at any scale and at both ends of memory, stacks that are empty, ragged or too large, and tasks that are admitted between runs.
+Generated tasks and runs are also compared with a plain version that shares no logic with the package.
+
+NOTES.md has the finer rules, and AGENTS.md says where everything is.
